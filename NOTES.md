@@ -1,0 +1,14 @@
+# Notes
+
+## Open questions about the spec
+- **How short must the queues be?** The spec says "keep queues short". Finding the least total of buffers is NP-hard, so the package gives the least possible buffers when the edges form no loop (in either direction), and only tries for them otherwise.
+- **What if a pass is too long to list?** A few edges can call for trillions of runs, and the spec gives no limit. The package sets none of its own, so the caller says how many runs it's willing to hold.
+- **When does a run's input leave its queue?** The package takes it that a run removes all its input and then adds all its output. That only matters for the buffer of an edge from a node to itself.
+
+## Rules that must always hold
+1. One pass of the schedule brings every edge back to exactly its starting count.
+2. No node fires without enough input.
+3. No queue ever holds more than its reported buffer size.
+4. Every node runs at least once, and no smaller numbers of runs would balance the queues.
+5. I'm only told that my rates disagree if they do, and I'm shown a loop on which they do.
+6. I'm only told that a loop starves if my rates agree and no order of runs could keep that loop going.
