@@ -1,0 +1,105 @@
+// The graph that a user builds, and the walks through it that the rest of the package works with.
+
+// How many items one run adds to a queue, or removes from it.
+pub type Rate = Int where it >= 1
+pub type ItemCount = Int where it >= 0
+
+// A queue between two nodes. Each run of `from` adds `produces` items, each run of `to` removes
+// `consumes` items, and `initial` items are waiting before anything runs.
+pub data Edge { from: Size, to: Size, produces: Rate, consumes: Rate, initial: ItemCount }
+
+// One edge of a walk, crossed either the way that its items flow or against them.
+pub data Step { edge: Size, is_forward: Bool }
+
+// Nodes and edges are each numbered from 0, in the order in which they were added.
+pub type Graph {
+  pub readonly names: List<Text>,
+  pub readonly edges: List<Edge>,
+  // For each node, the steps that leave it: forward along its outputs, and back along its inputs.
+  exits: List<List<Step>>,
+}
+
+pub type InvalidEdge = no_such_node(Int) | rate_below_one(Int) | negative_initial(Int)
+
+InvalidEdge is Shown {
+  fn text(self) -> Text {
+    match self {
+      :no_such_node(node) => "there's no node {node}"
+      :rate_below_one(rate) => "a rate has to be at least 1, and not {rate}"
+      :negative_initial(count) => "an edge can't start with {count} items"
+    }
+  }
+}
+
+pub fn Graph.new() -> Graph { Graph { names: [], edges: [], exits: [] } }
+
+// Adds a node and returns its number. The name is only used in messages.
+pub fn Graph.add_node(edit self, take name: Text) -> ignorable Size {
+  @names.push(name)
+  @exits.push([])
+  @names.size - 1
+}
+
+// Adds an edge and returns its number. If the edge is refused, the graph stays as it was.
+pub fn Graph.connect(
+  edit self,
+  from: Int,
+  to: Int,
+  produces: Int,
+  consumes: Int,
+  initial: Int = 0,
+) -> ignorable Size fails InvalidEdge {
+  if not 0 <= from < @names.size { fail :no_such_node(from) }
+  if not 0 <= to < @names.size { fail :no_such_node(to) }
+
+  // With a rate of 0, a queue could only be balanced by a node that never runs.
+  if produces < 1 { fail :rate_below_one(produces) }
+  if consumes < 1 { fail :rate_below_one(consumes) }
+  if initial < 0 { fail :negative_initial(initial) }
+
+  edge = @edges.size
+  @edges.push(Edge { from, to, produces, consumes, initial })
+  @exits[from].push(Step { edge, is_forward: true })
+  @exits[to].push(Step { edge, is_forward: false })
+  edge
+}
+
+pub fn Graph.steps_from(self, node: Size) -> [Step] { @exits[node] }
+
+// The node that a step leaves.
+pub fn Graph.start(self, step: Step) -> Size {
+  edge = @edges[step.edge]
+  if step.is_forward { edge.from } else { edge.to }
+}
+
+// The node that a step arrives at.
+pub fn Graph.end(self, step: Step) -> Size {
+  edge = @edges[step.edge]
+  if step.is_forward { edge.to } else { edge.from }
+}
+
+// How many items a run of the step's start moves on the step's edge.
+pub fn Graph.start_rate(self, step: Step) -> Rate {
+  edge = @edges[step.edge]
+  if step.is_forward { edge.produces } else { edge.consumes }
+}
+
+// How many items a run of the step's end moves on the step's edge.
+pub fn Graph.end_rate(self, step: Step) -> Rate {
+  edge = @edges[step.edge]
+  if step.is_forward { edge.consumes } else { edge.produces }
+}
+
+// Names the nodes along a walk, with arrows the way that items flow, as in "a -> b <- c".
+pub fn Graph.route(self, walk: [Step]) -> Text {
+  first = walk.first() else return ""
+  var route = copy @names[@start(first)]
+  for step in walk {
+    route.add(if step.is_forward { " -> " } else { " <- " })
+    route.add(@names[@end(step)])
+  }
+
+  route
+}
+
+pub fn Step.reversed(self) -> Step { Step { edge: @edge, is_forward: not @is_forward } }
