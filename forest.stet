@@ -1,0 +1,55 @@
+// A spanning forest of a graph, which ignores the direction of its edges.
+
+import ./flow_graph { Graph, Step }
+
+pub type Forest {
+  // The steps from a parent to a child. A node is arrived at before any step leaves it.
+  pub readonly branches: List<Step>,
+  // For each node, the branch that arrives at it. A root has none.
+  arrivals: List<Step?>,
+}
+
+// The search is breadth first, which keeps the loops that are shown to the user short.
+pub fn Forest.new(graph: Graph) -> Forest {
+  var branches = List<Step>(), arrivals = List<Step?>.filled(graph.names.size, none)
+  var is_reached = List.filled(graph.names.size, false), queue = Deque<Size>()
+  for root in 0..graph.names.size {
+    if is_reached[root] { continue }
+    is_reached[root] = true
+    queue.push_back(root)
+    while queue.pop_front() is some(parent) {
+      for step in graph.steps_from(parent) {
+        child = graph.end(step)
+        if is_reached[child] { continue }
+        is_reached[child] = true
+        arrivals[child] = step
+        branches.push(step)
+        queue.push_back(child)
+      }
+    }
+  }
+
+  Forest { branches, arrivals }
+}
+
+// Returns the walk along branches between two nodes of the same tree.
+pub fn Forest.path(self, graph: Graph, from: Size, to: Size) -> List<Step> {
+  var up = @branches_above(graph, from), down = @branches_above(graph, to)
+  while not up.is_empty() and up.last() == down.last() {
+    _ = up.pop()
+    _ = down.pop()
+  }
+
+  up.map(step => step.reversed()) + down.reversed()
+}
+
+// Returns the branches between a node and its root, nearest first.
+fn Forest.branches_above(self, graph: Graph, node: Size) -> List<Step> {
+  var above = List<Step>(), at = node
+  while @arrivals[at] is some(step) {
+    above.push(step)
+    at = graph.start(step)
+  }
+
+  above
+}

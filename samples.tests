@@ -1,0 +1,18 @@
+// Graphs for the other tests.
+
+import ./flow_graph { Graph }
+
+// Builds a graph from rows of (from, to, produces, consumes, initial). Its first nodes are named a
+// to z.
+pub fn graph_of(node_count: Int, rows: [(Int, Int, Int, Int, Int)]) -> Graph {
+  var graph = Graph()
+  for node in 0..node_count {
+    graph.add_node(if node < 26 { "{Char(u8('a' + node))}" } else { "n{node}" })
+  }
+
+  for (from, to, produces, consumes, initial) in rows {
+    graph.connect(from, to, produces, consumes, initial) catch e { panic("a sample is invalid") }
+  }
+
+  graph
+}
