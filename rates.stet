@@ -1,0 +1,102 @@
+// Solves the balance equations: on every edge, a pass has to produce as much as it consumes.
+//
+// The counts can grow exponentially along a chain. They're big integers, so that an overflow is
+// never mistaken for rates that disagree, or for rates that agree.
+
+import big { Nat }
+import ./flow_graph { Graph, Step }
+import ./forest { Forest }
+
+// A loop whose rates disagree. It may follow some of its edges backward, as it does when two paths
+// leave one node and meet again.
+pub data Inconsistent {
+  steps: List<Step>,
+  // The loop by its nodes' names, such as "a -> b <- a".
+  route: Text,
+  // Each step fixes the ratio of two nodes' runs. Around a loop those ratios should multiply to 1,
+  // and here they multiply to this fraction, which is in lowest terms.
+  numerator: Nat,
+  denominator: Nat,
+}
+
+Inconsistent is Shown {
+  fn text(self) -> Text {
+    "the rates around {@route} disagree: they multiply to {@numerator}/{@denominator}, and not to 1"
+  }
+}
+
+// Returns, for each node, the smallest positive number of runs that leaves every queue as it was.
+pub fn run_counts(graph: Graph) -> List<Nat> fails Inconsistent {
+  forest = Forest(graph)
+  runs = balance_branches(graph, forest.branches)
+  for edge in 0..graph.edges.size {
+    step = Step { edge, is_forward: true }
+    if not is_balanced(graph, runs, step) { fail loop_through(graph, forest, runs, step) }
+  }
+
+  runs
+}
+
+// Returns the smallest counts that balance the edges of a spanning forest.
+fn balance_branches(graph: Graph, branches: [Step]) -> List<Nat> {
+  var runs = smallest_for_subtrees(graph, branches)
+
+  // A root's subtree is its whole tree, so its count is final, and fixes all those below it.
+  for step in branches {
+    items = runs[graph.start(step)].mul(nat(graph.start_rate(step)))
+    runs[graph.end(step)] = divide_exactly(items, nat(graph.end_rate(step)))
+  }
+
+  runs
+}
+
+// Returns, for each node, the smallest count for which all the nodes below it get whole counts.
+fn smallest_for_subtrees(graph: Graph, branches: [Step]) -> List<Nat> {
+  var runs = List.filled(graph.names.size, nat(1))
+  for step in reverse branches {
+    parent = graph.start(step)
+    supplied = runs[parent].mul(nat(graph.start_rate(step)))
+    needed = runs[graph.end(step)].mul(nat(graph.end_rate(step)))
+    runs[parent] = runs[parent].mul(smallest_multiplier(supplied, needed))
+  }
+
+  runs
+}
+
+// Returns the smallest number that makes `supplied` a multiple of `needed`.
+fn smallest_multiplier(supplied: Nat, needed: Nat) -> Nat {
+  divide_exactly(needed, supplied.gcd(needed))
+}
+
+fn is_balanced(graph: Graph, runs: [Nat], step: Step) -> Bool {
+  items_moved(graph, runs, step) == items_moved(graph, runs, step.reversed())
+}
+
+// Returns how many items all the runs of the step's start move on the step's edge.
+fn items_moved(graph: Graph, runs: [Nat], step: Step) -> Nat {
+  runs[graph.start(step)].mul(nat(graph.start_rate(step)))
+}
+
+// Closes an edge that's out of balance into a loop, by way of branches, which are all in balance.
+fn loop_through(graph: Graph, forest: Forest, runs: [Nat], unbalanced: Step) -> Inconsistent {
+  var steps = forest.path(graph, graph.end(unbalanced), graph.start(unbalanced))
+  steps.push(unbalanced)
+
+  produced = items_moved(graph, runs, unbalanced)
+  consumed = items_moved(graph, runs, unbalanced.reversed())
+  common = produced.gcd(consumed)
+  Inconsistent {
+    route: graph.route(steps),
+    steps,
+    numerator: divide_exactly(produced, common),
+    denominator: divide_exactly(consumed, common),
+  }
+}
+
+fn divide_exactly(number: Nat, divisor: Nat) -> Nat {
+  division = number.div_rem(divisor) else panic("no count or rate is 0")
+  if not division.remainder.is_zero() { panic("the divisor is one of the number's factors") }
+  division.quotient
+}
+
+fn nat(number: Int) -> Nat { Nat.from_u64(u64(number)) }
