@@ -1,0 +1,141 @@
+// Orders the runs of one pass so that queues stay short.
+//
+// Each edge is given a capacity, which starts at the least that any schedule needs. A node fires
+// when it has its input and there's room for its output. Until then it waits for a neighbor, which
+// may be waiting for another, and the search follows that chain to a node that can fire. If the
+// chain closes on itself, it either passes through a full edge, which is then given more room, or
+// is a loop that starves.
+
+import ./flow_graph { Edge, Graph, Step }
+import ./queues { Queues }
+import ./starvation { Starved, starved_loop }
+
+type Search {
+  graph: read Graph,
+  runs: [Size],
+  queues: Queues,
+  capacities: List<i128>,
+  // The chain of waiting nodes. A node waits forward for room, and backward for items.
+  waits: List<Step>,
+  // For each node that's waiting, where its step is in `waits`.
+  positions: List<Size?>,
+  // For each node, how many of its steps are known not to hold it up. Only its own firing can undo
+  // that, so a node with many edges looks past each just once per run.
+  cleared: List<Size>,
+}
+
+// Fires each node as often as `runs` says, which has to balance the graph.
+pub fn fire_one_pass(graph: Graph, runs: [Size]) -> Queues fails Starved {
+  var search = Search {
+    graph,
+    runs,
+    queues: Queues(graph),
+    capacities: graph.edges.map(least_capacity),
+    waits: [],
+    positions: List.filled(graph.names.size, none),
+    cleared: List.filled(graph.names.size, 0),
+  }
+
+  // No node is fired too often on another's behalf. Once it has had all its runs, it has supplied
+  // all the items and room that its neighbors need.
+  for node, count in runs {
+    while search.queues.fired[node] < count { search.demand(node) }
+  }
+
+  take search.queues
+}
+
+// Returns the smallest buffer that lets an edge's two nodes keep running, if nothing else holds
+// them up. The level only moves in multiples of `unit`, and the producer has to run at the highest
+// such level that's too low for the consumer.
+fn least_capacity(edge: Edge) -> i128 {
+  unit = edge.produces.gcd(edge.consumes)
+  max(i128(edge.initial), i128(edge.produces) + edge.consumes - unit + edge.initial % unit)
+}
+
+// Fires a node once, after whatever it's waiting for.
+fn Search.demand(edit self, goal: Size) fails Starved {
+  var node = goal
+  loop {
+    if @next_wait(node) is some(step) {
+      @positions[node] = @waits.size
+      @waits.push(step)
+      node = @graph.end(step)
+      if @positions[node] is some(first) { node = @break_deadlock(first) }
+    } else {
+      @queues.fire(node)
+      @cleared[node] = 0
+      if @waits.is_empty() { return }
+      node = @resume_from(@waits.size - 1)
+    }
+  }
+}
+
+// Returns a step to a neighbor that has to fire before this node can.
+fn Search.next_wait(edit self, node: Size) -> Step? {
+  while @graph.steps_from(node).get(@cleared[node]) is some(step) {
+    if @shortfall(step) > 0 { return step }
+    @cleared[node] += 1
+  }
+
+  none
+}
+
+// Returns how much room or how many items the step's edge lacks for one run of the step's start.
+fn Search.shortfall(self, step: Step) -> i128 {
+  edge = @graph.edges[step.edge]
+  level = @queues.levels[step.edge]
+  if not step.is_forward { return edge.consumes - level }
+
+  // A node that feeds itself frees the room that it needs.
+  if edge.from == edge.to { 0 } else { level + edge.produces - @capacities[step.edge] }
+}
+
+// Drops the waits from a position on, and returns the node that was waiting there.
+fn Search.resume_from(edit self, position: Size) -> Size {
+  node = @graph.start(@waits[position])
+  for step in @waits[position..] { @positions[@graph.start(step)] = none }
+  @waits.truncate(position)
+  node
+}
+
+// The waits from `first` on form a loop. This enlarges one of its full edges, and returns the node
+// that was waiting for that room.
+fn Search.break_deadlock(edit self, first: Size) -> Size fails Starved {
+  chosen = @quietest_full_edge(first) else fail starved_loop(@graph, @queues, @waits[first..])
+  @capacities[@waits[chosen].edge] += @room_to_break(first, chosen)
+  @resume_from(chosen)
+}
+
+// Returns the position of the loop's full edge that carries the fewest items in a pass. Room for
+// one more item there lets its producer get furthest ahead.
+fn Search.quietest_full_edge(self, first: Size) -> Size? {
+  var quietest: Size? = none, least = i128.max_value()
+  for position in first..@waits.size {
+    step = @waits[position]
+    traffic = i128(@runs[@graph.start(step)]) * @graph.start_rate(step)
+    if step.is_forward and traffic < least {
+      quietest = position
+      least = traffic
+    }
+  }
+
+  quietest
+}
+
+// Returns how much more room the chosen edge needs before its consumer can fire. Each node around
+// the loop needs some runs of the next, and that ends with the edge's own producer. Working them
+// all out at once saves going around the loop again for each.
+fn Search.room_to_break(self, first: Size, chosen: Size) -> i128 {
+  var runs = i128(1)
+  for step in @waits[chosen + 1..] + @waits[first..chosen] {
+    rate = @graph.end_rate(step)
+    runs = (@shortfall_for(step, runs) + rate - 1) / rate
+  }
+
+  @shortfall_for(@waits[chosen], runs)
+}
+
+fn Search.shortfall_for(self, step: Step, runs: i128) -> i128 {
+  @shortfall(step) + (runs - 1) * @graph.start_rate(step)
+}
