@@ -3,9 +3,11 @@
 
 pub module
 
-import big
+import big { Nat }
 import ./flow_graph
+import ./ordering
 import ./rates
+import ./starvation
 
 pub type Graph = flow_graph.Graph
 pub type Edge = flow_graph.Edge
@@ -15,7 +17,50 @@ pub type Step = flow_graph.Step
 pub type InvalidEdge = flow_graph.InvalidEdge
 
 pub type Inconsistent = rates.Inconsistent
+pub type Starved = starvation.Starved
+pub type Shortage = starvation.Shortage
+
+// One pass through a graph, which can be repeated forever.
+pub data Schedule {
+  // For each node, how many times it fires.
+  runs: List<Size>,
+  // The nodes to fire, one run at a time.
+  order: List<Size>,
+  // For each edge, the most items that it ever holds.
+  buffers: List<Int>,
+}
+
+// The rates agree, but a pass has more runs than the caller allowed, or than a list can hold.
+pub data TooLong { needed: Nat, limit: Size }
+
+TooLong is Shown {
+  fn text(self) -> Text {
+    "a pass takes {@needed} runs, but max_runs allows only {@limit}"
+  }
+}
+
+// A schedule was found, but in it this edge holds more items than an Int can count.
+pub data BufferTooLarge { edge: Size }
+
+BufferTooLarge is Shown {
+  fn text(self) -> Text { "edge {@edge} would hold more than {Int.max_value()} items" }
+}
+
+// Returns the shortest repeating schedule, in an order that keeps queues short. A few edges can
+// call for trillions of runs, so `max_runs` says how long a schedule the caller is willing to hold.
+pub fn schedule(graph: Graph, max_runs: Size) -> Schedule
+    fails BufferTooLarge | TooLong | rates.Inconsistent | starvation.Starved {
+  counts = run_counts(graph)
+  limit = min(max_runs, Size.max_items())
+  runs = rates.within_limit(counts, limit) else fail TooLong { needed: rates.total(counts), limit }
+  queues = ordering.fire_one_pass(graph, runs)
+
+  var buffers = List<Int>()
+  for edge, peak in queues.peaks { buffers.push(Int.of(peak) else fail BufferTooLarge { edge }) }
+
+  Schedule { runs, order: queues.into_order(), buffers }
+}
 
 // Returns, for each node, the smallest positive number of runs that leaves every queue as it was.
 // The numbers can be of any size. It doesn't look for an order, so a loop may still starve.
-pub fn run_counts(graph: Graph) -> List<big.Nat> fails Inconsistent { rates.run_counts(graph) }
+pub fn run_counts(graph: Graph) -> List<Nat> fails Inconsistent { rates.run_counts(graph) }

@@ -39,3 +39,5 @@ pub fn Queues.fire(edit self, node: Size) {
   @fired[node] += 1
   @order.push(node)
 }
+
+pub fn Queues.into_order(take self) -> List<Size> { take @order }

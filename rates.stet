@@ -37,6 +37,25 @@ pub fn run_counts(graph: Graph) -> List<Nat> fails Inconsistent {
   runs
 }
 
+// Returns the counts as ordinary numbers, or none if they add up to more than `limit`.
+pub fn within_limit(counts: [Nat], limit: Size) -> List<Size>? {
+  var runs = List<Size>(), left = limit
+  for count in counts {
+    small = try Size.of(try count.to_u64())
+    if small > left { return none }
+    left -= small
+    runs.push(small)
+  }
+
+  runs
+}
+
+pub fn total(counts: [Nat]) -> Nat {
+  var sum = Nat.zero()
+  for count in counts { sum = sum.add(count) }
+  sum
+}
+
 // Returns the smallest counts that balance the edges of a spanning forest.
 fn balance_branches(graph: Graph, branches: [Step]) -> List<Nat> {
   var runs = smallest_for_subtrees(graph, branches)

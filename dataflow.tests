@@ -1,0 +1,54 @@
+import ./samples { graph_of }
+
+fn complaint(graph: Graph, max_runs: Size) -> Text {
+  _ = schedule(graph, max_runs) catch e { return "{e}" }
+  "none"
+}
+
+test "a schedule has the counts, an order and the buffers" {
+  expect schedule(graph_of(2, [(0, 1, 3, 2, 0)]), max_runs: 100)
+    == Schedule { runs: [2, 3], order: [0, 1, 0, 1, 1], buffers: [4] }
+}
+
+test "a node with no edges runs once, and an empty graph has an empty schedule" {
+  expect schedule(graph_of(2, []), 2) == Schedule { runs: [1, 1], order: [0, 1], buffers: [] }
+  expect schedule(Graph(), 0) == Schedule { runs: [], order: [], buffers: [] }
+}
+
+test "the converter from CD to DAT gets its known smallest buffers" {
+  rows = [(0, 1, 1, 1, 0), (1, 2, 2, 3, 0), (2, 3, 2, 7, 0), (3, 4, 8, 7, 0), (4, 5, 5, 1, 0)]
+  expect schedule(graph_of(6, rows), 612).buffers == [1, 4, 8, 14, 5]
+}
+
+test "an empty loop starves only if the rates agree" {
+  expect complaint(graph_of(2, [(0, 1, 3, 2, 0), (1, 0, 2, 3, 0)]), 100)
+    == "the loop a -> b -> a starves for lack of initial items"
+
+  expect schedule(graph_of(2, [(0, 1, 3, 2, 0), (1, 0, 1, 3, 0)]), 100) fails Inconsistent { .. }
+}
+
+test "rates that disagree are reported ahead of a loop that starves elsewhere" {
+  graph = graph_of(3, [(0, 0, 1, 1, 0), (1, 2, 1, 1, 0), (1, 2, 2, 1, 0)])
+  expect schedule(graph, each(0, 100)) fails Inconsistent { route: "c <- b -> c", .. }
+}
+
+test "a pass may be exactly as long as the limit" {
+  graph = graph_of(2, [(0, 1, 3, 2, 0)])
+  expect complaint(graph, 5) == "none"
+  expect complaint(graph, 4) == "a pass takes 5 runs, but max_runs allows only 4"
+}
+
+test "a pass that no list could hold is refused under any limit" {
+  expect complaint(graph_of(2, [(0, 1, 1 << 50, 1, 0)]), 1 << 56)
+    == "a pass takes 1125899906842625 runs, but max_runs allows only 281474976710656"
+
+  expect complaint(graph_of(3, [(0, 1, 1 << 32, 1, 0), (1, 2, 1 << 32, 1, 0)]), 9)
+    == "a pass takes 18446744078004518913 runs, but max_runs allows only 9"
+}
+
+test "a buffer may be as large as an Int, and no larger" {
+  most = Int.max_value()
+  expect schedule(graph_of(2, [(0, 1, most, most, most)]), 2).buffers == [most]
+  expect complaint(graph_of(2, [(0, 1, 1, 1, 0), (0, 1, most, most, 1)]), 2)
+    == "edge 1 would hold more than 9223372036854775807 items"
+}
