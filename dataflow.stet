@@ -4,6 +4,7 @@
 pub module
 
 import big { Nat }
+import ./feedback
 import ./flow_graph
 import ./ordering
 import ./rates
@@ -30,7 +31,8 @@ pub data Schedule {
   buffers: List<Int>,
 }
 
-// The rates agree, but a pass has more runs than the caller allowed, or than a list can hold.
+// The rates agree, but a pass has more runs than the caller allowed, or than a list can hold. A
+// feedback loop that was too long to try may still starve.
 pub data TooLong { needed: Nat, limit: Size }
 
 TooLong is Shown {
@@ -49,10 +51,14 @@ BufferTooLarge is Shown {
 // Returns the shortest repeating schedule, in an order that keeps queues short. A few edges can
 // call for trillions of runs, so `max_runs` says how long a schedule the caller is willing to hold.
 pub fn schedule(graph: Graph, max_runs: Size) -> Schedule
-    fails BufferTooLarge | TooLong | rates.Inconsistent | starvation.Starved {
+    fails Inconsistent | Starved | TooLong | BufferTooLarge {
   counts = run_counts(graph)
   limit = min(max_runs, Size.max_items())
-  runs = rates.within_limit(counts, limit) else fail TooLong { needed: rates.total(counts), limit }
+  runs = rates.within_limit(counts, limit) else {
+    if feedback.find_starved_loop(graph, limit) is some(starved) { fail starved }
+    fail TooLong { needed: rates.total(counts), limit }
+  }
+
   queues = ordering.fire_one_pass(graph, runs)
 
   var buffers = List<Int>()

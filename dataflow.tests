@@ -46,6 +46,11 @@ test "a pass that no list could hold is refused under any limit" {
     == "a pass takes 18446744078004518913 runs, but max_runs allows only 9"
 }
 
+test "a short loop that starves is reported even if the whole pass is too long" {
+  graph = graph_of(3, [(0, 1, 1 << 60, 1, 0), (1, 2, 1, 1, 0), (2, 1, 1, 1, 0)])
+  expect complaint(graph, 100) == "the loop b -> c -> b starves for lack of initial items"
+}
+
 test "a buffer may be as large as an Int, and no larger" {
   most = Int.max_value()
   expect schedule(graph_of(2, [(0, 1, most, most, most)]), 2).buffers == [most]

@@ -1,0 +1,72 @@
+// Looks for a starved loop in a graph whose whole pass is too long to try.
+//
+// Only the edges that lie on feedback loops can starve, and by themselves they often repeat much
+// sooner than the whole graph does. Each strongly connected component of them is called a group.
+
+import big { Nat }
+import graph as graphs
+import ./flow_graph { Graph }
+import ./ordering
+import ./rates
+import ./starvation { Shortage, Starved }
+
+// Tries as many groups as fit in `limit` runs altogether. The graph's rates have to agree.
+pub fn find_starved_loop(graph: Graph, limit: Size) -> Starved? {
+  groups = feedback_groups(graph)
+  var loops = Graph(), original_edges = List<Size>()
+  for name in graph.names { loops.add_node(name) }
+
+  for number, edge in graph.edges {
+    if groups[edge.from] is none or groups[edge.from] != groups[edge.to] { continue }
+    original_edges.push(number)
+    _ = loops.connect(edge.from, edge.to, edge.produces, edge.consumes, edge.initial) catch _ {
+      panic("the edge was valid in the whole graph")
+    }
+  }
+
+  counts = rates.run_counts(loops) catch _ { panic("the rates agreed in the whole graph") }
+  _ = ordering.fire_one_pass(loops, affordable_runs(groups, counts, limit)) catch starved {
+    shortages =
+      starved.shortages.map(found => Shortage { ..found, edge: original_edges[found.edge] })
+
+    return Starved { shortages, route: starved.route }
+  }
+
+  none
+}
+
+// Returns a number for each node's group, or none for a node that's on no feedback loop.
+fn feedback_groups(graph: Graph) -> List<Int?> {
+  arrows = graph.edges.map(edge => (Int(edge.from), Int(edge.to)))
+  plain = graphs.Graph.from_edges(graph.names.size, arrows)
+    else panic("the graph has at most 2^30 nodes and edges")
+
+  plain.cycles()
+}
+
+// Returns the counts for the shortest groups that fit in `limit` runs, and 0 for all other nodes.
+fn affordable_runs(groups: [Int?], counts: [Nat], limit: Size) -> List<Size> {
+  var members = Map<Int, List<Size>>()
+  for node, group in groups {
+    if group is some(number) { members.get_or_insert(number, []).push(node) }
+  }
+
+  var passes = List<GroupPass>()
+  for _, nodes in members {
+    runs = rates.within_limit(nodes.map(node => counts[node]), limit) else continue
+    passes.push(GroupPass { nodes, length: runs.sum(), runs })
+  }
+
+  passes.sort_by(pass => pass.length)
+
+  var chosen = List<Size>.filled(groups.size, 0), left = limit
+  for pass in passes {
+    if pass.length > left { break }
+    left -= pass.length
+    for at, node in pass.nodes { chosen[node] = pass.runs[at] }
+  }
+
+  chosen
+}
+
+type GroupPass { nodes: List<Size>, runs: List<Size>, length: Size }
