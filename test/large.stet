@@ -1,0 +1,85 @@
+// Schedules large graphs of the shapes that strain each part of the package, and prints the times.
+
+import dataflow { Graph }
+
+const million = 1_000_000
+
+data WrongAnswer { shape: Text, answer: Text }
+
+fn unconnected(node_count: Int) -> Graph {
+  var graph = Graph()
+  for node in 0..node_count { graph.add_node("n{node}") }
+  graph
+}
+
+fn chain(node_count: Int) -> Graph {
+  var graph = unconnected(node_count)
+  for node in 1..node_count { graph.connect(node - 1, node, 1, 1) }
+  graph
+}
+
+fn ring(node_count: Int, produces: Int, initial: Int) -> Graph {
+  var graph = chain(node_count)
+  graph.connect(node_count - 1, 0, produces, 1, initial)
+  graph
+}
+
+fn join(sources: Int) -> Graph {
+  var graph = unconnected(sources + 1)
+  for source in 1..=sources { graph.connect(source, 0, 1, 1) }
+  graph
+}
+
+fn coprime_pair() -> Graph {
+  var graph = unconnected(2)
+  graph.connect(0, 1, 10 * million + 1, 10 * million - 1)
+  graph
+}
+
+// A long chain works on batches, and a bypass has to hold a whole batch meanwhile.
+fn bypassed_batch(stages: Int, batch: Int) -> Graph {
+  var graph = chain(stages)
+  (source, sink) = (graph.add_node("source"), graph.add_node("sink"))
+  graph.connect(source, sink, 1, 1)
+  graph.connect(source, 0, 1, batch)
+  graph.connect(stages - 1, sink, batch, 1)
+  graph
+}
+
+// Each node runs three times for every two runs of the one before it.
+fn growing_chain(node_count: Int) -> Graph {
+  var graph = unconnected(node_count)
+  for node in 1..node_count { graph.connect(node - 1, node, 3, 2) }
+  graph
+}
+
+fn answer_for(graph: Graph) -> Text {
+  found = dataflow.schedule(graph, 100 * million) catch problem {
+    return match problem {
+      dataflow.Inconsistent(conflict) => "{conflict.steps.size} edges disagree"
+      dataflow.Starved(starved) => "{starved.shortages.size} edges starve"
+      dataflow.TooLong(refusal) => "a length of {refusal.needed.bit_length()} bits"
+      dataflow.BufferTooLarge(_) => "{problem}"
+    }
+  }
+
+  "{found.order.size} runs, {found.buffers.sum()} items"
+}
+
+fn time(shape: Str, graph: Graph, expected: Str) {
+  started = Clock.monotonic()
+  answer = answer_for(graph)
+  Console.print("{shape}: {answer}, in {(Clock.monotonic() - started).ms()} ms")
+  if answer != expected { fail WrongAnswer { shape, answer } }
+}
+
+fn main() {
+  time("chain", chain(million), "1000000 runs, 999999 items")
+  time("ring", ring(million, 1, 1), "1000000 runs, 1000000 items")
+  time("empty ring", ring(million, 1, 0), "1000000 edges starve")
+  time("gaining ring", ring(million, 2, 1), "1000000 edges disagree")
+  time("join", join(million), "1000001 runs, 1000000 items")
+  time("coprime pair", coprime_pair(), "20000000 runs, 19999999 items")
+  time("bypassed batch", bypassed_batch(10_000, million), "2010000 runs, 3009999 items")
+  time("growing chain", growing_chain(10_000), "a length of 15850 bits")
+}
