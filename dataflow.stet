@@ -8,6 +8,7 @@ import ./feedback
 import ./flow_graph
 import ./ordering
 import ./rates
+import ./rules { balances, is_pass, is_peak }
 import ./starvation
 
 pub type Graph = flow_graph.Graph
@@ -52,6 +53,17 @@ BufferTooLarge is Shown {
 // call for trillions of runs, so `max_runs` says how long a schedule the caller is willing to hold.
 pub fn schedule(graph: Graph, max_runs: Size) -> Schedule
     fails Inconsistent | Starved | TooLong | BufferTooLarge {
+  claim if succeeds { is_pass(graph, result.order) }
+  claim if succeeds {
+    balances(graph, result.runs)
+      and every node, count in result.runs { result.order.count_of(node) == count }
+  }
+
+  claim if succeeds {
+    result.buffers.size == graph.edges.size
+      and every number, edge in graph.edges { is_peak(edge, result.order, result.buffers[number]) }
+  }
+
   counts = run_counts(graph)
   limit = min(max_runs, Size.max_items())
   runs = rates.within_limit(counts, limit) else {

@@ -18,6 +18,19 @@ pub type Graph {
   // For each node, the steps that leave it: forward along its outputs, and back along its inputs.
   exits: List<List<Step>>,
 }
+  claim @exits.size == @names.size
+  claim every edge in @edges { edge.from < @names.size and edge.to < @names.size }
+  claim every node, steps in @exits { are_exits(@edges, node, steps) }
+
+// The list has each step that leaves the node, once, and no others.
+pub spec fn are_exits(edges: [Edge], node: Int, steps: [Step]) -> Bool {
+  every step: Step { steps.count_of(step) == Int(leaves(edges, step, node)) }
+}
+
+pub spec fn leaves(edges: [Edge], step: Step, node: Int) -> Bool {
+  step.edge < edges.size
+    and node == if step.is_forward { edges[step.edge].from } else { edges[step.edge].to }
+}
 
 pub type InvalidEdge = no_such_node(Int) | rate_below_one(Int) | negative_initial(Int)
 
@@ -35,6 +48,8 @@ pub fn Graph.new() -> Graph { Graph { names: [], edges: [], exits: [] } }
 
 // Adds a node and returns its number. The name is only used in messages.
 pub fn Graph.add_node(edit self, take name: Text) -> ignorable Size {
+  claim result == old @names.size and @names == old @names + [old name] and @edges == old @edges
+
   @names.push(name)
   @exits.push([])
   @names.size - 1
@@ -49,6 +64,21 @@ pub fn Graph.connect(
   consumes: Int,
   initial: Int = 0,
 ) -> ignorable Size fails InvalidEdge {
+  claim succeeds
+    == (0 <= from < @names.size
+      and 0 <= to < @names.size
+      and produces >= 1
+      and consumes >= 1
+      and initial >= 0)
+
+  claim @names == old @names
+  claim if succeeds {
+    result == old @edges.size
+      and @edges == old @edges + [Edge { from, to, produces, consumes, initial }]
+  } else {
+    identical(self, old self)
+  }
+
   if not 0 <= from < @names.size { fail :no_such_node(from) }
   if not 0 <= to < @names.size { fail :no_such_node(to) }
 
@@ -64,7 +94,11 @@ pub fn Graph.connect(
   edge
 }
 
-pub fn Graph.steps_from(self, node: Size) -> [Step] { @exits[node] }
+pub fn Graph.steps_from(self, node: Size) -> [Step] {
+  claim are_exits(@edges, node, result)
+
+  @exits[node]
+}
 
 // The node that a step leaves.
 pub fn Graph.start(self, step: Step) -> Size {

@@ -26,6 +26,8 @@ type Search {
 
 // Fires each node as often as `runs` says, which has to balance the graph.
 pub fn fire_one_pass(graph: Graph, runs: [Size]) -> Queues fails Starved {
+  claim if succeeds { identical(result.graph, graph) and result.fired == runs }
+
   var search = Search {
     graph,
     runs,
@@ -42,6 +44,7 @@ pub fn fire_one_pass(graph: Graph, runs: [Size]) -> Queues fails Starved {
     while search.queues.fired[node] < count { search.demand(node) }
   }
 
+  if search.queues.fired != runs { panic("each node has fired as often as it should") }
   take search.queues
 }
 

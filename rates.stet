@@ -6,6 +6,7 @@
 import big { Nat }
 import ./flow_graph { Graph, Step }
 import ./forest { Forest }
+import ./rules { balances }
 
 // A loop whose rates disagree. It may follow some of its edges backward, as it does when two paths
 // leave one node and meet again.
@@ -27,6 +28,8 @@ Inconsistent is Shown {
 
 // Returns, for each node, the smallest positive number of runs that leaves every queue as it was.
 pub fn run_counts(graph: Graph) -> List<Nat> fails Inconsistent {
+  claim if succeeds { balances(graph, values(result)) }
+
   forest = Forest(graph)
   runs = balance_branches(graph, forest.branches)
   for edge in 0..graph.edges.size {
@@ -37,8 +40,13 @@ pub fn run_counts(graph: Graph) -> List<Nat> fails Inconsistent {
   runs
 }
 
+pub spec fn values(counts: [Nat]) -> [Int] { counts.map(count => count.value()) }
+
 // Returns the counts as ordinary numbers, or none if they add up to more than `limit`.
 pub fn within_limit(counts: [Nat], limit: Size) -> List<Size>? {
+  claim (result is not none) == (values(counts).sum() <= limit)
+  claim if result is some(runs) { runs == values(counts) }
+
   var runs = List<Size>(), left = limit
   for count in counts {
     small = try Size.of(try count.to_u64())
@@ -51,6 +59,8 @@ pub fn within_limit(counts: [Nat], limit: Size) -> List<Size>? {
 }
 
 pub fn total(counts: [Nat]) -> Nat {
+  claim result.value() == values(counts).sum()
+
   var sum = Nat.zero()
   for count in counts { sum = sum.add(count) }
   sum
@@ -58,6 +68,8 @@ pub fn total(counts: [Nat]) -> Nat {
 
 // Returns the smallest counts that balance the edges of a spanning forest.
 fn balance_branches(graph: Graph, branches: [Step]) -> List<Nat> {
+  claim result.size == graph.names.size and every count in result { count.value() >= 1 }
+
   var runs = smallest_for_subtrees(graph, branches)
 
   // A root's subtree is its whole tree, so its count is final, and fixes all those below it.
@@ -71,6 +83,8 @@ fn balance_branches(graph: Graph, branches: [Step]) -> List<Nat> {
 
 // Returns, for each node, the smallest count for which all the nodes below it get whole counts.
 fn smallest_for_subtrees(graph: Graph, branches: [Step]) -> List<Nat> {
+  claim result.size == graph.names.size and every count in result { count.value() >= 1 }
+
   var runs = List.filled(graph.names.size, nat(1))
   for step in reverse branches {
     parent = graph.start(step)
@@ -88,7 +102,7 @@ fn smallest_multiplier(supplied: Nat, needed: Nat) -> Nat {
 }
 
 fn is_balanced(graph: Graph, runs: [Nat], step: Step) -> Bool {
-  items_moved(graph, runs, step) == items_moved(graph, runs, step.reversed())
+  items_moved(graph, runs, step).compare(items_moved(graph, runs, step.reversed())) == 0
 }
 
 // Returns how many items all the runs of the step's start move on the step's edge.
@@ -113,6 +127,8 @@ fn loop_through(graph: Graph, forest: Forest, runs: [Nat], unbalanced: Step) -> 
 }
 
 fn divide_exactly(number: Nat, divisor: Nat) -> Nat {
+  claim result.value() * divisor.value() == number.value()
+
   division = number.div_rem(divisor) else panic("no count or rate is 0")
   if not division.remainder.is_zero() { panic("the divisor is one of the number's factors") }
   division.quotient

@@ -1,0 +1,42 @@
+// What the package's claims mean. None of this runs, and none of it calls the code that it judges.
+
+import ./flow_graph { Edge, Graph }
+
+// ## Numbers of runs
+
+// Every node runs, and every edge gains as many items as it loses.
+pub spec fn balances(graph: Graph, runs: [Int]) -> Bool {
+  runs.size == graph.names.size
+    and (every count in runs { count >= 1 })
+    and (every edge in graph.edges {
+      runs[edge.from] * edge.produces == runs[edge.to] * edge.consumes
+    })
+}
+
+// ## Orders of runs
+
+// How many items an edge holds after these runs.
+pub spec fn level(edge: Edge, order: [Size]) -> Int {
+  edge.initial + edge.produces * order.count_of(edge.from) - edge.consumes * order.count_of(edge.to)
+}
+
+// Whenever the edge's consumer fires, its input is already waiting.
+pub spec fn is_fed(edge: Edge, order: [Size]) -> Bool {
+  every at in 0..order.size {
+    if order[at] == edge.to { level(edge, order[..at]) >= edge.consumes }
+  }
+}
+
+// The edge never holds more than `size` items, and at some point it holds that many.
+pub spec fn is_peak(edge: Edge, order: [Size], size: Int) -> Bool {
+  (every done in 0..=order.size { level(edge, order[..done]) <= size })
+    and (any done in 0..=order.size { level(edge, order[..done]) == size })
+}
+
+// The order can be repeated forever: it fires every node, never without its input, and leaves every
+// edge as it found it.
+pub spec fn is_pass(graph: Graph, order: [Size]) -> Bool {
+  (every node in order { node < graph.names.size })
+    and (every node in 0..graph.names.size { order.count_of(node) >= 1 })
+    and (every edge in graph.edges { is_fed(edge, order) and level(edge, order) == edge.initial })
+}
