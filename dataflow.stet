@@ -8,7 +8,7 @@ import ./feedback
 import ./flow_graph
 import ./ordering
 import ./rates
-import ./rules { balances, is_pass, is_peak }
+import ./rules { balances, is_pass, is_peak, is_smallest }
 import ./starvation
 
 pub type Graph = flow_graph.Graph
@@ -56,6 +56,7 @@ pub fn schedule(graph: Graph, max_runs: Size) -> Schedule
   claim if succeeds { is_pass(graph, result.order) }
   claim if succeeds {
     balances(graph, result.runs)
+      and is_smallest(graph, result.runs)
       and every node, count in result.runs { result.order.count_of(node) == count }
   }
 
@@ -81,4 +82,10 @@ pub fn schedule(graph: Graph, max_runs: Size) -> Schedule
 
 // Returns, for each node, the smallest positive number of runs that leaves every queue as it was.
 // The numbers can be of any size. It doesn't look for an order, so a loop may still starve.
-pub fn run_counts(graph: Graph) -> List<Nat> fails Inconsistent { rates.run_counts(graph) }
+pub fn run_counts(graph: Graph) -> List<Nat> fails Inconsistent {
+  claim if succeeds {
+    balances(graph, rates.values(result)) and is_smallest(graph, rates.values(result))
+  }
+
+  rates.run_counts(graph)
+}

@@ -3,10 +3,13 @@
 // The counts can grow exponentially along a chain. They're big integers, so that an overflow is
 // never mistaken for rates that disagree, or for rates that agree.
 
+part proofs/rates
+
 import big { Nat }
+import ./factors { divide_exactly, divides, euclid, gcd, multiplier_is_forced, nat }
 import ./flow_graph { Graph, Step }
 import ./forest { Forest }
-import ./rules { balances }
+import ./rules { Counts, balances, is_smallest }
 
 // A loop whose rates disagree. It may follow some of its edges backward, as it does when two paths
 // leave one node and meet again.
@@ -28,7 +31,9 @@ Inconsistent is Shown {
 
 // Returns, for each node, the smallest positive number of runs that leaves every queue as it was.
 pub fn run_counts(graph: Graph) -> List<Nat> fails Inconsistent {
-  claim if succeeds { balances(graph, values(result)) }
+  claim if succeeds {
+    balances(graph, values(result)) and is_smallest(graph, values(result))
+  }
 
   forest = Forest(graph)
   runs = balance_branches(graph, forest.branches)
@@ -69,13 +74,20 @@ pub fn total(counts: [Nat]) -> Nat {
 // Returns the smallest counts that balance the edges of a spanning forest.
 fn balance_branches(graph: Graph, branches: [Step]) -> List<Nat> {
   claim result.size == graph.names.size and every count in result { count.value() >= 1 }
+  claim every node, count in result { is_lower_bound(graph, node, count.value()) }
 
   var runs = smallest_for_subtrees(graph, branches)
 
   // A root's subtree is its whole tree, so its count is final, and fixes all those below it.
   for step in branches {
-    items = runs[graph.start(step)].mul(nat(graph.start_rate(step)))
-    runs[graph.end(step)] = divide_exactly(items, nat(graph.end_rate(step)))
+    invariant runs.size == graph.names.size
+    invariant every node, count in runs {
+      count.value() >= 1 and is_lower_bound(graph, node, count.value())
+    }
+
+    count = divide_exactly(items_moved(graph, runs, step), nat(graph.end_rate(step)))
+    proof bound_crosses(graph, step, runs[graph.start(step)].value(), count.value())
+    runs[graph.end(step)] = count
   }
 
   runs
@@ -84,21 +96,31 @@ fn balance_branches(graph: Graph, branches: [Step]) -> List<Nat> {
 // Returns, for each node, the smallest count for which all the nodes below it get whole counts.
 fn smallest_for_subtrees(graph: Graph, branches: [Step]) -> List<Nat> {
   claim result.size == graph.names.size and every count in result { count.value() >= 1 }
+  claim every node, count in result { is_factor(graph, node, count.value()) }
 
   var runs = List.filled(graph.names.size, nat(1))
   for step in reverse branches {
+    invariant runs.size == graph.names.size
+    invariant every node, count in runs {
+      count.value() >= 1 and is_factor(graph, node, count.value())
+    }
+
+    // The parent's count grows by the least factor that makes its items a multiple of the child's.
     parent = graph.start(step)
-    supplied = runs[parent].mul(nat(graph.start_rate(step)))
-    needed = runs[graph.end(step)].mul(nat(graph.end_rate(step)))
-    runs[parent] = runs[parent].mul(smallest_multiplier(supplied, needed))
+    supplied = items_moved(graph, runs, step)
+    needed = items_moved(graph, runs, step.reversed())
+    multiplier = divide_exactly(needed, gcd(needed, supplied))
+    proof factor_grows(
+      graph,
+      step,
+      runs[parent].value(),
+      runs[graph.end(step)].value(),
+      multiplier.value(),
+    )
+    runs[parent] = runs[parent].mul(multiplier)
   }
 
   runs
-}
-
-// Returns the smallest number that makes `supplied` a multiple of `needed`.
-fn smallest_multiplier(supplied: Nat, needed: Nat) -> Nat {
-  divide_exactly(needed, supplied.gcd(needed))
 }
 
 fn is_balanced(graph: Graph, runs: [Nat], step: Step) -> Bool {
@@ -117,7 +139,7 @@ fn loop_through(graph: Graph, forest: Forest, runs: [Nat], unbalanced: Step) -> 
 
   produced = items_moved(graph, runs, unbalanced)
   consumed = items_moved(graph, runs, unbalanced.reversed())
-  common = produced.gcd(consumed)
+  common = gcd(produced, consumed)
   Inconsistent {
     route: graph.route(steps),
     steps,
@@ -125,13 +147,3 @@ fn loop_through(graph: Graph, forest: Forest, runs: [Nat], unbalanced: Step) -> 
     denominator: divide_exactly(consumed, common),
   }
 }
-
-fn divide_exactly(number: Nat, divisor: Nat) -> Nat {
-  claim result.value() * divisor.value() == number.value()
-
-  division = number.div_rem(divisor) else panic("no count or rate is 0")
-  if not division.remainder.is_zero() { panic("the divisor is one of the number's factors") }
-  division.quotient
-}
-
-fn nat(number: Int) -> Nat { Nat.from_u64(u64(number)) }

@@ -13,6 +13,18 @@ pub spec fn balances(graph: Graph, runs: [Int]) -> Bool {
     })
 }
 
+// A number for each node, of any size.
+pub spec data Counts { runs: List<Int> }
+
+// No counts that balance the graph give any node fewer runs than these do.
+pub spec fn is_smallest(graph: Graph, runs: [Int]) -> Bool {
+  every rival: Counts {
+    if balances(graph, rival.runs) {
+      runs.size == rival.runs.size and every node, count in runs { count <= rival.runs[node] }
+    }
+  }
+}
+
 // ## Orders of runs
 
 // How many items an edge holds after these runs.

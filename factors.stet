@@ -1,0 +1,64 @@
+// Divisibility among big integers.
+
+import big { Nat }
+
+pub fn nat(number: Int) -> Nat {
+  claim result.value() == number
+
+  Nat.from_u64(u64(number))
+}
+
+pub fn divide_exactly(number: Nat, divisor: Nat) -> Nat {
+  claim result.value() * divisor.value() == number.value()
+
+  division = number.div_rem(divisor) else panic("the divisor isn't 0")
+  if not division.remainder.is_zero() { panic("the divisor is one of the number's factors") }
+  division.quotient
+}
+
+// `Nat.gcd` gives the same answer, but has no claim that a proof could use.
+pub fn gcd(a: Nat, b: Nat) -> Nat {
+  claim result.value() == euclid(a.value(), b.value())
+
+  var dividend = copy a, divisor = copy b
+  while dividend.div_rem(divisor) is some(division) {
+    invariant euclid(dividend.value(), divisor.value()) == euclid(a.value(), b.value())
+
+    dividend = replace(edit divisor, division.remainder)
+  }
+
+  dividend
+}
+
+pub spec fn euclid(a: Int, b: Int) -> Int {
+  decreases max(b, 0)
+
+  if a < 0 or b <= 0 { a } else { euclid(b, a % b) }
+}
+
+pub spec fn divides(divisor: Int, number: Int) -> Bool { divisor >= 1 and number % divisor == 0 }
+
+// If `multiplier` is the part of `needed` that `supplied` lacks, then any number that turns
+// `supplied` into a multiple of `needed` is a multiple of `multiplier`.
+pub proof fn multiplier_is_forced(supplied: Int, needed: Int, multiplier: Int, k: Int, j: Int) {
+  require supplied >= 1, needed >= 1, k >= 1, j >= 1
+  require multiplier * euclid(needed, supplied) == needed, k * supplied == j * needed
+  claim divides(multiplier, k)
+
+  spec common = euclid(needed, supplied)
+  spec t = scaled_gcd(needed, k, needed, supplied, k, j)
+  prove k * common == t * multiplier * common
+  prove k == t * multiplier
+  quotient_bound(k, multiplier, t)
+}
+
+// If `d` divides `k * a` and `k * b`, it divides `k` times their gcd. Given the first two
+// quotients, this returns the third.
+spec fn scaled_gcd(d: Int, k: Int, a: Int, b: Int, x: Int, y: Int) -> Int {
+  decreases max(b, 0)
+  claim if a >= 1 and b >= 0 and k * a == x * d and k * b == y * d {
+    k * euclid(a, b) == result * d and euclid(a, b) >= 1
+  }
+
+  if a < 0 or b <= 0 { x } else { scaled_gcd(d, k, b, a % b, y, x - a / b * y) }
+}
