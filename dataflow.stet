@@ -8,7 +8,7 @@ import ./feedback
 import ./flow_graph
 import ./ordering
 import ./rates
-import ./rules { balances, is_pass, is_peak, is_smallest }
+import ./rules { balances, is_consistent, is_disagreeing_loop, is_pass, is_peak, is_smallest }
 import ./starvation
 
 pub type Graph = flow_graph.Graph
@@ -65,6 +65,9 @@ pub fn schedule(graph: Graph, max_runs: Size) -> Schedule
       and every number, edge in graph.edges { is_peak(edge, result.order, result.buffers[number]) }
   }
 
+  claim (fails Inconsistent(_)) == not is_consistent(graph)
+  claim if fails Inconsistent(found) { is_disagreeing_loop(graph, found.steps) }
+
   counts = run_counts(graph)
   limit = min(max_runs, Size.max_items())
   runs = rates.within_limit(counts, limit) else {
@@ -86,6 +89,9 @@ pub fn run_counts(graph: Graph) -> List<Nat> fails Inconsistent {
   claim if succeeds {
     balances(graph, rates.values(result)) and is_smallest(graph, rates.values(result))
   }
+
+  claim succeeds == is_consistent(graph)
+  claim if fails Inconsistent(found) { is_disagreeing_loop(graph, found.steps) }
 
   rates.run_counts(graph)
 }

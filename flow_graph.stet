@@ -124,6 +124,34 @@ pub fn Graph.end_rate(self, step: Step) -> Rate {
   if step.is_forward { edge.consumes } else { edge.produces }
 }
 
+// Whether each step starts where the one before it ends, and the first where the last ends.
+pub fn Graph.is_closed(self, walk: [Step]) -> Bool {
+  claim result == is_loop(@edges, walk)
+
+  if walk.is_empty() or walk.any(step => step.edge >= @edges.size) { return false }
+  for at in 1..walk.size {
+    if @start(walk[at]) != @end(walk[at - 1]) { return false }
+  }
+
+  @start(walk[0]) == @end(walk[walk.size - 1])
+}
+
+pub spec fn is_loop(edges: [Edge], walk: [Step]) -> Bool {
+  walk.size > 0
+    and (every at in 1..walk.size { follows(edges, walk[at - 1], walk[at]) })
+    and follows(edges, walk[walk.size - 1], walk[0])
+    and every step in walk { step.edge < edges.size }
+}
+
+pub spec fn follows(edges: [Edge], before: Step, after: Step) -> Bool {
+  before.edge < edges.size
+    and leaves(
+      edges,
+      after,
+      if before.is_forward { edges[before.edge].to } else { edges[before.edge].from },
+    )
+}
+
 // Names the nodes along a walk, with arrows the way that items flow, as in "a -> b <- c".
 pub fn Graph.route(self, walk: [Step]) -> Text {
   first = walk.first() else return ""

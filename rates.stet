@@ -7,9 +7,11 @@ part proofs/rates
 
 import big { Nat }
 import ./factors { divide_exactly, divides, euclid, gcd, multiplier_is_forced, nat }
-import ./flow_graph { Graph, Step }
+import ./flow_graph { Graph, Step, is_loop }
 import ./forest { Forest }
-import ./rules { Counts, balances, is_smallest }
+import ./rules {
+  Counts, all_run, balances, is_consistent, is_disagreeing_loop, is_even, is_smallest,
+}
 
 // A loop whose rates disagree. It may follow some of its edges backward, as it does when two paths
 // leave one node and meet again.
@@ -35,6 +37,9 @@ pub fn run_counts(graph: Graph) -> List<Nat> fails Inconsistent {
     balances(graph, values(result)) and is_smallest(graph, values(result))
   }
 
+  claim if fails Inconsistent(found) { is_disagreeing_loop(graph, found.steps) }
+  claim succeeds == is_consistent(graph)
+
   forest = Forest(graph)
   runs = balance_branches(graph, forest.branches)
   for edge in 0..graph.edges.size {
@@ -42,6 +47,7 @@ pub fn run_counts(graph: Graph) -> List<Nat> fails Inconsistent {
     if not is_balanced(graph, runs, step) { fail loop_through(graph, forest, runs, step) }
   }
 
+  proof shows_consistency(graph, Counts { runs: values(runs) })
   runs
 }
 
@@ -124,6 +130,8 @@ fn smallest_for_subtrees(graph: Graph, branches: [Step]) -> List<Nat> {
 }
 
 fn is_balanced(graph: Graph, runs: [Nat], step: Step) -> Bool {
+  claim result == is_even(graph.edges[step.edge], values(runs))
+
   items_moved(graph, runs, step).compare(items_moved(graph, runs, step.reversed())) == 0
 }
 
@@ -134,8 +142,15 @@ fn items_moved(graph: Graph, runs: [Nat], step: Step) -> Nat {
 
 // Closes an edge that's out of balance into a loop, by way of branches, which are all in balance.
 fn loop_through(graph: Graph, forest: Forest, runs: [Nat], unbalanced: Step) -> Inconsistent {
+  proved require all_run(graph, values(runs)), unbalanced.edge < graph.edges.size
+  proved require not is_even(graph.edges[unbalanced.edge], values(runs))
+  claim is_disagreeing_loop(graph, result.steps)
+
   var steps = forest.path(graph, graph.end(unbalanced), graph.start(unbalanced))
+  if not steps.all(step => is_balanced(graph, runs, step)) { panic("every branch is in balance") }
   steps.push(unbalanced)
+  if not graph.is_closed(steps) { panic("the path joins the two ends of the edge") }
+  proof one_uneven_step(graph, steps, values(runs))
 
   produced = items_moved(graph, runs, unbalanced)
   consumed = items_moved(graph, runs, unbalanced.reversed())

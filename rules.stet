@@ -1,20 +1,40 @@
 // What the package's claims mean. None of this runs, and none of it calls the code that it judges.
 
-import ./flow_graph { Edge, Graph }
+import ./flow_graph { Edge, Graph, Step, is_loop }
 
 // ## Numbers of runs
 
 // Every node runs, and every edge gains as many items as it loses.
 pub spec fn balances(graph: Graph, runs: [Int]) -> Bool {
-  runs.size == graph.names.size
-    and (every count in runs { count >= 1 })
-    and (every edge in graph.edges {
-      runs[edge.from] * edge.produces == runs[edge.to] * edge.consumes
-    })
+  all_run(graph, runs) and every edge in graph.edges { is_even(edge, runs) }
+}
+
+pub spec fn all_run(graph: Graph, runs: [Int]) -> Bool {
+  runs.size == graph.names.size and every count in runs { count >= 1 }
+}
+
+pub spec fn is_even(edge: Edge, runs: [Int]) -> Bool {
+  0 <= edge.from < runs.size
+    and 0 <= edge.to < runs.size
+    and runs[edge.from] * edge.produces == runs[edge.to] * edge.consumes
 }
 
 // A number for each node, of any size.
 pub spec data Counts { runs: List<Int> }
+
+// The rates agree.
+pub spec fn is_consistent(graph: Graph) -> Bool {
+  any counts: Counts { balances(graph, counts.runs) }
+}
+
+// The steps form a loop, and no counts balance even its edges alone.
+pub spec fn is_disagreeing_loop(graph: Graph, steps: [Step]) -> Bool {
+  is_loop(graph.edges, steps) and every counts: Counts {
+    if all_run(graph, counts.runs) {
+      any step in steps { not is_even(graph.edges[step.edge], counts.runs) }
+    }
+  }
+}
 
 // No counts that balance the graph give any node fewer runs than these do.
 pub spec fn is_smallest(graph: Graph, runs: [Int]) -> Bool {

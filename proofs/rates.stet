@@ -1,4 +1,4 @@
-// Why the counts are the smallest.
+// Why the counts are the smallest, and why a loop that they leave out of balance can't be balanced.
 
 part of rates
 
@@ -67,4 +67,54 @@ proof fn factor_grows_once(
   multiplier_is_forced(parent * near_rate, child * far_rate, multiplier, k, j)
   prove near == k / multiplier * (parent * multiplier)
   quotient_bound(near, parent * multiplier, k / multiplier)
+}
+
+proof fn shows_consistency(graph: Graph, counts: Counts) {
+  require balances(graph, counts.runs)
+  claim is_consistent(graph)
+}
+
+// Counts that balance all but the last step of a loop are in proportion to any others that do, so
+// those fail at the last step too.
+proof fn one_uneven_step(graph: Graph, steps: [Step], runs: [Int]) {
+  require is_loop(graph.edges, steps), all_run(graph, runs)
+  require every at in 0..steps.size - 1 { is_even(graph.edges[steps[at].edge], runs) }
+  require not is_even(graph.edges[steps[steps.size - 1].edge], runs)
+  claim is_disagreeing_loop(graph, steps)
+
+  spec last = steps[steps.size - 1]
+  prove every rival: Counts {
+    if all_run(graph, rival.runs)
+        and every step in steps { is_even(graph.edges[step.edge], rival.runs) } {
+      is_even(graph.edges[last.edge], runs)
+    }
+  } by {
+    in_proportion(graph, steps, runs, rival.runs, steps.size - 1)
+    spec near = graph.start(last)
+    spec far = graph.end(last)
+    prove runs[near] * graph.start_rate(last) * rival.runs[far]
+      == runs[far] * graph.end_rate(last) * rival.runs[far]
+  }
+}
+
+proof fn in_proportion(graph: Graph, steps: [Step], a: [Int], b: [Int], at: Int) {
+  require is_loop(graph.edges, steps), all_run(graph, a), all_run(graph, b), 0 <= at < steps.size
+  require every before in 0..at {
+    is_even(graph.edges[steps[before].edge], a) and is_even(graph.edges[steps[before].edge], b)
+  }
+
+  decreases at
+  claim a[graph.start(steps[at])] * b[graph.start(steps[0])]
+    == b[graph.start(steps[at])] * a[graph.start(steps[0])]
+
+  if at > 0 {
+    in_proportion(graph, steps, a, b, at - 1)
+    spec step = steps[at - 1]
+    spec first = graph.start(steps[0])
+    spec far = graph.end(step)
+    prove far == graph.start(steps[at])
+    prove a[graph.start(step)] * graph.start_rate(step) == a[far] * graph.end_rate(step)
+    prove b[graph.start(step)] * graph.start_rate(step) == b[far] * graph.end_rate(step)
+    prove a[far] * b[first] * graph.end_rate(step) == b[far] * a[first] * graph.end_rate(step)
+  }
 }
