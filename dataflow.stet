@@ -8,7 +8,10 @@ import ./feedback
 import ./flow_graph
 import ./ordering
 import ./rates
-import ./rules { balances, is_consistent, is_disagreeing_loop, is_pass, is_peak, is_smallest }
+import ./rules {
+  Order, balances, can_repeat, is_starved_loop, is_consistent, is_disagreeing_loop, is_pass,
+  is_peak, is_smallest, level,
+}
 import ./starvation
 
 pub type Graph = flow_graph.Graph
@@ -67,6 +70,23 @@ pub fn schedule(graph: Graph, max_runs: Size) -> Schedule
 
   claim (fails Inconsistent(_)) == not is_consistent(graph)
   claim if fails Inconsistent(found) { is_disagreeing_loop(graph, found.steps) }
+  claim if fails Starved(found) {
+    is_starved_loop(graph, found.shortages) and not can_repeat(graph)
+  }
+
+  // Nothing else stops a schedule but its size.
+  claim if fails TooLong(refusal) {
+    refusal.needed.value() > min(max_runs, Size.max_items())
+      and refusal.needed.value() == rates.values(run_counts(graph)).sum()
+  }
+
+  claim if fails BufferTooLarge(refusal) {
+    refusal.edge < graph.edges.size and any order: Order {
+      is_pass(graph, order.nodes) and any done in 0..=order.nodes.size {
+        level(graph.edges[refusal.edge], order.nodes[..done]) > Int.max_value()
+      }
+    }
+  }
 
   counts = run_counts(graph)
   limit = min(max_runs, Size.max_items())

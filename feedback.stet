@@ -8,10 +8,15 @@ import graph as graphs
 import ./flow_graph { Graph }
 import ./ordering
 import ./rates
+import ./rules { can_repeat, is_starved_loop }
 import ./starvation { Shortage, Starved }
 
 // Tries as many groups as fit in `limit` runs altogether. The graph's rates have to agree.
 pub fn find_starved_loop(graph: Graph, limit: Size) -> Starved? {
+  claim if result is some(found) {
+    is_starved_loop(graph, found.shortages) and not can_repeat(graph)
+  }
+
   groups = feedback_groups(graph)
   var loops = Graph(), original_edges = List<Size>()
   for name in graph.names { loops.add_node(name) }
@@ -29,7 +34,7 @@ pub fn find_starved_loop(graph: Graph, limit: Size) -> Starved? {
     shortages =
       starved.shortages.map(found => Shortage { ..found, edge: original_edges[found.edge] })
 
-    return Starved { shortages, route: starved.route }
+    return starvation.confirm(graph, shortages)
   }
 
   none

@@ -8,6 +8,7 @@
 
 import ./flow_graph { Edge, Graph, Step }
 import ./queues { Queues }
+import ./rules { can_repeat, is_starved_loop }
 import ./starvation { Starved, starved_loop }
 
 type Search {
@@ -27,6 +28,9 @@ type Search {
 // Fires each node as often as `runs` says, which has to balance the graph.
 pub fn fire_one_pass(graph: Graph, runs: [Size]) -> Queues fails Starved {
   claim if succeeds { identical(result.graph, graph) and result.fired == runs }
+  claim if fails Starved(found) {
+    is_starved_loop(graph, found.shortages) and not can_repeat(graph)
+  }
 
   var search = Search {
     graph,

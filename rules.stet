@@ -1,6 +1,7 @@
 // What the package's claims mean. None of this runs, and none of it calls the code that it judges.
 
 import ./flow_graph { Edge, Graph, Step, is_loop }
+import ./starvation { Shortage }
 
 // ## Numbers of runs
 
@@ -71,4 +72,26 @@ pub spec fn is_pass(graph: Graph, order: [Size]) -> Bool {
   (every node in order { node < graph.names.size })
     and (every node in 0..graph.names.size { order.count_of(node) >= 1 })
     and (every edge in graph.edges { is_fed(edge, order) and level(edge, order) == edge.initial })
+}
+
+// Some nodes to fire, as many as you like.
+pub spec data Order { nodes: List<Size> }
+
+// The graph has a repeating schedule, of whatever length.
+pub spec fn can_repeat(graph: Graph) -> Bool {
+  any order: Order { is_pass(graph, order.nodes) }
+}
+
+// The edges form a feedback loop, and no order that feeds even its edges alone gives one of its
+// nodes more runs than are stated.
+pub spec fn is_starved_loop(graph: Graph, shortages: [Shortage]) -> Bool {
+  is_loop(graph.edges, shortages.map(shortage => Step { edge: shortage.edge, is_forward: true }))
+    and (every shortage in shortages { shortage.edge < graph.edges.size })
+    and every order: Order {
+      if every shortage in shortages { is_fed(graph.edges[shortage.edge], order.nodes) } {
+        every shortage in shortages {
+          order.nodes.count_of(graph.edges[shortage.edge].to) <= shortage.runs
+        }
+      }
+    }
 }

@@ -1,0 +1,99 @@
+// Why a loop that's stuck in one order of runs is stuck in every order.
+
+part of starvation
+
+// The edge at this position lacks the items for one more run, even after its supplier has had all
+// the runs that the shortages allow it.
+spec fn is_stuck(graph: Graph, shortages: [Shortage], at: Int) -> Bool {
+  if not 0 <= at < shortages.size { return false }
+  shortage = shortages[at]
+  supplier = shortages[if at == 0 { shortages.size - 1 } else { at - 1 }]
+  if shortage.edge >= graph.edges.size or supplier.edge >= graph.edges.size { return false }
+  edge = graph.edges[shortage.edge]
+  edge.from == graph.edges[supplier.edge].to
+    and edge.initial + edge.produces * supplier.runs < edge.consumes * (shortage.runs + 1)
+}
+
+spec fn all_stuck(graph: Graph, shortages: [Shortage]) -> Bool {
+  (every shortage in shortages { shortage.edge < graph.edges.size })
+    and every at in 0..shortages.size { is_stuck(graph, shortages, at) }
+}
+
+proof fn stuck_loop_starves(graph: Graph, shortages: [Shortage]) {
+  require is_loop(graph.edges, shortages.map(shortage => Step {
+    edge: shortage.edge,
+    is_forward: true,
+  }))
+
+  require all_stuck(graph, shortages)
+  claim is_starved_loop(graph, shortages) and not can_repeat(graph)
+
+  prove every order: Order {
+    if every shortage in shortages { is_fed(graph.edges[shortage.edge], order.nodes) } {
+      every shortage in shortages {
+        order.nodes.count_of(graph.edges[shortage.edge].to) <= shortage.runs
+      }
+    }
+  } by {
+    runs_are_capped(graph, shortages, order.nodes, order.nodes.size)
+  }
+
+  prove every order: Order { not is_pass(graph, order.nodes) } by {
+    never_repeats(graph, shortages, order.nodes)
+  }
+}
+
+// The first node to pass its cap would have had to fire without its input.
+proof fn runs_are_capped(graph: Graph, shortages: [Shortage], order: [Size], done: Int) {
+  require all_stuck(graph, shortages), 0 <= done <= order.size
+  require every shortage in shortages { is_fed(graph.edges[shortage.edge], order) }
+  decreases done
+  claim every shortage in shortages {
+    order[..done].count_of(graph.edges[shortage.edge].to) <= shortage.runs
+  }
+
+  if done > 0 {
+    runs_are_capped(graph, shortages, order, done - 1)
+    prove every at, shortage in shortages {
+      order[..done].count_of(graph.edges[shortage.edge].to) <= shortage.runs
+    } by {
+      spec edge = graph.edges[shortage.edge]
+      spec supplier = shortages[if at == 0 { shortages.size - 1 } else { at - 1 }]
+      prove is_stuck(graph, shortages, at)
+      prove order[..done - 1].count_of(edge.from) <= supplier.runs
+      prove if order[done - 1] == edge.to { level(edge, order[..done - 1]) >= edge.consumes }
+      count_of_last(order[..done], edge.to)
+    }
+  }
+}
+
+// A pass that's doubled is still a pass, so passes could be made to exceed any cap.
+proof fn never_repeats(graph: Graph, shortages: [Shortage], order: [Size]) {
+  require all_stuck(graph, shortages), shortages.size > 0
+  decreases max(shortages[0].runs + 1 - order.count_of(graph.edges[shortages[0].edge].to), 0)
+  claim not is_pass(graph, order)
+
+  if is_pass(graph, order) {
+    runs_are_capped(graph, shortages, order, order.size)
+    prove every edge in graph.edges {
+      is_fed(edge, order + order) and level(edge, order + order) == edge.initial
+    } by {
+      fed_twice(edge, order)
+    }
+
+    never_repeats(graph, shortages, order + order)
+  }
+}
+
+proof fn fed_twice(edge: Edge, order: [Size]) {
+  require is_fed(edge, order), level(edge, order) == edge.initial
+  claim is_fed(edge, order + order) and level(edge, order + order) == edge.initial
+
+  spec twice = order + order
+  prove every at in 0..order.size { level(edge, twice[..at]) == level(edge, order[..at]) }
+  prove every at in order.size..twice.size {
+    level(edge, twice[..at]) == level(edge, order[..at - order.size])
+  } by {
+    prove twice[..at] == order + order[..at - order.size]
+  }
+}
