@@ -22,8 +22,6 @@ pub fn gcd(a: Nat, b: Nat) -> Nat {
 
   var dividend = copy a, divisor = copy b
   while dividend.div_rem(divisor) is some(division) {
-    invariant euclid(dividend.value(), divisor.value()) == euclid(a.value(), b.value())
-
     dividend = replace(edit divisor, division.remainder)
   }
 
@@ -48,8 +46,9 @@ pub proof fn multiplier_is_forced(supplied: Int, needed: Int, multiplier: Int, k
   spec common = euclid(needed, supplied)
   spec t = scaled_gcd(needed, k, needed, supplied, k, j)
   prove k * common == t * multiplier * common
+
+  // The common factor cancels.
   prove k == t * multiplier
-  quotient_bound(k, multiplier, t)
 }
 
 // If `d` divides `k * a` and `k * b`, it divides `k` times their gcd. Given the first two

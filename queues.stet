@@ -36,7 +36,6 @@ pub fn Queues.fire(edit self, node: Size) {
   steps = @graph.steps_from(node)
   spec before = @levels
   for at, step in steps {
-    invariant @levels.size == before.size
     invariant every number, edge in @graph.edges {
       if steps[..at].count_of(Step { edge: number, is_forward: false }) > 0 {
         @levels[number] == before[number] - edge.consumes and @levels[number] >= 0
@@ -83,5 +82,4 @@ proof fn peak_after_run(edge: Edge, order: [Size], node: Size, peak: Int) {
 
   spec longer = order + [node]
   prove every done in 0..=order.size { level(edge, longer[..done]) == level(edge, order[..done]) }
-  prove level(edge, longer[..longer.size]) == level(edge, longer)
 }

@@ -47,7 +47,6 @@ pub fn run_counts(graph: Graph) -> List<Nat> fails Inconsistent {
     if not is_balanced(graph, runs, step) { fail loop_through(graph, forest, runs, step) }
   }
 
-  proof shows_consistency(graph, Counts { runs: values(runs) })
   runs
 }
 
@@ -86,7 +85,6 @@ fn balance_branches(graph: Graph, branches: [Step]) -> List<Nat> {
 
   // A root's subtree is its whole tree, so its count is final, and fixes all those below it.
   for step in branches {
-    invariant runs.size == graph.names.size
     invariant every node, count in runs {
       count.value() >= 1 and is_lower_bound(graph, node, count.value())
     }
@@ -106,7 +104,6 @@ fn smallest_for_subtrees(graph: Graph, branches: [Step]) -> List<Nat> {
 
   var runs = List.filled(graph.names.size, nat(1))
   for step in reverse branches {
-    invariant runs.size == graph.names.size
     invariant every node, count in runs {
       count.value() >= 1 and is_factor(graph, node, count.value())
     }

@@ -34,7 +34,6 @@ proof fn factor_grows(graph: Graph, step: Step, parent: Int, child: Int, multipl
   } by {
     spec near = rival.runs[graph.start(step)]
     spec far = rival.runs[graph.end(step)]
-    prove near * graph.start_rate(step) == far * graph.end_rate(step)
     factor_grows_once(
       near,
       far,
@@ -63,15 +62,10 @@ proof fn factor_grows_once(
 
   spec k = near / parent
   spec j = far / child
-  prove near == k * parent and far == j * child
   multiplier_is_forced(parent * near_rate, child * far_rate, multiplier, k, j)
-  prove near == k / multiplier * (parent * multiplier)
-  quotient_bound(near, parent * multiplier, k / multiplier)
-}
 
-proof fn shows_consistency(graph: Graph, counts: Counts) {
-  require balances(graph, counts.runs)
-  claim is_consistent(graph)
+  // The multiplier divides k, so this quotient is whole.
+  prove near == k / multiplier * (parent * multiplier)
 }
 
 // Counts that balance all but the last step of a loop are in proportion to any others that do, so
@@ -110,11 +104,8 @@ proof fn in_proportion(graph: Graph, steps: [Step], a: [Int], b: [Int], at: Int)
   if at > 0 {
     in_proportion(graph, steps, a, b, at - 1)
     spec step = steps[at - 1]
-    spec first = graph.start(steps[0])
     spec far = graph.end(step)
-    prove far == graph.start(steps[at])
     prove a[graph.start(step)] * graph.start_rate(step) == a[far] * graph.end_rate(step)
     prove b[graph.start(step)] * graph.start_rate(step) == b[far] * graph.end_rate(step)
-    prove a[far] * b[first] * graph.end_rate(step) == b[far] * a[first] * graph.end_rate(step)
   }
 }

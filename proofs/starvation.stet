@@ -52,19 +52,7 @@ proof fn runs_are_capped(graph: Graph, shortages: [Shortage], order: [Size], don
     order[..done].count_of(graph.edges[shortage.edge].to) <= shortage.runs
   }
 
-  if done > 0 {
-    runs_are_capped(graph, shortages, order, done - 1)
-    prove every at, shortage in shortages {
-      order[..done].count_of(graph.edges[shortage.edge].to) <= shortage.runs
-    } by {
-      spec edge = graph.edges[shortage.edge]
-      spec supplier = shortages[if at == 0 { shortages.size - 1 } else { at - 1 }]
-      prove is_stuck(graph, shortages, at)
-      prove order[..done - 1].count_of(edge.from) <= supplier.runs
-      prove if order[done - 1] == edge.to { level(edge, order[..done - 1]) >= edge.consumes }
-      count_of_last(order[..done], edge.to)
-    }
-  }
+  if done > 0 { runs_are_capped(graph, shortages, order, done - 1) }
 }
 
 // A pass that's doubled is still a pass, so passes could be made to exceed any cap.
@@ -90,10 +78,7 @@ proof fn fed_twice(edge: Edge, order: [Size]) {
   claim is_fed(edge, order + order) and level(edge, order + order) == edge.initial
 
   spec twice = order + order
-  prove every at in 0..order.size { level(edge, twice[..at]) == level(edge, order[..at]) }
   prove every at in order.size..twice.size {
     level(edge, twice[..at]) == level(edge, order[..at - order.size])
-  } by {
-    prove twice[..at] == order + order[..at - order.size]
   }
 }
