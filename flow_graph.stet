@@ -94,7 +94,7 @@ pub fn Graph.connect(
   edge
 }
 
-pub fn Graph.steps_from(self, node: Size) -> [Step] {
+internal fn Graph.steps_from(self, node: Size) -> [Step] {
   claim are_exits(@edges, node, result)
 
   @exits[node]
@@ -113,19 +113,19 @@ pub fn Graph.end(self, step: Step) -> Size {
 }
 
 // How many items a run of the step's start moves on the step's edge.
-pub fn Graph.start_rate(self, step: Step) -> Rate {
+internal fn Graph.start_rate(self, step: Step) -> Rate {
   edge = @edges[step.edge]
   if step.is_forward { edge.produces } else { edge.consumes }
 }
 
 // How many items a run of the step's end moves on the step's edge.
-pub fn Graph.end_rate(self, step: Step) -> Rate {
+internal fn Graph.end_rate(self, step: Step) -> Rate {
   edge = @edges[step.edge]
   if step.is_forward { edge.consumes } else { edge.produces }
 }
 
 // Whether each step starts where the one before it ends, and the first where the last ends.
-pub fn Graph.is_closed(self, walk: [Step]) -> Bool {
+internal fn Graph.is_closed(self, walk: [Step]) -> Bool {
   claim result == is_loop(@edges, walk)
 
   if walk.is_empty() or walk.any(step => step.edge >= @edges.size) { return false }
@@ -164,4 +164,4 @@ pub fn Graph.route(self, walk: [Step]) -> Text {
   route
 }
 
-pub fn Step.reversed(self) -> Step { Step { edge: @edge, is_forward: not @is_forward } }
+internal fn Step.reversed(self) -> Step { Step { edge: @edge, is_forward: not @is_forward } }
