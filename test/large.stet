@@ -1,6 +1,7 @@
 // Schedules large graphs of the shapes that strain each part of the package, and prints the times.
 
 import dataflow { Graph }
+import random
 
 const million = 1_000_000
 
@@ -53,6 +54,19 @@ fn growing_chain(node_count: Int) -> Graph {
   graph
 }
 
+// Stages run from 1 to 64 times each, and every stage also takes input from some earlier one.
+fn tangle(node_count: Int) -> Graph {
+  var graph = unconnected(node_count), rng = random.new(1)
+  counts = List.filled_by(node_count, _ => 1 + rng.below(64))
+  for node in 1..node_count {
+    for source in [node - 1, rng.below(node)] {
+      graph.connect(source, node, counts[node], counts[source])
+    }
+  }
+
+  graph
+}
+
 fn answer_for(graph: Graph) -> Text {
   found = dataflow.schedule(graph, 100 * million) catch problem {
     return match problem {
@@ -82,4 +96,7 @@ fn main() {
   time("coprime pair", coprime_pair(), "20000000 runs, 19999999 items")
   time("bypassed batch", bypassed_batch(10_000, million), "2010000 runs, 3009999 items")
   time("growing chain", growing_chain(10_000), "a length of 15850 bits")
+
+  // This total is what the search finds, and may not be the least.
+  time("tangle", tangle(10_000), "323547 runs, 11060265 items")
 }

@@ -225,3 +225,28 @@ test "with loops, the buffers' total is nearly always the least possible" {
 
   expect best * 100 >= tried * 95
 }
+
+test "counting items in far smaller units only multiplies the buffers" {
+  var rng = random.new(4)
+  for round in 0..300 {
+    graph = balanced_graph(edit rng, 2 + round % 6, round % 4, 8)
+    var scaled = unconnected(graph.names.size)
+    for edge in graph.edges {
+      scaled.connect(
+        edge.from,
+        edge.to,
+        edge.produces << 52,
+        edge.consumes << 52,
+        edge.initial << 52,
+      )
+    }
+
+    found = dataflow.schedule(graph, 1_000) catch Starved(starved) {
+      expect dataflow.schedule(scaled, 1_000) fails Starved { route: starved.route, .. }
+      continue
+    }
+
+    expect dataflow.schedule(scaled, 1_000)
+      == Schedule { ..found, buffers: found.buffers.map(size => size << 52) }
+  }
+}
