@@ -12,3 +12,10 @@
 4. Every node runs at least once, and no smaller numbers of runs would balance the queues.
 5. I'm only told that my rates disagree if they do, and I'm shown a loop on which they do.
 6. I'm only told that a loop starves if my rates agree and no order of runs could keep that loop going.
+
+## Other rules
+- Parts of a graph that aren't connected are balanced separately, and run one after another. A node with no edges runs once, and an empty graph has an empty schedule.
+- Two nodes may share several edges, and a node may feed itself. Names needn't be unique.
+- A graph with several faults gets one failure, which shows one loop. Rates that disagree come first, then starvation, then size.
+- When a pass is too long, the feedback loops are still tried for starvation by themselves, shortest first, for up to `max_runs` runs in all. So `TooLong` doesn't promise that nothing starves.
+- The same graph, built in the same order, always gets the same answer.

@@ -1,3 +1,70 @@
 # dataflow
 
-Finds how often each node in a fixed-rate dataflow graph must fire, a repeating schedule that works, and the buffer each edge needs.
+Finds how often each node in a fixed-rate dataflow graph must fire, a repeating schedule that works, and the buffer each edge needs. If there's no schedule, it shows a loop whose rates disagree, or one that starves for lack of initial items.
+
+Add it to your project with `stet add PATH/TO/THIS/FOLDER local/dataflow`.
+
+```stet
+import local/dataflow
+
+fn main() {
+  var graph = dataflow.Graph()
+  reader = graph.add_node("reader")
+  packer = graph.add_node("packer")
+  queue = graph.connect(reader, packer, produces: 3, consumes: 2, initial: 0)
+
+  plan = dataflow.schedule(graph, max_runs: 1_000_000)
+  Console.print("{plan.runs}")            // [2, 3]
+  Console.print("{plan.order}")           // [0, 1, 0, 1, 1]
+  Console.print("{plan.buffers[queue]}")  // 4
+}
+```
+
+demo/main.stet plans a pipeline with feedback, and handles the failures. To start from it, change its import to `local/dataflow`.
+
+## Calls
+| Call | What it does |
+|-|-|
+| `graph.add_node(name)` | Adds a node and returns its number, counting from 0. |
+| `graph.connect(from, to, produces, consumes, initial = 0)` | Adds an edge and returns its number. It fails with `InvalidEdge` for a missing node, a rate below 1 or a negative count. |
+| `schedule(graph, max_runs)` | Returns each node's `runs`, the `order` to fire them in, and each edge's size in `buffers`. |
+| `run_counts(graph)` | Returns just the runs, as big integers, however long a pass would be. It can only fail with `Inconsistent`. |
+
+Nodes run one at a time, and a run takes all its input before it adds its output. A few edges can call for trillions of runs, so `max_runs` says how long an order you're willing to hold, at 8 bytes a run.
+
+`schedule` fails in one of four ways, and each prints as a sentence.
+
+| Failure | What it means | What it holds |
+|-|-|-|
+| `Inconsistent` | The rates disagree, so some queue would grow or run dry however many items you added. | The loop's `steps` and `route`, and the fraction that its rates multiply to. The loop may follow edges backward, as when two paths meet again. |
+| `Starved` | The rates agree, but a feedback loop has too few initial items. | The loop's `route`, and `shortages`, which say where each of its edges gets stuck. |
+| `TooLong` | The rates agree, but a pass has more than `max_runs` runs (or 2^48, the most that a list holds). | How many runs are `needed`. |
+| `BufferTooLarge` | A queue in the schedule would hold more items than an Int can count. | The `edge`. |
+
+## Buffer sizes and speed
+If the edges form no loop in either direction, every buffer is the smallest that any schedule allows. Otherwise the least total is NP-hard to find, and the package only aims for it. On 500 small random graphs, at least 95% get the least total, and none is more than 25% over.
+
+A chain, ring or join of a million nodes, or a pass of 20 million runs, takes under half a second (test/large.stet). Two shapes take time that grows with the square of their size:
+- **Many long bypasses,** since a buffer grows by a walk around its loop. With a bypass into every node, 10,000 nodes take half a second, and 100,000 take a minute and a half.
+- **Rates that compound along a chain,** since the counts get long, whatever `max_runs` is. With unrelated 60-bit rates, 10,000 nodes take 2 seconds and 700 MB.
+
+## How it's checked
+rules.stet defines the terms that the claims use.
+
+**Proved,** for every call that returns an answer or a failure:
+- Every node runs at least once, the runs balance every edge, and no other balancing numbers give any node fewer.
+- Each buffer size is exactly the most that its queue holds during the pass.
+- The failure is `Inconsistent` exactly when no numbers of runs balance the graph. So `Starved` is never reported for rates that disagree, however large the numbers get.
+- `TooLong` gives the pass's true length, and is only reported if that's over the limit. `BufferTooLarge` is only reported if a working schedule overflows that edge.
+
+**Checked on every call,** by code that's proved to let no wrong answer through. A bug in the search would be a panic.
+- No node fires without enough input.
+- The order fires each node as often as `runs` says, so one pass returns every edge to exactly its starting count.
+- An `Inconsistent` loop is a loop of the graph, and its edges alone can't be balanced.
+- A `Starved` loop is a feedback loop of the graph, no order gives its nodes more runs than it states, and the graph has no repeating schedule.
+
+**Only tested,** mostly against a plain model in tests/:
+- That every call ends, and without a panic.
+- How small the buffers are.
+- That a short starved loop is found even when the whole pass is too long.
+- The fraction in `Inconsistent`, the `waiting` counts in `Starved`, the routes and the messages.

@@ -9,8 +9,8 @@ import ./flow_graph
 import ./ordering
 import ./rates
 import ./rules {
-  Order, balances, can_repeat, is_starved_loop, is_consistent, is_disagreeing_loop, is_pass,
-  is_peak, is_smallest, level,
+  Order, balances, can_repeat, is_consistent, is_disagreeing_loop, is_pass, is_peak, is_smallest,
+  is_starved_loop, level,
 }
 import ./starvation
 
