@@ -3,14 +3,16 @@
 
 pub module
 
+part proofs/dataflow
+
 import big { Nat }
 import ./feedback
 import ./flow_graph
 import ./ordering
 import ./rates
 import ./rules {
-  Order, balances, can_repeat, is_consistent, is_disagreeing_loop, is_pass, is_peak, is_smallest,
-  is_starved_loop, level,
+  Counts, Order, balances, can_repeat, can_repeat_within, is_consistent, is_disagreeing_loop,
+  is_pass, is_peak, is_smallest, is_starved_loop, level,
 }
 import ./starvation
 
@@ -56,7 +58,10 @@ BufferTooLarge is Shown {
 // call for trillions of runs, so `max_runs` says how long a schedule the caller is willing to hold.
 pub fn schedule(graph: Graph, max_runs: Size) -> Schedule
     fails Inconsistent | Starved | TooLong | BufferTooLarge {
-  claim if succeeds { is_pass(graph, result.order) }
+  claim if succeeds {
+    is_pass(graph, result.order) and result.order.size <= max_runs
+  }
+
   claim if succeeds {
     balances(graph, result.runs)
       and is_smallest(graph, result.runs)
@@ -74,7 +79,11 @@ pub fn schedule(graph: Graph, max_runs: Size) -> Schedule
     is_starved_loop(graph, found.shortages) and not can_repeat(graph)
   }
 
-  // Nothing else stops a schedule but its size.
+  // If any schedule fits the limit, only a buffer's size can keep the caller from getting one.
+  claim if can_repeat_within(graph, min(max_runs, Size.max_items())) {
+    succeeds or fails BufferTooLarge(_)
+  }
+
   claim if fails TooLong(refusal) {
     refusal.needed.value() > min(max_runs, Size.max_items())
       and refusal.needed.value() == rates.values(run_counts(graph)).sum()
@@ -88,7 +97,9 @@ pub fn schedule(graph: Graph, max_runs: Size) -> Schedule
     }
   }
 
+  proof passes_balance(graph)
   counts = run_counts(graph)
+  proof no_pass_is_shorter(graph, rates.values(counts))
   limit = min(max_runs, Size.max_items())
   runs = rates.within_limit(counts, limit) else {
     if feedback.find_starved_loop(graph, limit) is some(starved) { fail starved }

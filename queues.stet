@@ -18,7 +18,7 @@ pub type Queues {
 }
   claim @fired.size == @graph.names.size
   claim @levels.size == @graph.edges.size and @peaks.size == @graph.edges.size
-  claim every node in @order { node < @fired.size }
+  claim @order.size == @fired.sum() and every node in @order { node < @fired.size }
   claim every node, count in @fired { count == @order.count_of(node) }
   claim every number, edge in @graph.edges { @levels[number] == level(edge, @order) }
   claim every number, edge in @graph.edges { is_peak(edge, @order, @peaks[number]) }

@@ -82,6 +82,11 @@ pub spec fn can_repeat(graph: Graph) -> Bool {
   any order: Order { is_pass(graph, order.nodes) }
 }
 
+// The graph has a repeating schedule of at most this many runs.
+pub spec fn can_repeat_within(graph: Graph, limit: Int) -> Bool {
+  any order: Order { is_pass(graph, order.nodes) and order.nodes.size <= limit }
+}
+
 // The edges form a feedback loop, and no order that feeds even its edges alone gives one of its
 // nodes more runs than are stated.
 pub spec fn is_starved_loop(graph: Graph, shortages: [Shortage]) -> Bool {

@@ -1,0 +1,40 @@
+// Why no schedule is shorter than the one with the smallest counts.
+
+part of dataflow
+
+proof fn no_pass_is_shorter(graph: Graph, runs: [Int]) {
+  require is_smallest(graph, runs)
+  claim every order: Order {
+    if is_pass(graph, order.nodes) { runs.sum() <= order.nodes.size }
+  }
+
+  prove every order: Order {
+    if is_pass(graph, order.nodes) { runs.sum() <= order.nodes.size }
+  } by {
+    spec rival = Counts { runs: tally(graph.names.size, order.nodes) }
+    prove balances(graph, rival.runs)
+    prove runs.size == rival.runs.size and every node, count in runs { count <= rival.runs[node] }
+    prove runs.sum() <= rival.runs.sum()
+  }
+}
+
+proof fn passes_balance(graph: Graph) {
+  claim if can_repeat(graph) { is_consistent(graph) }
+
+  prove every order: Order {
+    if is_pass(graph, order.nodes) { is_consistent(graph) }
+  } by {
+    spec counts = Counts { runs: tally(graph.names.size, order.nodes) }
+    prove balances(graph, counts.runs)
+  }
+}
+
+// How many times the order fires each node.
+spec fn tally(node_count: Size, order: [Size]) -> [Int] {
+  claim result.size == node_count and every node, count in result { count == order.count_of(node) }
+  claim if every node in order { node < node_count } { result.sum() == order.size }
+
+  last = order.last() else return range_list(0, node_count).map(_ => 0)
+  before = tally(node_count, order[..order.size - 1])
+  if last < node_count { before.with_item_at(last, before[last] + 1) } else { before }
+}
