@@ -8,6 +8,7 @@ part proofs/dataflow
 import big { Nat }
 import ./feedback
 import ./flow_graph
+import ./forest { Forest }
 import ./ordering
 import ./rates
 import ./rules {
@@ -85,8 +86,11 @@ pub fn schedule(graph: Graph, max_runs: Size) -> Schedule
   }
 
   claim if fails TooLong(refusal) {
-    refusal.needed.value() > min(max_runs, Size.max_items())
-      and refusal.needed.value() == rates.values(run_counts(graph)).sum()
+    refusal.needed.value() > min(max_runs, Size.max_items()) and any least: Counts {
+      balances(graph, least.runs)
+        and is_smallest(graph, least.runs)
+        and refusal.needed.value() == least.runs.sum()
+    }
   }
 
   claim if fails BufferTooLarge(refusal) {
@@ -98,7 +102,8 @@ pub fn schedule(graph: Graph, max_runs: Size) -> Schedule
   }
 
   proof passes_balance(graph)
-  counts = run_counts(graph)
+  forest = Forest(graph)
+  counts = rates.run_counts(graph, forest)
   proof no_pass_is_shorter(graph, rates.values(counts))
   limit = min(max_runs, Size.max_items())
   runs = rates.within_limit(counts, limit) else {
@@ -106,7 +111,7 @@ pub fn schedule(graph: Graph, max_runs: Size) -> Schedule
     fail TooLong { needed: rates.total(counts), limit }
   }
 
-  queues = ordering.fire_one_pass(graph, runs)
+  queues = ordering.fire_one_pass(graph, forest, runs)
 
   var buffers = List<Int>()
   for edge, peak in queues.peaks { buffers.push(Int.of(peak) else fail BufferTooLarge { edge }) }
@@ -124,5 +129,5 @@ pub fn run_counts(graph: Graph) -> List<Nat> fails Inconsistent {
   claim succeeds == is_consistent(graph)
   claim if fails Inconsistent(found) { is_disagreeing_loop(graph, found.steps) }
 
-  rates.run_counts(graph)
+  rates.run_counts(graph, Forest(graph))
 }

@@ -15,6 +15,11 @@ test "a node with no edges runs once, and an empty graph has an empty schedule" 
   expect schedule(Graph(), 0) == Schedule { runs: [], order: [], buffers: [] }
 }
 
+test "parts that aren't connected run one after another" {
+  expect schedule(graph_of(4, [(0, 2, 1, 1, 0), (1, 3, 1, 1, 0)]), 4).order == [0, 2, 1, 3]
+  expect schedule(graph_of(3, [(0, 2, 2, 1, 0)]), 4).order == [0, 2, 2, 1]
+}
+
 test "the converter from CD to DAT gets its known smallest buffers" {
   rows = [(0, 1, 1, 1, 0), (1, 2, 2, 3, 0), (2, 3, 2, 7, 0), (3, 4, 8, 7, 0), (4, 5, 5, 1, 0)]
   expect schedule(graph_of(6, rows), 612).buffers == [1, 4, 8, 14, 5]

@@ -6,6 +6,7 @@
 import big { Nat }
 import graph as graphs
 import ./flow_graph { Graph }
+import ./forest { Forest }
 import ./ordering
 import ./rates
 import ./rules { can_repeat, is_starved_loop }
@@ -29,8 +30,9 @@ pub fn find_starved_loop(graph: Graph, limit: Size) -> Starved? {
     }
   }
 
-  counts = rates.run_counts(loops) catch _ { panic("the rates agreed in the whole graph") }
-  _ = ordering.fire_one_pass(loops, affordable_runs(groups, counts, limit)) catch starved {
+  forest = Forest(loops)
+  counts = rates.run_counts(loops, forest) catch _ { panic("the rates agreed in the whole graph") }
+  _ = ordering.fire_one_pass(loops, forest, affordable_runs(groups, counts, limit)) catch starved {
     shortages =
       starved.shortages.map(found => Shortage { ..found, edge: original_edges[found.edge] })
 

@@ -5,6 +5,8 @@ import ./flow_graph { Graph, Step }
 pub type Forest {
   // The steps from a parent to a child. A node is arrived at before any step leaves it.
   pub readonly branches: List<Step>,
+  // For each node, the lowest node of its tree. Each tree spans one connected part of the graph.
+  pub readonly roots: List<Size>,
   // For each node, the branch that arrives at it. A root has none.
   arrivals: List<Step?>,
 }
@@ -12,12 +14,14 @@ pub type Forest {
 // The search is breadth first, which keeps the loops that are shown to the user short.
 pub fn Forest.new(graph: Graph) -> Forest {
   var branches = List<Step>(), arrivals = List<Step?>.filled(graph.names.size, none)
+  var roots = List<Size>.filled(graph.names.size, 0)
   var is_reached = List.filled(graph.names.size, false), queue = Deque<Size>()
   for root in 0..graph.names.size {
     if is_reached[root] { continue }
     is_reached[root] = true
     queue.push_back(root)
     while queue.pop_front() is some(parent) {
+      roots[parent] = root
       for step in graph.steps_from(parent) {
         child = graph.end(step)
         if is_reached[child] { continue }
@@ -29,7 +33,14 @@ pub fn Forest.new(graph: Graph) -> Forest {
     }
   }
 
-  Forest { branches, arrivals }
+  Forest { branches, roots, arrivals }
+}
+
+// Returns all the nodes, with those of each part together.
+pub fn Forest.nodes_by_part(self) -> List<Size> {
+  var nodes = List<Size>.filled_by(@roots.size, node => node)
+  nodes.sort_by_int(node => @roots[node])
+  nodes
 }
 
 // Returns the walk along branches between two nodes of the same tree.

@@ -13,3 +13,9 @@ test "a path turns at the nearest node that's above both of its ends" {
   expect graph.route(forest.path(graph, 3, 0)) == "d -> b <- a"
   expect forest.path(graph, 4, 4).is_empty()
 }
+
+test "each part's nodes are listed together, in the order that they were added" {
+  forest = Forest(graph_of(6, [(0, 5, 1, 1, 0), (5, 2, 1, 1, 0), (4, 1, 1, 1, 0)]))
+  expect forest.roots == [0, 1, 0, 3, 1, 0]
+  expect forest.nodes_by_part() == [0, 2, 5, 1, 4, 3]
+}

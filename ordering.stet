@@ -7,6 +7,7 @@
 // is a loop that starves.
 
 import ./flow_graph { Edge, Graph, Step }
+import ./forest { Forest }
 import ./queues { Queues }
 import ./rules { can_repeat, is_starved_loop }
 import ./starvation { Starved, starved_loop }
@@ -26,7 +27,8 @@ type Search {
 }
 
 // Fires each node as often as `runs` says, which has to balance the graph.
-pub fn fire_one_pass(graph: Graph, runs: [Size]) -> Queues fails Starved {
+pub fn fire_one_pass(graph: Graph, forest: Forest, runs: [Size]) -> Queues fails Starved {
+  from graph, runs
   claim if succeeds { identical(result.graph, graph) and result.fired == runs }
   claim if fails Starved(found) {
     is_starved_loop(graph, found.shortages) and not can_repeat(graph)
@@ -43,9 +45,10 @@ pub fn fire_one_pass(graph: Graph, runs: [Size]) -> Queues fails Starved {
   }
 
   // No node is fired too often on another's behalf. Once it has had all its runs, it has supplied
-  // all the items and room that its neighbors need.
-  for node, count in runs {
-    while search.queues.fired[node] < count { search.demand(node) }
+  // all the items and room that its neighbors need. A demand stays inside its node's part, so
+  // the parts run one after another.
+  for node in forest.nodes_by_part() {
+    while search.queues.fired[node] < runs[node] { search.demand(node) }
   }
 
   if search.queues.fired != runs { panic("each node has fired as often as it should") }

@@ -32,7 +32,7 @@ Inconsistent is Shown {
 }
 
 // Returns, for each node, the smallest positive number of runs that leaves every queue as it was.
-pub fn run_counts(graph: Graph) -> List<Nat> fails Inconsistent {
+pub fn run_counts(graph: Graph, forest: Forest) -> List<Nat> fails Inconsistent {
   claim if succeeds {
     balances(graph, values(result)) and is_smallest(graph, values(result))
   }
@@ -40,7 +40,6 @@ pub fn run_counts(graph: Graph) -> List<Nat> fails Inconsistent {
   claim if fails Inconsistent(found) { is_disagreeing_loop(graph, found.steps) }
   claim succeeds == is_consistent(graph)
 
-  forest = Forest(graph)
   runs = balance_branches(graph, forest.branches)
   for edge in 0..graph.edges.size {
     step = Step { edge, is_forward: true }

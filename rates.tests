@@ -1,9 +1,11 @@
 import ./samples { graph_of }
 
-fn counts(graph: Graph) -> Text { run_counts(graph).map(count => "{count}").join(" ") }
+fn solve(graph: Graph) -> List<Nat> { run_counts(graph, Forest(graph)) }
+
+fn counts(graph: Graph) -> Text { solve(graph).map(count => "{count}").join(" ") }
 
 fn complaint(graph: Graph) -> Text {
-  _ = run_counts(graph) catch e { return "{e}" }
+  _ = solve(graph) catch e { return "{e}" }
   "none"
 }
 
@@ -52,7 +54,7 @@ fn mountain(produces: Int, consumes: Int) -> Graph {
 
 test "counts past 64 bits are exact, and so is the smallest disagreement among them" {
   most = Int.max_value()
-  expect "{run_counts(mountain(most, most))[128]}" == "340282366920938463463374607431768211456"
+  expect "{solve(mountain(most, most))[128]}" == "340282366920938463463374607431768211456"
   expect complaint(mountain(most, most - 1)).contains("multiply to {most}/{most - 1},")
 }
 

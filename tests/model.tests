@@ -64,6 +64,18 @@ fn least_total(edges: [Edge], runs: [Int]) -> Int {
 
 fn higher(a: [Int], b: [Int]) -> List<Int> { List.filled_by(a.size, at => max(a[at], b[at])) }
 
+// Labels each node with the lowest node that it's connected to.
+fn plain_parts(node_count: Int, edges: [Edge]) -> List<Int> {
+  var parts = List.filled_by(node_count, node => node)
+  while edges.first_where(edge => parts[edge.from] != parts[edge.to]) is some(edge) {
+    lowest = min(parts[edge.from], parts[edge.to])
+    parts[edge.from] = lowest
+    parts[edge.to] = lowest
+  }
+
+  parts
+}
+
 type Verdict = scheduled | inconsistent | starved
 
 fn plain_verdict(graph: Graph) -> Verdict {
@@ -103,6 +115,9 @@ fn expect_pass(graph: Graph, found: Schedule) {
   expect found.buffers == peaks
   expect found.runs.map(count => Int(count)) == fired
   expect plain_runs(graph.names.size, graph.edges) == fired
+
+  parts = plain_parts(graph.names.size, graph.edges)
+  expect found.order.map(node => parts[node]).is_sorted()
 }
 
 fn expect_disagreement(graph: Graph, conflict: Inconsistent) {
@@ -198,6 +213,26 @@ test "tangled graphs whose rates agree get the model's answer" {
 
   expect verdicts.count(verdict => verdict == :scheduled) > 400
   expect verdicts.count(verdict => verdict == :starved) > 400
+}
+
+test "graphs of several parts, with their nodes mixed together, get the model's answer" {
+  var rng = random.new(5), scheduled = 0
+  for round in 0..300 {
+    var graph = unconnected(12), places = List.filled_by(12, node => node)
+    rng.shuffle(edit places)
+    for first in [0, 4, 8] {
+      for edge in balanced_graph(edit rng, 1 + rng.below(4), round % 2, 6).edges {
+        (from, to) = (places[first + edge.from], places[first + edge.to])
+        graph.connect(from, to, edge.produces, edge.consumes, edge.initial)
+      }
+    }
+
+    verdict = examine(graph)
+    expect verdict == plain_verdict(graph)
+    if verdict == :scheduled { scheduled += 1 }
+  }
+
+  expect scheduled > 150
 }
 
 test "with no loop in either direction, each buffer is the least that its edge could have" {
