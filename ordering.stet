@@ -6,6 +6,7 @@
 // chain closes on itself, it either passes through a full edge, which is then given more room, or
 // is a loop that starves.
 
+import ./chain { Chain }
 import ./flow_graph { Edge, Graph, Step }
 import ./forest { Forest }
 import ./queues { Queues }
@@ -17,10 +18,8 @@ type Search {
   runs: [Size],
   queues: Queues,
   capacities: List<i128>,
-  // The chain of waiting nodes. A node waits forward for room, and backward for items.
-  waits: List<Step>,
-  // For each node that's waiting, where its step is in `waits`.
-  positions: List<Size?>,
+  // A node waits forward for room, and backward for items.
+  chain: Chain,
   // For each node, how many of its steps are known not to hold it up. Only its own firing can undo
   // that, so a node with many edges looks past each just once per run.
   cleared: List<Size>,
@@ -39,8 +38,7 @@ pub fn fire_one_pass(graph: Graph, forest: Forest, runs: [Size]) -> Queues fails
     runs,
     queues: Queues(graph),
     capacities: graph.edges.map(least_capacity),
-    waits: [],
-    positions: List.filled(graph.names.size, none),
+    chain: Chain(graph),
     cleared: List.filled(graph.names.size, 0),
   }
 
@@ -68,15 +66,13 @@ fn Search.demand(edit self, goal: Size) fails Starved {
   var node = goal
   loop {
     if @next_wait(node) is some(step) {
-      @positions[node] = @waits.size
-      @waits.push(step)
-      node = @graph.end(step)
-      if @positions[node] is some(first) { node = @break_deadlock(first) }
+      node = @chain.wait(step)
+      if @chain.positions[node] is some(first) { node = @break_deadlock(first) }
     } else {
       @queues.fire(node)
       @cleared[node] = 0
-      if @waits.is_empty() { return }
-      node = @resume_from(@waits.size - 1)
+      if @chain.waits.is_empty() { return }
+      node = @chain.resume_from(@chain.waits.size - 1)
     }
   }
 }
@@ -101,28 +97,20 @@ fn Search.shortfall(self, step: Step) -> i128 {
   if edge.from == edge.to { 0 } else { level + edge.produces - @capacities[step.edge] }
 }
 
-// Drops the waits from a position on, and returns the node that was waiting there.
-fn Search.resume_from(edit self, position: Size) -> Size {
-  node = @graph.start(@waits[position])
-  for step in @waits[position..] { @positions[@graph.start(step)] = none }
-  @waits.truncate(position)
-  node
-}
-
 // The waits from `first` on form a loop. This enlarges one of its full edges, and returns the node
 // that was waiting for that room.
 fn Search.break_deadlock(edit self, first: Size) -> Size fails Starved {
-  chosen = @quietest_full_edge(first) else fail starved_loop(@graph, @queues, @waits[first..])
-  @capacities[@waits[chosen].edge] += @room_to_break(first, chosen)
-  @resume_from(chosen)
+  chosen = @quietest_full_edge(first) else fail starved_loop(@graph, @queues, @chain.waits[first..])
+  @capacities[@chain.waits[chosen].edge] += @room_to_break(first, chosen)
+  @chain.resume_from(chosen)
 }
 
 // Returns the position of the loop's full edge that carries the fewest items in a pass. Room for
 // one more item there lets its producer get furthest ahead.
 fn Search.quietest_full_edge(self, first: Size) -> Size? {
   var quietest: Size? = none, least = i128.max_value()
-  for position in first..@waits.size {
-    step = @waits[position]
+  for position in first..@chain.waits.size {
+    step = @chain.waits[position]
     traffic = i128(@runs[@graph.start(step)]) * @graph.start_rate(step)
     if step.is_forward and traffic < least {
       quietest = position
@@ -138,12 +126,12 @@ fn Search.quietest_full_edge(self, first: Size) -> Size? {
 // all out at once saves going around the loop again for each.
 fn Search.room_to_break(self, first: Size, chosen: Size) -> i128 {
   var runs = i128(1)
-  for step in @waits[chosen + 1..] + @waits[first..chosen] {
+  for step in @chain.waits[chosen + 1..] + @chain.waits[first..chosen] {
     rate = @graph.end_rate(step)
     runs = (@shortfall_for(step, runs) + rate - 1) / rate
   }
 
-  @shortfall_for(@waits[chosen], runs)
+  @shortfall_for(@chain.waits[chosen], runs)
 }
 
 fn Search.shortfall_for(self, step: Step, runs: i128) -> i128 {
