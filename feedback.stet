@@ -4,9 +4,9 @@
 // sooner than the whole graph does. Each strongly connected component of them is called a group.
 
 import big { Nat }
-import graph as graphs
 import ./flow_graph { Graph }
 import ./forest { Forest }
+import ./groups { group_numbers }
 import ./ordering
 import ./rates
 import ./rules { can_repeat, is_starved_loop }
@@ -18,12 +18,12 @@ pub fn find_starved_loop(graph: Graph, limit: Size) -> Starved? {
     is_starved_loop(graph, found.shortages) and not can_repeat(graph)
   }
 
-  groups = feedback_groups(graph)
+  groups = group_numbers(graph)
   var loops = Graph(), original_edges = List<Size>()
   for name in graph.names { loops.add_node(name) }
 
   for number, edge in graph.edges {
-    if groups[edge.from] is none or groups[edge.from] != groups[edge.to] { continue }
+    if groups[edge.from] != groups[edge.to] { continue }
     original_edges.push(number)
     _ = loops.connect(edge.from, edge.to, edge.produces, edge.consumes, edge.initial) catch _ {
       panic("the edge was valid in the whole graph")
@@ -32,7 +32,11 @@ pub fn find_starved_loop(graph: Graph, limit: Size) -> Starved? {
 
   forest = Forest(loops)
   counts = rates.run_counts(loops, forest) catch _ { panic("the rates agreed in the whole graph") }
-  _ = ordering.fire_one_pass(loops, forest, affordable_runs(groups, counts, limit)) catch starved {
+  _ = ordering.fire_one_pass(
+    loops,
+    forest,
+    affordable_runs(loops, groups, counts, limit),
+  ) catch starved {
     shortages =
       starved.shortages.map(found => Shortage { ..found, edge: original_edges[found.edge] })
 
@@ -42,20 +46,11 @@ pub fn find_starved_loop(graph: Graph, limit: Size) -> Starved? {
   none
 }
 
-// Returns a number for each node's group, or none for a node that's on no feedback loop.
-fn feedback_groups(graph: Graph) -> List<Int?> {
-  arrows = graph.edges.map(edge => (Int(edge.from), Int(edge.to)))
-  plain = graphs.Graph.from_edges(graph.names.size, arrows)
-    else panic("the graph has at most 2^30 nodes and edges")
-
-  plain.cycles()
-}
-
 // Returns the counts for the shortest groups that fit in `limit` runs, and 0 for all other nodes.
-fn affordable_runs(groups: [Int?], counts: [Nat], limit: Size) -> List<Size> {
-  var members = Map<Int, List<Size>>()
+fn affordable_runs(loops: Graph, groups: [Size], counts: [Nat], limit: Size) -> List<Size> {
+  var members = Map<Size, List<Size>>()
   for node, group in groups {
-    if group is some(number) { members.get_or_insert(number, []).push(node) }
+    if not loops.steps_from(node).is_empty() { members.get_or_insert(group, []).push(node) }
   }
 
   var passes = List<GroupPass>()
