@@ -3,6 +3,7 @@
 ## Open questions about the spec
 - **How short must the queues be?** The spec says "keep queues short". Finding the least total of buffers is NP-hard, so the package gives the least possible buffers when the edges form no loop (in either direction), and only tries for them otherwise.
 - **What if a pass is too long to list?** A few edges can call for trillions of runs, and the spec gives no limit. The package sets none of its own, so the caller says how many runs it's willing to hold.
+- **Which starved loops must be found when a pass is too long?** Trying every loop for `max_runs` runs could take that long for each edge, just to refuse. So the package only promises to find a *short* loop. That's one that can't run at all, or in which each node gets stuck at fewer runs than both `max_runs` and a million divided by the graph's number of edges.
 - **When does a run's input leave its queue?** The package takes it that a run removes all its input and then adds all its output. That only matters for the buffer of an edge from a node to itself.
 
 ## Rules that must always hold
@@ -17,5 +18,5 @@
 - Parts of a graph that aren't connected are balanced separately, and run one after another. A node with no edges runs once, and an empty graph has an empty schedule.
 - Two nodes may share several edges, and a node may feed itself. Names needn't be unique.
 - A graph with several faults gets one failure, which shows one loop. Rates that disagree come first, then starvation, then size.
-- When a pass is too long, the feedback loops are still tried for starvation by themselves, shortest first, for up to `max_runs` runs in all. So `TooLong` doesn't promise that nothing starves.
+- When a pass is too long, the feedback loops are still tried for starvation. Each group of loops that share nodes gets a whole pass of its own, shortest first, for up to `max_runs` runs in all. In the other groups only short loops are sure to be found. So `TooLong` doesn't promise that nothing starves.
 - The same graph, built in the same order, always gets the same answer.

@@ -107,7 +107,8 @@ pub fn schedule(graph: Graph, max_runs: Size) -> Schedule
   proof no_pass_is_shorter(graph, rates.values(counts))
   limit = min(max_runs, Size.max_items())
   runs = rates.within_limit(counts, limit) else {
-    if feedback.find_starved_loop(graph, limit) is some(starved) { fail starved }
+    quota = feedback.short_quota(graph, limit)
+    if feedback.find_starved_loop(graph, limit, quota) is some(starved) { fail starved }
     fail TooLong { needed: rates.total(counts), limit }
   }
 

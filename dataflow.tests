@@ -56,6 +56,33 @@ test "a short loop that starves is reported even if the whole pass is too long" 
   expect complaint(graph, 100) == "the loop b -> c -> b starves for lack of initial items"
 }
 
+test "a short loop that starves is reported even if it shares a node with a long one" {
+  rows = [(0, 1, 1, 1, 0), (1, 0, 1, 1, 0), (1, 2, 1000, 1, 0), (2, 1, 1, 1000, 1000)]
+  expect complaint(graph_of(3, rows), each(0, 2, 100))
+    == "the loop a -> b -> a starves for lack of initial items"
+}
+
+test "a short loop that starves is reported even if it shares an edge with a long one" {
+  long = [(2, 0, 1, 1 << 60, 0), (1, 2, 1 << 60, 1, 1 << 60)]
+  graph = graph_of(3, long[..] + [(0, 1, 3, 3, 0), (1, 0, 2, 2, 1)])
+  expect complaint(graph, each(2, 1 << 56)).ends_with("starves for lack of initial items")
+}
+
+test "a long loop is refused promptly, however large the limit" {
+  (up, down) = ((1 << 50) + 1, (1 << 50) - 1)
+  graph = graph_of(2, [(0, 1, up, down, 0), (1, 0, down, up, up + down)])
+  expect schedule(graph, 1 << 56) fails TooLong { .. }
+}
+
+test "a loop whose own pass fits the limit is tried in full, however late it starves" {
+  // The loop gets stuck after some 550,000 runs of each node, which is past the quota for short
+  // loops.
+  (up, down) = (1_100_001, 1_100_000)
+  rows = [(0, 1, up, down, 0), (1, 0, down, up, up + 550_000), (1, 2, 1 << 60, 1, 0)]
+  expect schedule(graph_of(3, rows), up + down) fails Starved { .. }
+  expect schedule(graph_of(3, rows), up + down - 1) fails TooLong { .. }
+}
+
 test "a buffer may be as large as an Int, and no larger" {
   most = Int.max_value()
   expect schedule(graph_of(2, [(0, 1, most, most, most)]), 2).buffers == [most]

@@ -7,42 +7,51 @@ import big { Nat }
 import ./flow_graph { Graph }
 import ./forest { Forest }
 import ./groups { group_numbers }
-import ./ordering
 import ./rates
 import ./rules { can_repeat, is_starved_loop }
-import ./starvation { Shortage, Starved }
+import ./starvation { Starved }
+import ./trial { try_loops }
 
-// Tries as many groups as fit in `limit` runs altogether. The graph's rates have to agree.
-pub fn find_starved_loop(graph: Graph, limit: Size) -> Starved? {
+// How many times edges may be looked at in the search for short loops. It takes some milliseconds,
+// so a caller with a very large `max_runs` still gets a prompt refusal.
+const short_loop_effort = 1_000_000
+
+// Returns how many runs each node gets, even if its group is too long to try.
+pub fn short_quota(graph: Graph, limit: Size) -> Size {
+  max(1, min(limit, short_loop_effort / max(graph.edges.size, 1)))
+}
+
+// Tries a whole pass of as many groups as fit in `limit` runs altogether, and gives every node on a
+// loop at least `quota` runs. The graph's rates have to agree.
+pub fn find_starved_loop(graph: Graph, limit: Size, quota: Size) -> Starved? {
   claim if result is some(found) {
     is_starved_loop(graph, found.shortages) and not can_repeat(graph)
   }
 
   groups = group_numbers(graph)
-  var loops = Graph(), original_edges = List<Size>()
+  var loops = Graph(), inputs = List.filled(graph.names.size, List<Size>())
   for name in graph.names { loops.add_node(name) }
 
   for number, edge in graph.edges {
     if groups[edge.from] != groups[edge.to] { continue }
-    original_edges.push(number)
+    inputs[edge.to].push(number)
     _ = loops.connect(edge.from, edge.to, edge.produces, edge.consumes, edge.initial) catch _ {
       panic("the edge was valid in the whole graph")
     }
   }
 
-  forest = Forest(loops)
-  counts = rates.run_counts(loops, forest) catch _ { panic("the rates agreed in the whole graph") }
-  _ = ordering.fire_one_pass(
-    loops,
-    forest,
-    affordable_runs(loops, groups, counts, limit),
-  ) catch starved {
-    shortages =
-      starved.shortages.map(found => Shortage { ..found, edge: original_edges[found.edge] })
-
-    return starvation.confirm(graph, shortages)
+  counts = rates.run_counts(loops, Forest(loops)) catch _ {
+    panic("the rates agreed in the whole graph")
   }
 
+  passes = affordable_runs(loops, groups, counts, limit)
+  quotas = List<Size>.filled_by(inputs.size, node => if inputs[node].is_empty() {
+    0
+  } else {
+    max(passes[node], quota)
+  })
+
+  try_loops(graph, inputs, quotas) catch starved { return starved }
   none
 }
 

@@ -8,6 +8,11 @@ pub type ItemCount = Int where it >= 0
 // `consumes` items, and `initial` items are waiting before anything runs.
 pub data Edge { from: Size, to: Size, produces: Rate, consumes: Rate, initial: ItemCount }
 
+// How many items the edge holds once each node has fired this many times.
+internal fn Edge.level_after(self, fired: [Size]) -> i128 {
+  @initial + i128(@produces) * fired[@from] - i128(@consumes) * fired[@to]
+}
+
 // One edge of a walk, crossed either the way that its items flow or against them.
 pub data Step { edge: Size, is_forward: Bool }
 

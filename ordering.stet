@@ -100,7 +100,8 @@ fn Search.shortfall(self, step: Step) -> i128 {
 // The waits from `first` on form a loop. This enlarges one of its full edges, and returns the node
 // that was waiting for that room.
 fn Search.break_deadlock(edit self, first: Size) -> Size fails Starved {
-  chosen = @quietest_full_edge(first) else fail starved_loop(@graph, @queues, @chain.waits[first..])
+  chosen =
+    @quietest_full_edge(first) else fail starved_loop(@graph, @queues.fired, @chain.waits[first..])
   @capacities[@chain.waits[chosen].edge] += @room_to_break(first, chosen)
   @chain.resume_from(chosen)
 }

@@ -3,7 +3,6 @@
 part proofs/starvation
 
 import ./flow_graph { Edge, Graph, Step, follows, is_loop }
-import ./queues { Queues }
 import ./rules { Order, can_repeat, is_fed, is_pass, is_starved_loop, level }
 
 // A feedback loop that has too few initial items. More are needed on at least one of its edges.
@@ -23,18 +22,18 @@ Starved is Shown {
 }
 
 // `waits` is a loop of backward steps, each along an edge that's short of items.
-pub fn starved_loop(graph: Graph, queues: Queues, waits: [Step]) -> Starved {
+pub fn starved_loop(graph: Graph, fired: [Size], waits: [Step]) -> Starved {
   claim is_starved_loop(graph, result.shortages) and not can_repeat(graph)
 
   confirm(graph, waits.reversed().map(step => Shortage {
     edge: step.edge,
-    runs: queues.fired[graph.start(step)],
-    waiting: Int(queues.levels[step.edge]),
+    runs: fired[graph.start(step)],
+    waiting: Int(graph.edges[step.edge].level_after(fired)),
   }))
 }
 
 // Checks the evidence against the graph's own numbers, and panics if it doesn't hold.
-pub fn confirm(graph: Graph, take shortages: List<Shortage>) -> Starved {
+fn confirm(graph: Graph, take shortages: List<Shortage>) -> Starved {
   claim is_starved_loop(graph, result.shortages) and not can_repeat(graph)
 
   steps = shortages.map(shortage => Step { edge: shortage.edge, is_forward: true })

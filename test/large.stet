@@ -54,6 +54,24 @@ fn growing_chain(node_count: Int) -> Graph {
   graph
 }
 
+// Each stage of a growing chain hands room back to the one before it, so all of them form one group
+// that's far too long to try. The last loop has this much room, and starves with less than 4.
+fn growing_loops(node_count: Int, last_room: Int) -> Graph {
+  var graph = growing_chain(node_count)
+  for node in 1..node_count {
+    graph.connect(node, node - 1, 2, 3, if node == node_count - 1 { last_room } else { 4 })
+  }
+
+  graph
+}
+
+// A ring feeds a node that makes the whole pass too long.
+fn ring_and_flood(node_count: Int, initial: Int) -> Graph {
+  var graph = ring(node_count, 1, initial)
+  graph.connect(0, graph.add_node("flooded"), 1 << 40, 1)
+  graph
+}
+
 // Stages run from 1 to 64 times each, and every stage also takes input from some earlier one.
 fn tangle(node_count: Int) -> Graph {
   var graph = unconnected(node_count), rng = random.new(1)
@@ -96,6 +114,10 @@ fn main() {
   time("coprime pair", coprime_pair(), "20000000 runs, 19999999 items")
   time("bypassed batch", bypassed_batch(10_000, million), "2010000 runs, 3009999 items")
   time("growing chain", growing_chain(10_000), "a length of 15850 bits")
+  time("growing loops", growing_loops(10_000, 4), "a length of 15850 bits")
+  time("growing loops, one starved", growing_loops(10_000, 3), "2 edges starve")
+  time("ring and flood", ring_and_flood(million, 1), "a length of 41 bits")
+  time("empty ring and flood", ring_and_flood(million, 0), "1000000 edges starve")
 
   // This total is what the search finds, and may not be the least.
   time("tangle", tangle(10_000), "323547 runs, 11060265 items")

@@ -1,6 +1,6 @@
 // Compares the package with a slow, plain model, which shares no code with it.
 
-import dataflow { Edge, Graph, Inconsistent, Schedule, Starved }
+import dataflow { Edge, Graph, Inconsistent, Schedule, Starved, TooLong }
 import random
 
 // Counts up from 1, always on the side of an edge that's behind. No graph here that can be balanced
@@ -213,6 +213,52 @@ test "tangled graphs whose rates agree get the model's answer" {
 
   expect verdicts.count(verdict => verdict == :scheduled) > 400
   expect verdicts.count(verdict => verdict == :starved) > 400
+}
+
+// Tries every feedback loop that continues `path` by itself. Returns the fewest runs that's more
+// than any node of some starved loop gets.
+fn soonest_stuck(graph: Graph, path: [Edge]) -> Int? {
+  (start, at) = (path[0].from, path[path.size - 1].to)
+  if at == start {
+    fired = fire_eagerly(path, List.filled(graph.names.size, 13))
+    most = try path.map(edge => fired[edge.to]).max()
+    return if most < 13 { most + 1 } else { none }
+  }
+
+  graph.edges
+    .filter(edge => edge.from == at and edge.to >= start and path.all(other => other.to != edge.to))
+    .filter_map(edge => soonest_stuck(graph, path + [edge]))
+    .min()
+}
+
+test "under any limit, a loop that gets stuck within it is found" {
+  var rng = random.new(6), found_early = 0
+  for round in 0..500 {
+    graph = balanced_graph(edit rng, 2 + round % 5, 1 + round % 6, 12)
+    needed = (try plain_runs(graph.names.size, graph.edges)).sum()
+    soonest = graph.edges.filter_map(edge => soonest_stuck(graph, [edge])).min()
+    for limit in 0..needed {
+      _ = dataflow.schedule(graph, limit) catch problem {
+        match problem {
+          Starved(starved) => {
+            expect_starvation(graph, starved)
+            found_early += 1
+          }
+          TooLong(refusal) => {
+            expect "{refusal.needed}" == "{needed}"
+            if soonest is some(runs) { expect runs > max(limit, 1) }
+          }
+          else => panic("the rates agree, and are small")
+        }
+
+        continue
+      }
+
+      panic("the pass is longer than the limit")
+    }
+  }
+
+  expect found_early > 1_000
 }
 
 test "graphs of several parts, with their nodes mixed together, get the model's answer" {
