@@ -148,6 +148,20 @@ pub spec fn is_loop(edges: [Edge], walk: [Step]) -> Bool {
     and every step in walk { step.edge < edges.size }
 }
 
+// The steps lead from one node to the other, each starting where the one before it ends.
+pub spec fn is_walk(edges: [Edge], walk: [Step], from: Size, to: Size) -> Bool {
+  if walk.size == 0 { return from == to }
+  leaves(edges, walk[0], from)
+    and (every at in 1..walk.size { follows(edges, walk[at - 1], walk[at]) })
+    and arrives(edges, walk[walk.size - 1], to)
+    and every step in walk { step.edge < edges.size }
+}
+
+pub spec fn arrives(edges: [Edge], step: Step, node: Int) -> Bool {
+  step.edge < edges.size
+    and node == if step.is_forward { edges[step.edge].to } else { edges[step.edge].from }
+}
+
 pub spec fn follows(edges: [Edge], before: Step, after: Step) -> Bool {
   before.edge < edges.size
     and leaves(

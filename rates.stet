@@ -33,6 +33,7 @@ Inconsistent is Shown {
 
 // Returns, for each node, the smallest positive number of runs that leaves every queue as it was.
 pub fn run_counts(graph: Graph, forest: Forest) -> List<Nat> fails Inconsistent {
+  proved require forest.spans(graph)
   claim if succeeds {
     balances(graph, values(result)) and is_smallest(graph, values(result))
   }
@@ -138,7 +139,9 @@ fn items_moved(graph: Graph, runs: [Nat], step: Step) -> Nat {
 
 // Closes an edge that's out of balance into a loop, by way of branches, which are all in balance.
 fn loop_through(graph: Graph, forest: Forest, runs: [Nat], unbalanced: Step) -> Inconsistent {
-  proved require all_run(graph, values(runs)), unbalanced.edge < graph.edges.size
+  proved require forest.spans(graph),
+    all_run(graph, values(runs)),
+    unbalanced.edge < graph.edges.size
   proved require not is_even(graph.edges[unbalanced.edge], values(runs))
   claim is_disagreeing_loop(graph, result.steps)
 
