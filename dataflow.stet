@@ -130,5 +130,9 @@ pub fn run_counts(graph: Graph) -> List<Nat> fails Inconsistent {
   claim succeeds == is_consistent(graph)
   claim if fails Inconsistent(found) { is_disagreeing_loop(graph, found.steps) }
 
+  // The only recursion is in `big`, which splits very long numbers in half.
+  claim never panics except ["deep recursion"]
+  claim terminates
+
   rates.run_counts(graph, Forest(graph))
 }

@@ -9,19 +9,25 @@ pub fn nat(number: Int) -> Nat {
 }
 
 pub fn divide_exactly(number: Nat, divisor: Nat) -> Nat {
+  proved require divides(divisor.value(), number.value())
   claim result.value() * divisor.value() == number.value()
+  claim never panics except ["deep recursion"]
+  claim terminates
 
   division = number.div_rem(divisor) else panic("the divisor isn't 0")
-  if not division.remainder.is_zero() { panic("the divisor is one of the number's factors") }
   division.quotient
 }
 
 // `Nat.gcd` gives the same answer, but has no claim that a proof could use.
 pub fn gcd(a: Nat, b: Nat) -> Nat {
   claim result.value() == euclid(a.value(), b.value())
+  claim never panics except ["deep recursion"]
+  claim terminates
 
   var dividend = copy a, divisor = copy b
   while dividend.div_rem(divisor) is some(division) {
+    decreases divisor.value()
+
     dividend = replace(edit divisor, division.remainder)
   }
 
@@ -35,6 +41,23 @@ pub spec fn euclid(a: Int, b: Int) -> Int {
 }
 
 pub spec fn divides(divisor: Int, number: Int) -> Bool { divisor >= 1 and number % divisor == 0 }
+
+pub proof fn gcd_divides_both(a: Int, b: Int) {
+  require a >= 1, b >= 0
+  decreases b
+  claim divides(euclid(a, b), a) and divides(euclid(a, b), b)
+
+  if b > 0 {
+    gcd_divides_both(b, a % b)
+    spec common = euclid(a, b)
+    is_multiple(common, a / b * (b / common) + a % b / common, a)
+  }
+}
+
+pub proof fn is_multiple(divisor: Int, quotient: Int, number: Int) {
+  require divisor >= 1, number == quotient * divisor
+  claim divides(divisor, number)
+}
 
 // If `multiplier` is the part of `needed` that `supplied` lacks, then any number that turns
 // `supplied` into a multiple of `needed` is a multiple of `multiplier`.

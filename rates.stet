@@ -6,7 +6,9 @@
 part proofs/rates
 
 import big { Nat }
-import ./factors { divide_exactly, divides, euclid, gcd, multiplier_is_forced, nat }
+import ./factors {
+  divide_exactly, divides, euclid, gcd, gcd_divides_both, is_multiple, multiplier_is_forced, nat,
+}
 import ./flow_graph { Graph, Step, is_loop }
 import ./forest { Forest }
 import ./rules {
@@ -40,8 +42,10 @@ pub fn run_counts(graph: Graph, forest: Forest) -> List<Nat> fails Inconsistent 
 
   claim if fails Inconsistent(found) { is_disagreeing_loop(graph, found.steps) }
   claim succeeds == is_consistent(graph)
+  claim never panics except ["deep recursion"]
+  claim terminates
 
-  runs = balance_branches(graph, forest.branches)
+  runs = balance_branches(graph, forest)
   for edge in 0..graph.edges.size {
     step = Step { edge, is_forward: true }
     if not is_balanced(graph, runs, step) { fail loop_through(graph, forest, runs, step) }
@@ -77,18 +81,36 @@ pub fn total(counts: [Nat]) -> Nat {
 }
 
 // Returns the smallest counts that balance the edges of a spanning forest.
-fn balance_branches(graph: Graph, branches: [Step]) -> List<Nat> {
+fn balance_branches(graph: Graph, forest: Forest) -> List<Nat> {
+  proved require forest.spans(graph)
   claim result.size == graph.names.size and every count in result { count.value() >= 1 }
   claim every node, count in result { is_lower_bound(graph, node, count.value()) }
+  claim every step in forest.branches { is_even(graph.edges[step.edge], values(result)) }
+  claim never panics except ["deep recursion"]
+  claim terminates
 
-  var runs = smallest_for_subtrees(graph, branches)
+  var runs = smallest_for_subtrees(graph, forest)
+  spec least = values(runs)
 
   // A root's subtree is its whole tree, so its count is final, and fixes all those below it.
-  for step in branches {
+  for done, step in forest.branches {
+    invariant runs.size == graph.names.size
+    invariant every node, count in runs { divides(least[node], count.value()) }
+    invariant every branch in forest.branches[..done] {
+      is_even(graph.edges[branch.edge], values(runs))
+    }
+
     invariant every node, count in runs {
       count.value() >= 1 and is_lower_bound(graph, node, count.value())
     }
 
+    proof multiple_is_whole(
+      graph,
+      step,
+      least[graph.start(step)],
+      least[graph.end(step)],
+      runs[graph.start(step)].value(),
+    )
     count = divide_exactly(items_moved(graph, runs, step), nat(graph.end_rate(step)))
     proof bound_crosses(graph, step, runs[graph.start(step)].value(), count.value())
     runs[graph.end(step)] = count
@@ -98,12 +120,21 @@ fn balance_branches(graph: Graph, branches: [Step]) -> List<Nat> {
 }
 
 // Returns, for each node, the smallest count for which all the nodes below it get whole counts.
-fn smallest_for_subtrees(graph: Graph, branches: [Step]) -> List<Nat> {
+fn smallest_for_subtrees(graph: Graph, forest: Forest) -> List<Nat> {
+  proved require forest.spans(graph)
   claim result.size == graph.names.size and every count in result { count.value() >= 1 }
   claim every node, count in result { is_factor(graph, node, count.value()) }
+  claim every step in forest.branches { suits_child(graph, step, values(result)) }
+  claim never panics except ["deep recursion"]
+  claim terminates
 
   var runs = List.filled(graph.names.size, nat(1))
-  for step in reverse branches {
+  for left, step in reverse forest.branches {
+    invariant runs.size == graph.names.size
+    invariant every at in left..forest.branches.size {
+      suits_child(graph, forest.branches[at], values(runs))
+    }
+
     invariant every node, count in runs {
       count.value() >= 1 and is_factor(graph, node, count.value())
     }
@@ -112,6 +143,7 @@ fn smallest_for_subtrees(graph: Graph, branches: [Step]) -> List<Nat> {
     parent = graph.start(step)
     supplied = items_moved(graph, runs, step)
     needed = items_moved(graph, runs, step.reversed())
+    proof gcd_divides_both(needed.value(), supplied.value())
     multiplier = divide_exactly(needed, gcd(needed, supplied))
     proof factor_grows(
       graph,
@@ -120,7 +152,9 @@ fn smallest_for_subtrees(graph: Graph, branches: [Step]) -> List<Nat> {
       runs[graph.end(step)].value(),
       multiplier.value(),
     )
+    spec before = values(runs)
     runs[parent] = runs[parent].mul(multiplier)
+    proof grows_to_suit(graph, forest, left, before, multiplier.value(), values(runs))
   }
 
   runs
@@ -142,17 +176,19 @@ fn loop_through(graph: Graph, forest: Forest, runs: [Nat], unbalanced: Step) -> 
   proved require forest.spans(graph),
     all_run(graph, values(runs)),
     unbalanced.edge < graph.edges.size
+  proved require every step in forest.branches { is_even(graph.edges[step.edge], values(runs)) }
   proved require not is_even(graph.edges[unbalanced.edge], values(runs))
   claim is_disagreeing_loop(graph, result.steps)
+  claim never panics except ["deep recursion"]
+  claim terminates
 
   var steps = forest.path(graph, graph.end(unbalanced), graph.start(unbalanced))
-  if not steps.all(step => is_balanced(graph, runs, step)) { panic("every branch is in balance") }
   steps.push(unbalanced)
-  if not graph.is_closed(steps) { panic("the path joins the two ends of the edge") }
   proof one_uneven_step(graph, steps, values(runs))
 
   produced = items_moved(graph, runs, unbalanced)
   consumed = items_moved(graph, runs, unbalanced.reversed())
+  proof gcd_divides_both(produced.value(), consumed.value())
   common = gcd(produced, consumed)
   Inconsistent {
     route: graph.route(steps),

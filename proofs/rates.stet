@@ -1,4 +1,5 @@
-// Why the counts are the smallest, and why a loop that they leave out of balance can't be balanced.
+// Why the counts are whole and the smallest, and why a loop that they leave out of balance can't be
+// balanced.
 
 part of rates
 
@@ -14,6 +15,73 @@ spec fn is_lower_bound(graph: Graph, node: Int, bound: Int) -> Bool {
   0 <= node < graph.names.size and every rival: Counts {
     if balances(graph, rival.runs) { bound <= rival.runs[node] }
   }
+}
+
+// The count at the branch's start gives its end a whole multiple of the count that it has.
+spec fn suits_child(graph: Graph, step: Step, runs: [Int]) -> Bool {
+  step.edge < graph.edges.size
+    and runs.size == graph.names.size
+    and divides(
+      runs[graph.end(step)] * graph.end_rate(step),
+      runs[graph.start(step)] * graph.start_rate(step),
+    )
+}
+
+// A parent that grows to suit one child still suits the others. No later branch ends at it.
+proof fn grows_to_suit(
+  graph: Graph,
+  forest: Forest,
+  at: Int,
+  before: [Int],
+  multiplier: Int,
+  after: [Int],
+) {
+  require forest.is_within(graph), 0 <= at < forest.branches.size, all_run(graph, before)
+
+  spec step = forest.branches[at]
+  spec parent = graph.start(step)
+  spec supplied = before[parent] * graph.start_rate(step)
+  spec needed = before[graph.end(step)] * graph.end_rate(step)
+
+  require multiplier * euclid(needed, supplied) == needed
+  require after == before.with_item_at(parent, before[parent] * multiplier)
+  require every later in at + 1..forest.branches.size {
+    suits_child(graph, forest.branches[later], before)
+  }
+
+  claim every later in at..forest.branches.size {
+    suits_child(graph, forest.branches[later], after)
+  }
+
+  gcd_divides_both(needed, supplied)
+  is_multiple(needed, supplied / euclid(needed, supplied), after[parent] * graph.start_rate(step))
+  prove suits_child(graph, step, after)
+  prove every later in at + 1..forest.branches.size {
+    suits_child(graph, forest.branches[later], after)
+  } by {
+    spec other = forest.branches[later]
+    spec wanted = before[graph.end(other)] * graph.end_rate(other)
+    prove graph.end(other) != parent
+    if graph.start(other) == parent {
+      is_multiple(
+        wanted,
+        before[parent] * graph.start_rate(other) / wanted * multiplier,
+        after[parent] * graph.start_rate(other),
+      )
+    }
+  }
+}
+
+// Any multiple of a count that suits a child suits it too.
+proof fn multiple_is_whole(graph: Graph, step: Step, parent: Int, child: Int, count: Int) {
+  require step.edge < graph.edges.size, child >= 1, divides(parent, count)
+  require divides(child * graph.end_rate(step), parent * graph.start_rate(step))
+  claim divides(graph.end_rate(step), count * graph.start_rate(step))
+  claim divides(child, count * graph.start_rate(step) / graph.end_rate(step))
+
+  spec times = count / parent * (parent * graph.start_rate(step) / (child * graph.end_rate(step)))
+  is_multiple(graph.end_rate(step), times * child, count * graph.start_rate(step))
+  is_multiple(child, times, count * graph.start_rate(step) / graph.end_rate(step))
 }
 
 proof fn bound_crosses(graph: Graph, step: Step, near: Int, far: Int) {
