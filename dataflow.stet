@@ -13,7 +13,7 @@ import ./ordering
 import ./rates
 import ./rules {
   Counts, Order, balances, can_repeat, can_repeat_within, is_consistent, is_disagreeing_loop,
-  is_pass, is_peak, is_smallest, is_starved_loop, level,
+  is_gain, is_pass, is_peak, is_smallest, is_starved_loop, level,
 }
 import ./starvation
 
@@ -75,7 +75,11 @@ pub fn schedule(graph: Graph, max_runs: Size) -> Schedule
   }
 
   claim (fails Inconsistent(_)) == not is_consistent(graph)
-  claim if fails Inconsistent(found) { is_disagreeing_loop(graph, found.steps) }
+  claim if fails Inconsistent(found) {
+    is_disagreeing_loop(graph, found.steps)
+      and is_gain(graph, found.steps, found.numerator.value(), found.denominator.value())
+  }
+
   claim if fails Starved(found) {
     is_starved_loop(graph, found.shortages) and not can_repeat(graph)
   }
@@ -128,7 +132,10 @@ pub fn run_counts(graph: Graph) -> List<Nat> fails Inconsistent {
   }
 
   claim succeeds == is_consistent(graph)
-  claim if fails Inconsistent(found) { is_disagreeing_loop(graph, found.steps) }
+  claim if fails Inconsistent(found) {
+    is_disagreeing_loop(graph, found.steps)
+      and is_gain(graph, found.steps, found.numerator.value(), found.denominator.value())
+  }
 
   // The only recursion is in `big`, which splits very long numbers in half.
   claim never panics except ["deep recursion"]

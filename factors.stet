@@ -54,6 +54,19 @@ pub proof fn gcd_divides_both(a: Int, b: Int) {
   }
 }
 
+// Once two numbers are divided by their gcd, no factor is left in both.
+pub proof fn gcd_is_greatest(a: Int, b: Int, a_left: Int, b_left: Int, factor: Int) {
+  require a >= 1, b >= 1, a_left * euclid(a, b) == a, b_left * euclid(a, b) == b, factor > 1
+  claim a_left % factor != 0 or b_left % factor != 0
+
+  if a_left % factor == 0 and b_left % factor == 0 {
+    spec common = euclid(a, b)
+    spec times = scaled_gcd(factor * common, 1, a, b, a_left / factor, b_left / factor)
+    prove common == times * factor * common and common >= 1
+    prove times * factor == 1
+  }
+}
+
 pub proof fn is_multiple(divisor: Int, quotient: Int, number: Int) {
   require divisor >= 1, number == quotient * divisor
   claim divides(divisor, number)

@@ -7,12 +7,14 @@ part proofs/rates
 
 import big { Nat }
 import ./factors {
-  divide_exactly, divides, euclid, gcd, gcd_divides_both, is_multiple, multiplier_is_forced, nat,
+  divide_exactly, divides, euclid, gcd, gcd_divides_both, is_multiple, gcd_is_greatest,
+  multiplier_is_forced, nat,
 }
 import ./flow_graph { Graph, Step, is_loop }
 import ./forest { Forest }
 import ./rules {
-  Counts, all_run, balances, is_consistent, is_disagreeing_loop, is_even, is_smallest,
+  Counts, all_run, balances, is_consistent, is_disagreeing_loop, is_gain, rate_product, Whole,
+  is_even, is_smallest,
 }
 
 // A loop whose rates disagree. It may follow some of its edges backward, as it does when two paths
@@ -40,7 +42,11 @@ pub fn run_counts(graph: Graph, forest: Forest) -> List<Nat> fails Inconsistent 
     balances(graph, values(result)) and is_smallest(graph, values(result))
   }
 
-  claim if fails Inconsistent(found) { is_disagreeing_loop(graph, found.steps) }
+  claim if fails Inconsistent(found) {
+    is_disagreeing_loop(graph, found.steps)
+      and is_gain(graph, found.steps, found.numerator.value(), found.denominator.value())
+  }
+
   claim succeeds == is_consistent(graph)
   claim never panics except ["deep recursion"]
   claim terminates
@@ -179,6 +185,7 @@ fn loop_through(graph: Graph, forest: Forest, runs: [Nat], unbalanced: Step) -> 
   proved require every step in forest.branches { is_even(graph.edges[step.edge], values(runs)) }
   proved require not is_even(graph.edges[unbalanced.edge], values(runs))
   claim is_disagreeing_loop(graph, result.steps)
+  claim is_gain(graph, result.steps, result.numerator.value(), result.denominator.value())
   claim never panics except ["deep recursion"]
   claim terminates
 
@@ -190,10 +197,7 @@ fn loop_through(graph: Graph, forest: Forest, runs: [Nat], unbalanced: Step) -> 
   consumed = items_moved(graph, runs, unbalanced.reversed())
   proof gcd_divides_both(produced.value(), consumed.value())
   common = gcd(produced, consumed)
-  Inconsistent {
-    route: graph.route(steps),
-    steps,
-    numerator: divide_exactly(produced, common),
-    denominator: divide_exactly(consumed, common),
-  }
+  (numerator, denominator) = (divide_exactly(produced, common), divide_exactly(consumed, common))
+  proof last_step_shows_gain(graph, steps, values(runs), numerator.value(), denominator.value())
+  Inconsistent { route: graph.route(steps), steps, numerator, denominator }
 }

@@ -37,6 +37,31 @@ pub spec fn is_disagreeing_loop(graph: Graph, steps: [Step]) -> Bool {
   }
 }
 
+// The rates along the steps multiply to this fraction, which isn't 1 and is in lowest terms.
+pub spec fn is_gain(graph: Graph, steps: [Step], numerator: Int, denominator: Int) -> Bool {
+  numerator * rate_product(graph.edges, steps, at_start: false)
+      == denominator * rate_product(graph.edges, steps, at_start: true)
+    and numerator >= 1
+    and denominator >= 1
+    and numerator != denominator
+    and every common: Whole {
+      if common.value > 1 {
+        numerator % common.value != 0 or denominator % common.value != 0
+      }
+    }
+}
+
+// Multiplies the rates at which the steps' starts, or else their ends, move items on their edges.
+pub spec fn rate_product(edges: [Edge], steps: [Step], at_start: Bool) -> Int {
+  step = steps.last() else return 1
+  edge = edges.get(step.edge) else return 0
+  rate = if step.is_forward == at_start { edge.produces } else { edge.consumes }
+  rate_product(edges, steps[..steps.size - 1], at_start) * rate
+}
+
+// A number of any size.
+pub spec data Whole { value: Int }
+
 // No counts that balance the graph give any node fewer runs than these do.
 pub spec fn is_smallest(graph: Graph, runs: [Int]) -> Bool {
   every rival: Counts {

@@ -177,3 +177,53 @@ proof fn in_proportion(graph: Graph, steps: [Step], a: [Int], b: [Int], at: Int)
     prove b[graph.start(step)] * graph.start_rate(step) == b[far] * graph.end_rate(step)
   }
 }
+
+// The ratios along the balanced steps cancel, and leave just the last step's surplus.
+proof fn last_step_shows_gain(
+  graph: Graph,
+  steps: [Step],
+  runs: [Int],
+  numerator: Int,
+  denominator: Int,
+) {
+  require is_loop(graph.edges, steps), all_run(graph, runs)
+  require every at in 0..steps.size - 1 { is_even(graph.edges[steps[at].edge], runs) }
+
+  spec last = steps[steps.size - 1]
+  spec produced = runs[graph.start(last)] * graph.start_rate(last)
+  spec consumed = runs[graph.end(last)] * graph.end_rate(last)
+  spec common = euclid(produced, consumed)
+
+  require produced != consumed, numerator * common == produced, denominator * common == consumed
+
+  claim is_gain(graph, steps, numerator, denominator)
+
+  gcd_divides_both(produced, consumed)
+  ratios_cancel(graph, steps, runs, steps.size - 1)
+  spec above = rate_product(graph.edges, steps, at_start: true)
+  spec below = rate_product(graph.edges, steps, at_start: false)
+  prove produced * below == consumed * above
+  prove numerator * below * common == denominator * above * common
+  prove every factor: Whole {
+    if factor.value > 1 {
+      numerator % factor.value != 0 or denominator % factor.value != 0
+    }
+  } by {
+    gcd_is_greatest(produced, consumed, numerator, denominator, factor.value)
+  }
+}
+
+proof fn ratios_cancel(graph: Graph, steps: [Step], runs: [Int], at: Int) {
+  require is_loop(graph.edges, steps), all_run(graph, runs), 0 <= at < steps.size
+  require every before in 0..at { is_even(graph.edges[steps[before].edge], runs) }
+  decreases at
+  claim runs[graph.start(steps[0])] * rate_product(graph.edges, steps[..at], at_start: true)
+    == runs[graph.start(steps[at])] * rate_product(graph.edges, steps[..at], at_start: false)
+
+  if at > 0 {
+    ratios_cancel(graph, steps, runs, at - 1)
+    spec step = steps[at - 1]
+    prove runs[graph.start(step)] * graph.start_rate(step)
+      == runs[graph.start(steps[at])] * graph.end_rate(step)
+  }
+}
