@@ -12,8 +12,8 @@ import ./forest { Forest }
 import ./ordering
 import ./rates
 import ./rules {
-  Counts, Order, balances, can_repeat, can_repeat_within, is_consistent, is_disagreeing_loop,
-  is_gain, is_pass, is_peak, is_smallest, is_starved_loop, level,
+  Counts, Order, balances, can_repeat, can_repeat_within, is_consistent, is_dead_end,
+  is_disagreeing_loop, is_gain, is_pass, is_peak, is_smallest, is_starved_loop, level,
 }
 import ./starvation
 
@@ -81,7 +81,9 @@ pub fn schedule(graph: Graph, max_runs: Size) -> Schedule
   }
 
   claim if fails Starved(found) {
-    is_starved_loop(graph, found.shortages) and not can_repeat(graph)
+    is_starved_loop(graph, found.shortages)
+      and is_dead_end(graph, found.shortages)
+      and not can_repeat(graph)
   }
 
   // If any schedule fits the limit, only a buffer's size can keep the caller from getting one.

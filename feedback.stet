@@ -8,9 +8,8 @@ import ./flow_graph { Graph }
 import ./forest { Forest }
 import ./groups { group_numbers }
 import ./rates
-import ./rules { can_repeat, is_starved_loop }
 import ./starvation { Starved }
-import ./trial { try_loops }
+import ./trial { are_inputs, try_loops }
 
 // How many times edges may be looked at in the search for short loops. It takes some milliseconds,
 // so a caller with a very large `max_runs` still gets a prompt refusal.
@@ -24,15 +23,15 @@ pub fn short_quota(graph: Graph, limit: Size) -> Size {
 // Tries a whole pass of as many groups as fit in `limit` runs altogether, and gives every node on a
 // loop at least `quota` runs. The graph's rates have to agree.
 pub fn find_starved_loop(graph: Graph, limit: Size, quota: Size) -> Starved? {
-  claim if result is some(found) {
-    is_starved_loop(graph, found.shortages) and not can_repeat(graph)
-  }
+  claim if result is some(found) { found.is_true_of(graph) }
 
   groups = group_numbers(graph)
   var loops = Graph(), inputs = List.filled(graph.names.size, List<Size>())
   for name in graph.names { loops.add_node(name) }
 
   for number, edge in graph.edges {
+    invariant are_inputs(graph, inputs)
+
     if groups[edge.from] != groups[edge.to] { continue }
     inputs[edge.to].push(number)
     _ = loops.connect(edge.from, edge.to, edge.produces, edge.consumes, edge.initial) catch _ {

@@ -129,18 +129,7 @@ internal fn Graph.end_rate(self, step: Step) -> Rate {
   if step.is_forward { edge.consumes } else { edge.produces }
 }
 
-// Whether each step starts where the one before it ends, and the first where the last ends.
-internal fn Graph.is_closed(self, walk: [Step]) -> Bool {
-  claim result == is_loop(@edges, walk)
-
-  if walk.is_empty() or walk.any(step => step.edge >= @edges.size) { return false }
-  for at in 1..walk.size {
-    if @start(walk[at]) != @end(walk[at - 1]) { return false }
-  }
-
-  @start(walk[0]) == @end(walk[walk.size - 1])
-}
-
+// Each step starts where the one before it ends, and the first where the last ends.
 pub spec fn is_loop(edges: [Edge], walk: [Step]) -> Bool {
   walk.size > 0
     and (every at in 1..walk.size { follows(edges, walk[at - 1], walk[at]) })

@@ -41,12 +41,3 @@ test "an edge can be crossed from either end" {
   expect graph.end(back) == 0 and graph.end_rate(back) == 3
   expect graph.route([forward, back]) == "a -> b <- a"
 }
-
-test "a walk is closed only if it's unbroken and ends where it began" {
-  var graph = two_nodes()
-  forward = Step { edge: graph.connect(0, 1, 1, 1), is_forward: true }
-  back = forward.reversed()
-  expect graph.is_closed([forward, back])
-  expect not graph.is_closed([]) and not graph.is_closed([forward])
-  expect not graph.is_closed([forward, forward, back])
-}

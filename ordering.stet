@@ -6,11 +6,12 @@
 // chain closes on itself, it either passes through a full edge, which is then given more room, or
 // is a loop that starves.
 
+part proofs/ordering
+
 import ./chain { Chain }
-import ./flow_graph { Edge, Graph, Step }
+import ./flow_graph { Edge, Graph, Step, leaves }
 import ./forest { Forest }
 import ./queues { Queues }
-import ./rules { can_repeat, is_starved_loop }
 import ./starvation { Starved, starved_loop }
 
 type Search {
@@ -24,14 +25,15 @@ type Search {
   // that, so a node with many edges looks past each just once per run.
   cleared: List<Size>,
 }
+  claim identical(@queues.graph, @graph) and identical(@chain.graph, @graph)
+  claim @capacities.size == @graph.edges.size
+  claim every step in @chain.waits { lack(@queues, @capacities, step) > 0 }
 
 // Fires each node as often as `runs` says, which has to balance the graph.
 pub fn fire_one_pass(graph: Graph, forest: Forest, runs: [Size]) -> Queues fails Starved {
   from graph, runs
   claim if succeeds { identical(result.graph, graph) and result.fired == runs }
-  claim if fails Starved(found) {
-    is_starved_loop(graph, found.shortages) and not can_repeat(graph)
-  }
+  claim if fails Starved(found) { found.is_true_of(graph) }
 
   var search = Search {
     graph,
@@ -46,7 +48,13 @@ pub fn fire_one_pass(graph: Graph, forest: Forest, runs: [Size]) -> Queues fails
   // all the items and room that its neighbors need. A demand stays inside its node's part, so
   // the parts run one after another.
   for node in forest.nodes_by_part() {
-    while search.queues.fired[node] < runs[node] { search.demand(node) }
+    invariant search.is_idle(graph, runs)
+
+    while search.queues.fired[node] < runs[node] {
+      invariant search.is_idle(graph, runs)
+
+      search.demand(node)
+    }
   }
 
   if search.queues.fired != runs { panic("each node has fired as often as it should") }
@@ -63,22 +71,42 @@ fn least_capacity(edge: Edge) -> i128 {
 
 // Fires a node once, after whatever it's waiting for.
 fn Search.demand(edit self, goal: Size) fails Starved {
+  proved require goal < @graph.names.size, @chain.waits.is_empty()
+  claim if succeeds { @is_idle(old @graph, old @runs) }
+  claim if fails Starved(found) { found.is_true_of(old @graph) }
+
   var node = goal
   loop {
+    invariant identical(@graph, old @graph) and @runs == old @runs and @is_next(node)
+
     if @next_wait(node) is some(step) {
       node = @chain.wait(step)
       if @chain.positions[node] is some(first) { node = @break_deadlock(first) }
     } else {
-      @queues.fire(node)
-      @cleared[node] = 0
-      if @chain.waits.is_empty() { return }
-      node = @chain.resume_from(@chain.waits.size - 1)
+      node = @fire(node) else return
     }
   }
 }
 
+// Fires the node at the end of the chain, and returns the one that was waiting for it.
+fn Search.fire(edit self, node: Size) -> Size? {
+  proved require @is_next(node)
+  claim identical(@graph, old @graph) and @runs == old @runs and @capacities == old @capacities
+  claim @queues.order == old @queues.order + [node]
+  claim if result is some(next) { @is_next(next) } else { @chain.waits.is_empty() }
+
+  @queues.fire(node)
+  @cleared[node] = 0
+  if @chain.waits.is_empty() { none } else { @chain.resume_from(@chain.waits.size - 1) }
+}
+
 // Returns a step to a neighbor that has to fire before this node can.
 fn Search.next_wait(edit self, node: Size) -> Step? {
+  claim identical(self, Search { ..old self, cleared: @cleared })
+  claim if result is some(step) {
+    leaves(@graph.edges, step, node) and lack(@queues, @capacities, step) > 0
+  }
+
   while @graph.steps_from(node).get(@cleared[node]) is some(step) {
     if @shortfall(step) > 0 { return step }
     @cleared[node] += 1
@@ -89,6 +117,8 @@ fn Search.next_wait(edit self, node: Size) -> Step? {
 
 // Returns how much room or how many items the step's edge lacks for one run of the step's start.
 fn Search.shortfall(self, step: Step) -> i128 {
+  claim result == lack(@queues, @capacities, step)
+
   edge = @graph.edges[step.edge]
   level = @queues.levels[step.edge]
   if not step.is_forward { return edge.consumes - level }
@@ -100,8 +130,19 @@ fn Search.shortfall(self, step: Step) -> i128 {
 // The waits from `first` on form a loop. This enlarges one of its full edges, and returns the node
 // that was waiting for that room.
 fn Search.break_deadlock(edit self, first: Size) -> Size fails Starved {
-  chosen =
-    @quietest_full_edge(first) else fail starved_loop(@graph, @queues.fired, @chain.waits[first..])
+  proved require @closes_at(first)
+  claim if succeeds {
+    identical(@graph, old @graph) and @runs == old @runs and @is_next(result)
+  }
+
+  claim if fails Starved(found) { found.is_true_of(old @graph) }
+
+  chosen = @quietest_full_edge(first) else fail starved_loop(
+    @graph,
+    @chain.loop_from(first),
+    @queues.fired,
+    proof_only(@queues.order),
+  )
   @capacities[@chain.waits[chosen].edge] += @room_to_break(first, chosen)
   @chain.resume_from(chosen)
 }
@@ -109,8 +150,20 @@ fn Search.break_deadlock(edit self, first: Size) -> Size fails Starved {
 // Returns the position of the loop's full edge that carries the fewest items in a pass. Room for
 // one more item there lets its producer get furthest ahead.
 fn Search.quietest_full_edge(self, first: Size) -> Size? {
+  claim if result is some(at) {
+    first <= at < @chain.waits.size and @chain.waits[at].is_forward
+  } else {
+    every at in first..@chain.waits.size { not @chain.waits[at].is_forward }
+  }
+
   var quietest: Size? = none, least = i128.max_value()
   for position in first..@chain.waits.size {
+    invariant if quietest is some(at) {
+      first <= at < position and @chain.waits[at].is_forward
+    } else {
+      least == i128.max_value() and every at in first..position { not @chain.waits[at].is_forward }
+    }
+
     step = @chain.waits[position]
     traffic = i128(@runs[@graph.start(step)]) * @graph.start_rate(step)
     if step.is_forward and traffic < least {

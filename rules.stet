@@ -85,6 +85,14 @@ pub spec fn is_fed(edge: Edge, order: [Size]) -> Bool {
   }
 }
 
+pub proof fn never_negative(edge: Edge, order: [Size], done: Int) {
+  require is_fed(edge, order), 0 <= done <= order.size
+  decreases done
+  claim level(edge, order[..done]) >= 0
+
+  if done > 0 { never_negative(edge, order, done - 1) }
+}
+
 // The edge never holds more than `size` items, and at some point it holds that many.
 pub spec fn is_peak(edge: Edge, order: [Size], size: Int) -> Bool {
   (every done in 0..=order.size { level(edge, order[..done]) <= size })
@@ -124,4 +132,18 @@ pub spec fn is_starved_loop(graph: Graph, shortages: [Shortage]) -> Bool {
         }
       }
     }
+}
+
+// Some order that feeds the loop's edges gives each node just the runs that are stated. It leaves
+// each edge with just the items that are stated, and those are too few for a run.
+pub spec fn is_dead_end(graph: Graph, shortages: [Shortage]) -> Bool {
+  any order: Order {
+    every shortage in shortages {
+      graph.edges.get(shortage.edge) is some(edge)
+        and is_fed(edge, order.nodes)
+        and order.nodes.count_of(edge.to) == shortage.runs
+        and level(edge, order.nodes) == shortage.waiting
+        and 0 <= shortage.waiting < edge.consumes
+    }
+  }
 }

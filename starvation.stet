@@ -3,7 +3,9 @@
 part proofs/starvation
 
 import ./flow_graph { Edge, Graph, Step, follows, is_loop }
-import ./rules { Order, can_repeat, is_fed, is_pass, is_starved_loop, level }
+import ./rules {
+  Order, can_repeat, is_dead_end, is_fed, is_pass, is_starved_loop, level, never_negative,
+}
 
 // A feedback loop that has too few initial items. More are needed on at least one of its edges.
 pub data Starved {
@@ -21,32 +23,46 @@ Starved is Shown {
   fn text(self) -> Text { "the loop {@route} starves for lack of initial items" }
 }
 
-// `waits` is a loop of backward steps, each along an edge that's short of items.
-pub fn starved_loop(graph: Graph, fired: [Size], waits: [Step]) -> Starved {
-  claim is_starved_loop(graph, result.shortages) and not can_repeat(graph)
+// Everything that a Starved says about the graph is so.
+pub spec fn Starved.is_true_of(self, graph: Graph) -> Bool {
+  is_starved_loop(graph, @shortages) and is_dead_end(graph, @shortages) and not can_repeat(graph)
+}
 
-  confirm(graph, waits.reversed().map(step => Shortage {
+// `waits` is a loop of backward steps, each along an edge that `order` has left short of items.
+pub fn starved_loop(
+  graph: Graph,
+  waits: [Step],
+  fired: [Size],
+  order: ProofOnly<List<Size>>,
+) -> Starved {
+  proved require is_loop(graph.edges, waits), fired.size == graph.names.size
+  proved require every node, count in fired { count == order.count_of(node) }
+  proved require every step in waits {
+    not step.is_forward and is_short(graph.edges[step.edge], order)
+  }
+
+  claim result.is_true_of(graph)
+  claim never panics
+  claim terminates
+
+  prove every step in waits { level(graph.edges[step.edge], order) >= 0 } by {
+    never_negative(graph.edges[step.edge], order, order.size)
+  }
+
+  shortages = waits.reversed().map(step => Shortage {
     edge: step.edge,
     runs: fired[graph.start(step)],
     waiting: Int(graph.edges[step.edge].level_after(fired)),
-  }))
-}
-
-// Checks the evidence against the graph's own numbers, and panics if it doesn't hold.
-fn confirm(graph: Graph, take shortages: List<Shortage>) -> Starved {
-  claim is_starved_loop(graph, result.shortages) and not can_repeat(graph)
+  })
 
   steps = shortages.map(shortage => Step { edge: shortage.edge, is_forward: true })
-  if not graph.is_closed(steps) { panic("the shortages form a loop") }
-  for at, shortage in shortages {
-    invariant every done in 0..at { is_stuck(graph, shortages, done) }
-
-    edge = graph.edges[shortage.edge]
-    supplier = shortages[if at == 0 { shortages.size - 1 } else { at - 1 }]
-    left = edge.initial + i128(edge.produces) * supplier.runs - i128(edge.consumes) * shortage.runs
-    if left != shortage.waiting or left >= edge.consumes { panic("each edge is short of items") }
-  }
-
+  prove is_loop(graph.edges, steps)
+  proof reached_and_stuck(graph, shortages, order)
   proof stuck_loop_starves(graph, shortages)
   Starved { shortages, route: graph.route(steps) }
+}
+
+// The order feeds the edge, and leaves it with too few items for another run.
+pub spec fn is_short(edge: Edge, order: [Size]) -> Bool {
+  is_fed(edge, order) and level(edge, order) < edge.consumes
 }

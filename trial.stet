@@ -3,10 +3,12 @@
 // A node that has had all its runs is excused, and counts as supplying whatever its consumers need.
 // That way a long loop never holds up a short one that shares its nodes.
 
+part proofs/trial
+
 import ./chain { Chain }
-import ./flow_graph { Graph, Step }
-import ./rules { can_repeat, is_starved_loop }
-import ./starvation { Starved, starved_loop }
+import ./flow_graph { Edge, Graph, Step }
+import ./rules { is_fed, level }
+import ./starvation { Starved, is_short, starved_loop }
 
 type Trial {
   graph: read Graph,
@@ -19,13 +21,37 @@ type Trial {
   chain: Chain,
   // For each node, how many of its inputs are known not to hold it up, until it fires again.
   cleared: List<Size>,
+  order: ProofOnly<List<Size>>,
+}
+  claim identical(@chain.graph, @graph) and are_inputs(@graph, @inputs)
+  claim @quotas.size == @inputs.size
+    and @fired.size == @inputs.size
+    and @cleared.size == @inputs.size
+  claim every node, count in @fired { count == @order.count_of(node) and count <= @quotas[node] }
+  claim are_fed_until_excused(@graph, @inputs, @quotas, @order)
+  claim every step in @chain.waits {
+    not step.is_forward
+      and @inputs[@graph.start(step)].has(step.edge)
+      and @fired[@graph.start(step)] < @quotas[@graph.start(step)]
+      and holds_up(@graph.edges[step.edge], @quotas, @order)
+  }
+  claim every node, numbers in @inputs {
+    every at, number in numbers {
+      if at < @cleared[node] { not holds_up(@graph.edges[number], @quotas, @order) }
+    }
+  }
+
+// Each node's list has only edges that lead to it.
+pub spec fn are_inputs(graph: Graph, inputs: [List<Size>]) -> Bool {
+  inputs.size == graph.names.size and every node, numbers in inputs {
+    every number in numbers { number < graph.edges.size and graph.edges[number].to == node }
+  }
 }
 
 // Fails if some loop of `inputs` gets stuck before any of its nodes has had its quota of runs.
 pub fn try_loops(graph: Graph, inputs: [List<Size>], quotas: [Size]) fails Starved {
-  claim if fails Starved(found) {
-    is_starved_loop(graph, found.shortages) and not can_repeat(graph)
-  }
+  proved require are_inputs(graph, inputs), quotas.size == graph.names.size
+  claim if fails Starved(found) { found.is_true_of(graph) }
 
   var trial = Trial {
     graph,
@@ -34,33 +60,77 @@ pub fn try_loops(graph: Graph, inputs: [List<Size>], quotas: [Size]) fails Starv
     fired: List.filled(graph.names.size, 0),
     chain: Chain(graph),
     cleared: List.filled(graph.names.size, 0),
+    order: proof_only([]),
   }
 
   for node, quota in quotas {
-    while trial.fired[node] < quota { trial.demand(node) }
+    invariant trial.is_idle(graph, inputs, quotas)
+
+    while trial.fired[node] < quota {
+      invariant trial.is_idle(graph, inputs, quotas)
+
+      trial.demand(node)
+    }
   }
 }
 
 // Fires a node once, after whatever it's waiting for.
 fn Trial.demand(edit self, goal: Size) fails Starved {
+  proved require goal < @fired.size, @fired[goal] < @quotas[goal], @chain.waits.is_empty()
+  claim if succeeds { @is_idle(old @graph, old @inputs, old @quotas) }
+  claim if fails Starved(found) { found.is_true_of(old @graph) }
+
   var node = goal
   loop {
+    invariant identical(@graph, old @graph) and @inputs == old @inputs and @quotas == old @quotas
+    invariant @chain.leads_to(node)
+      and @chain.positions[node] is none
+      and @fired[node] < @quotas[node]
+
     if @next_wait(node) is some(edge) {
       node = @chain.wait(Step { edge, is_forward: false })
       if @chain.positions[node] is some(first) {
-        fail starved_loop(@graph, @fired, @chain.waits[first..])
+        prove every step in @chain.waits { is_short(@graph.edges[step.edge], @order) }
+        fail starved_loop(@graph, @chain.loop_from(first), @fired, @order)
       }
     } else {
-      @fired[node] += 1
-      @cleared[node] = 0
-      if @chain.waits.is_empty() { return }
-      node = @chain.resume_from(@chain.waits.size - 1)
+      node = @fire(node) else return
     }
   }
 }
 
+// Fires the node at the end of the chain, and returns the one that was waiting for it.
+fn Trial.fire(edit self, node: Size) -> Size? {
+  proved require @chain.leads_to(node), @chain.positions[node] is none, @fired[node] < @quotas[node]
+  proved require every number in @inputs[node] {
+    not holds_up(@graph.edges[number], @quotas, @order)
+  }
+
+  claim identical(@graph, old @graph) and @inputs == old @inputs and @quotas == old @quotas
+  claim @fired == (old @fired).with_item_at(node, (old @fired)[node] + 1)
+  claim if result is some(next) {
+    @chain.leads_to(next) and @chain.positions[next] is none and @fired[next] < @quotas[next]
+  } else {
+    @chain.waits.is_empty()
+  }
+
+  proof stay_fed(@graph, @inputs, @quotas, @order, node)
+  @fired[node] += 1
+  @order = proof_only(@order + [node])
+  @cleared[node] = 0
+  if @chain.waits.is_empty() { none } else { @chain.resume_from(@chain.waits.size - 1) }
+}
+
 // Returns an edge whose producer has to fire before this node can.
 fn Trial.next_wait(edit self, node: Size) -> Size? {
+  proved require node < @fired.size
+  claim identical(self, Trial { ..old self, cleared: @cleared })
+  claim if result is some(number) {
+    @inputs[node].has(number) and holds_up(@graph.edges[number], @quotas, @order)
+  } else {
+    every number in @inputs[node] { not holds_up(@graph.edges[number], @quotas, @order) }
+  }
+
   while @inputs[node].get(@cleared[node]) is some(number) {
     edge = @graph.edges[number]
     is_excused = @fired[edge.from] == @quotas[edge.from]

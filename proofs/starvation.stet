@@ -19,6 +19,25 @@ spec fn all_stuck(graph: Graph, shortages: [Shortage]) -> Bool {
     and every at in 0..shortages.size { is_stuck(graph, shortages, at) }
 }
 
+proof fn reached_and_stuck(graph: Graph, shortages: [Shortage], order: [Size]) {
+  require is_loop(graph.edges, shortages.map(shortage => Step {
+    edge: shortage.edge,
+    is_forward: true,
+  }))
+
+  require every shortage in shortages {
+    graph.edges.get(shortage.edge) is some(edge)
+      and is_short(edge, order)
+      and shortage.runs == order.count_of(edge.to)
+      and 0 <= shortage.waiting == level(edge, order)
+  }
+
+  claim all_stuck(graph, shortages) and is_dead_end(graph, shortages)
+
+  spec reached = Order { nodes: order }
+  prove every shortage in shortages { is_fed(graph.edges[shortage.edge], reached.nodes) }
+}
+
 proof fn stuck_loop_starves(graph: Graph, shortages: [Shortage]) {
   require is_loop(graph.edges, shortages.map(shortage => Step {
     edge: shortage.edge,
