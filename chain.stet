@@ -22,6 +22,8 @@ pub spec fn Chain.leads_to(self, node: Size) -> Bool {
   node < @graph.names.size and (@waits.is_empty() or @graph.end(@waits[@waits.size - 1]) == node)
 }
 
+pub spec fn Chain.idle_count(self) -> Int { @positions.count(position => position is none) }
+
 pub fn Chain.new(graph: Graph) -> Chain {
   Chain { graph, waits: [], positions: List.filled(graph.names.size, none) }
 }
@@ -31,7 +33,9 @@ pub fn Chain.wait(edit self, step: Step) -> Size {
   proved require step.edge < @graph.edges.size
   proved require @leads_to(@graph.start(step)), @positions[@graph.start(step)] is none
   claim identical(@graph, old @graph) and @waits == old @waits + [step]
-  claim result == @graph.end(step)
+  claim result == @graph.end(step) and @idle_count() < (old self).idle_count()
+  claim never panics
+  claim terminates
 
   @positions[@graph.start(step)] = @waits.size
   @waits.push(step)
@@ -52,6 +56,8 @@ pub fn Chain.resume_from(edit self, position: Size) -> Size {
   claim identical(@graph, old @graph) and @waits == (old @waits)[..position]
   claim result == @graph.start((old @waits)[position])
   claim @leads_to(result) and @positions[result] is none
+  claim never panics
+  claim terminates
 
   node = @graph.start(@waits[position])
   for done, step in @waits[position..] {

@@ -100,7 +100,9 @@ pub fn Graph.connect(
 }
 
 internal fn Graph.steps_from(self, node: Size) -> [Step] {
+  require node < @names.size
   claim are_exits(@edges, node, result)
+  claim never panics
 
   @exits[node]
 }
@@ -119,12 +121,16 @@ pub fn Graph.end(self, step: Step) -> Size {
 
 // How many items a run of the step's start moves on the step's edge.
 internal fn Graph.start_rate(self, step: Step) -> Rate {
+  require step.edge < @edges.size
+
   edge = @edges[step.edge]
   if step.is_forward { edge.produces } else { edge.consumes }
 }
 
 // How many items a run of the step's end moves on the step's edge.
 internal fn Graph.end_rate(self, step: Step) -> Rate {
+  require step.edge < @edges.size
+
   edge = @edges[step.edge]
   if step.is_forward { edge.consumes } else { edge.produces }
 }

@@ -12,6 +12,7 @@ import ./chain { Chain }
 import ./flow_graph { Edge, Graph, Step, leaves }
 import ./forest { Forest }
 import ./queues { Queues }
+import ./rules { balances, never_negative }
 import ./starvation { Starved, starved_loop }
 
 type Search {
@@ -26,14 +27,27 @@ type Search {
   cleared: List<Size>,
 }
   claim identical(@queues.graph, @graph) and identical(@chain.graph, @graph)
-  claim @capacities.size == @graph.edges.size
+  claim balances(@graph, @runs) and every node, count in @runs { @queues.fired[node] <= count }
+  claim @capacities.size == @graph.edges.size and @cleared.size == @graph.names.size
+  claim every number, edge in @graph.edges { @capacities[number] >= edge.initial }
+  claim every step in @chain.waits {
+    @queues.fired[@graph.start(step)] < @runs[@graph.start(step)]
+  }
+  claim every node, count in @cleared {
+    every at, step in @graph.steps_from(node) {
+      if at < count { lack(@queues, @capacities, step) <= 0 }
+    }
+  }
   claim every step in @chain.waits { lack(@queues, @capacities, step) > 0 }
 
 // Fires each node as often as `runs` says, which has to balance the graph.
 pub fn fire_one_pass(graph: Graph, forest: Forest, runs: [Size]) -> Queues fails Starved {
   from graph, runs
+  proved require forest.spans(graph), balances(graph, runs)
   claim if succeeds { identical(result.graph, graph) and result.fired == runs }
   claim if fails Starved(found) { found.is_true_of(graph) }
+  claim never panics
+  claim terminates
 
   var search = Search {
     graph,
@@ -47,17 +61,20 @@ pub fn fire_one_pass(graph: Graph, forest: Forest, runs: [Size]) -> Queues fails
   // No node is fired too often on another's behalf. Once it has had all its runs, it has supplied
   // all the items and room that its neighbors need. A demand stays inside its node's part, so
   // the parts run one after another.
-  for node in forest.nodes_by_part() {
+  goals = forest.nodes_by_part()
+  for done, node in goals {
     invariant search.is_idle(graph, runs)
+    invariant every goal in goals[..done] { search.runs_left(goal) == 0 }
 
     while search.queues.fired[node] < runs[node] {
       invariant search.is_idle(graph, runs)
+      invariant every goal in goals[..done] { search.runs_left(goal) == 0 }
+      decreases runs.sum() - search.queues.order.size
 
       search.demand(node)
     }
   }
 
-  if search.queues.fired != runs { panic("each node has fired as often as it should") }
   take search.queues
 }
 
@@ -71,15 +88,24 @@ fn least_capacity(edge: Edge) -> i128 {
 
 // Fires a node once, after whatever it's waiting for.
 fn Search.demand(edit self, goal: Size) fails Starved {
-  proved require goal < @graph.names.size, @chain.waits.is_empty()
-  claim if succeeds { @is_idle(old @graph, old @runs) }
+  proved require @runs_left(goal) > 0, @chain.waits.is_empty()
+  claim if succeeds {
+    @is_idle(old @graph, old @runs)
+      and @follows(old self)
+      and @queues.order.size > old @queues.order.size
+  }
+
   claim if fails Starved(found) { found.is_true_of(old @graph) }
+  claim never panics
+  claim terminates
 
   var node = goal
   loop {
-    invariant identical(@graph, old @graph) and @runs == old @runs and @is_next(node)
+    invariant @follows(old self) and @is_next(node)
+    decreases (@runs.sum() - @queues.order.size, @room_to_grow(), @chain.idle_count())
 
     if @next_wait(node) is some(step) {
+      proof neighbor_can_cover(self, step, 1)
       node = @chain.wait(step)
       if @chain.positions[node] is some(first) { node = @break_deadlock(first) }
     } else {
@@ -90,10 +116,18 @@ fn Search.demand(edit self, goal: Size) fails Starved {
 
 // Fires the node at the end of the chain, and returns the one that was waiting for it.
 fn Search.fire(edit self, node: Size) -> Size? {
-  proved require @is_next(node)
-  claim identical(@graph, old @graph) and @runs == old @runs and @capacities == old @capacities
+  proved require @is_next(node), @is_ready(node)
+  claim @follows(old self) and @capacities == old @capacities
   claim @queues.order == old @queues.order + [node]
   claim if result is some(next) { @is_next(next) } else { @chain.waits.is_empty() }
+  claim never panics
+  claim terminates
+
+  prove every number, edge in @graph.edges {
+    if edge.to == node {
+      lack(@queues, @capacities, Step { edge: number, is_forward: false }) <= 0
+    }
+  }
 
   @queues.fire(node)
   @cleared[node] = 0
@@ -102,12 +136,20 @@ fn Search.fire(edit self, node: Size) -> Size? {
 
 // Returns a step to a neighbor that has to fire before this node can.
 fn Search.next_wait(edit self, node: Size) -> Step? {
+  proved require node < @graph.names.size
   claim identical(self, Search { ..old self, cleared: @cleared })
   claim if result is some(step) {
     leaves(@graph.edges, step, node) and lack(@queues, @capacities, step) > 0
+  } else {
+    @is_ready(node)
   }
 
+  claim never panics
+  claim terminates
+
   while @graph.steps_from(node).get(@cleared[node]) is some(step) {
+    decreases @graph.steps_from(node).size - @cleared[node]
+
     if @shortfall(step) > 0 { return step }
     @cleared[node] += 1
   }
@@ -117,10 +159,13 @@ fn Search.next_wait(edit self, node: Size) -> Step? {
 
 // Returns how much room or how many items the step's edge lacks for one run of the step's start.
 fn Search.shortfall(self, step: Step) -> i128 {
+  proved require step.edge < @graph.edges.size
   claim result == lack(@queues, @capacities, step)
+  claim never panics
 
   edge = @graph.edges[step.edge]
   level = @queues.levels[step.edge]
+  proof level_fits(self, step.edge)
   if not step.is_forward { return edge.consumes - level }
 
   // A node that feeds itself frees the room that it needs.
@@ -132,10 +177,15 @@ fn Search.shortfall(self, step: Step) -> i128 {
 fn Search.break_deadlock(edit self, first: Size) -> Size fails Starved {
   proved require @closes_at(first)
   claim if succeeds {
-    identical(@graph, old @graph) and @runs == old @runs and @is_next(result)
+    @follows(old self)
+      and @is_next(result)
+      and @queues.order == old @queues.order
+      and @room_to_grow() < (old self).room_to_grow()
   }
 
   claim if fails Starved(found) { found.is_true_of(old @graph) }
+  claim never panics
+  claim terminates
 
   chosen = @quietest_full_edge(first) else fail starved_loop(
     @graph,
@@ -143,6 +193,7 @@ fn Search.break_deadlock(edit self, first: Size) -> Size fails Starved {
     @queues.fired,
     proof_only(@queues.order),
   )
+  proof level_fits(self, @chain.waits[chosen].edge)
   @capacities[@chain.waits[chosen].edge] += @room_to_break(first, chosen)
   @chain.resume_from(chosen)
 }
@@ -179,8 +230,26 @@ fn Search.quietest_full_edge(self, first: Size) -> Size? {
 // the loop needs some runs of the next, and that ends with the edge's own producer. Working them
 // all out at once saves going around the loop again for each.
 fn Search.room_to_break(self, first: Size, chosen: Size) -> i128 {
+  proved require @closes_at(first), first <= chosen < @chain.waits.size
+  claim 1
+    <= result
+    <= @runs_left(@graph.end(@chain.waits[chosen])) * @graph.end_rate(@chain.waits[chosen])
+  claim never panics
+  claim terminates
+
   var runs = i128(1)
-  for step in @chain.waits[chosen + 1..] + @chain.waits[first..chosen] {
+  rest = @chain.waits[chosen + 1..] + @chain.waits[first..chosen]
+  spec around = rest + [@chain.waits[chosen]]
+  prove every step in around {
+    step.edge < @graph.edges.size
+      and lack(@queues, @capacities, step) > 0
+      and @runs_left(@graph.start(step)) > 0
+  }
+
+  prove every at in 1..around.size { @graph.start(around[at]) == @graph.end(around[at - 1]) }
+  for at, step in rest {
+    invariant 1 <= runs <= @runs_left(@graph.start(around[at]))
+
     rate = @graph.end_rate(step)
     runs = (@shortfall_for(step, runs) + rate - 1) / rate
   }
@@ -189,5 +258,12 @@ fn Search.room_to_break(self, first: Size, chosen: Size) -> i128 {
 }
 
 fn Search.shortfall_for(self, step: Step, runs: i128) -> i128 {
+  proved require step.edge < @graph.edges.size, lack(@queues, @capacities, step) > 0
+  proved require 1 <= runs <= @runs_left(@graph.start(step))
+  claim result == lack(@queues, @capacities, step) + (runs - 1) * @graph.start_rate(step)
+  claim 1 <= result <= @runs_left(@graph.end(step)) * @graph.end_rate(step)
+  claim never panics
+
+  proof neighbor_can_cover(self, step, runs)
   @shortfall(step) + (runs - 1) * @graph.start_rate(step)
 }

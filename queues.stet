@@ -31,11 +31,19 @@ pub fn Queues.new(graph: Graph) -> Queues {
 
 // Runs a node once. It takes all its input before it adds any output.
 pub fn Queues.fire(edit self, node: Size) {
+  proved require node < @fired.size
+  proved require every number, edge in @graph.edges {
+    if edge.to == node { @levels[number] >= edge.consumes }
+  }
+
   claim @order == old @order + [node] and identical(@graph, old @graph)
+  claim never panics
+  claim terminates
 
   steps = @graph.steps_from(node)
   spec before = @levels
   for at, step in steps {
+    invariant @levels.size == before.size
     invariant every number, edge in @graph.edges {
       if steps[..at].count_of(Step { edge: number, is_forward: false }) > 0 {
         @levels[number] == before[number] - edge.consumes and @levels[number] >= 0
@@ -45,9 +53,7 @@ pub fn Queues.fire(edit self, node: Size) {
     }
 
     if step.is_forward { continue }
-    consumes = @graph.edges[step.edge].consumes
-    if @levels[step.edge] < consumes { panic("a node is only fired when it has enough input") }
-    @levels[step.edge] -= consumes
+    @levels[step.edge] -= @graph.edges[step.edge].consumes
   }
 
   spec drained = @levels

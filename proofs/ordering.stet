@@ -1,4 +1,4 @@
-// The terms in which the search is proved.
+// Why the search ends, with each node fired just as often as it should be.
 
 part of ordering
 
@@ -6,9 +6,33 @@ spec fn Search.is_idle(self, graph: Graph, runs: [Size]) -> Bool {
   identical(@graph, graph) and @runs == runs and @chain.waits.is_empty()
 }
 
+spec fn Search.runs_left(self, node: Size) -> Int {
+  if node < @runs.size { @runs[node] - @queues.fired[node] } else { 0 }
+}
+
+// This is a later state of the same search.
+spec fn Search.follows(self, earlier: Search) -> Bool {
+  identical(@graph, earlier.graph)
+    and @runs == earlier.runs
+    and @queues.order.size >= earlier.queues.order.size
+    and every node in 0..@runs.size { @queues.fired[node] >= earlier.queues.fired[node] }
+}
+
+// Capacities only grow, and are proved to fit their type, so they can't grow forever.
+spec fn Search.room_to_grow(self) -> Int {
+  @capacities.sum(capacity => i128.max_value() - capacity)
+}
+
+// No edge holds the node up.
+spec fn Search.is_ready(self, node: Size) -> Bool {
+  every step: Step {
+    if leaves(@graph.edges, step, node) { lack(@queues, @capacities, step) <= 0 }
+  }
+}
+
 // The chain ends at this node, which isn't waiting yet.
 spec fn Search.is_next(self, node: Size) -> Bool {
-  @chain.leads_to(node) and @chain.positions[node] is none
+  @chain.leads_to(node) and @chain.positions[node] is none and @runs_left(node) > 0
 }
 
 // The chain has come back to the node at this position.
@@ -22,4 +46,26 @@ spec fn lack(queues: Queues, capacities: [i128], step: Step) -> Int {
   capacity = capacities.get(step.edge) else return 0
   if not step.is_forward { return edge.consumes - queues.levels[step.edge] }
   if edge.from == edge.to { 0 } else { queues.levels[step.edge] + edge.produces - capacity }
+}
+
+// The runs balance, so those that a neighbor has left make all the items or room that a node needs.
+proof fn neighbor_can_cover(search: Search, step: Step, runs: Int) {
+  spec graph = search.graph
+
+  require step.edge < graph.edges.size, lack(search.queues, search.capacities, step) > 0
+  require 1 <= runs <= search.runs_left(graph.start(step))
+
+  claim lack(search.queues, search.capacities, step) + (runs - 1) * graph.start_rate(step)
+    <= search.runs_left(graph.end(step)) * graph.end_rate(step)
+  claim search.runs_left(graph.end(step)) > 0
+
+  prove runs * graph.start_rate(step)
+    <= search.runs_left(graph.start(step)) * graph.start_rate(step)
+}
+
+proof fn level_fits(search: Search, edge: Size) {
+  require edge < search.graph.edges.size
+  claim 0 <= search.queues.levels[edge] <= 1 << 120
+
+  never_negative(search.graph.edges[edge], search.queues.order, search.queues.order.size)
 }
