@@ -59,6 +59,10 @@ BufferTooLarge is Shown {
 // call for trillions of runs, so `max_runs` says how long a schedule the caller is willing to hold.
 pub fn schedule(graph: Graph, max_runs: Size) -> Schedule
     fails Inconsistent | Starved | TooLong | BufferTooLarge {
+  // The only recursion is in `big`, which splits very long numbers in half.
+  claim never panics except ["deep recursion"]
+  claim terminates
+
   claim if succeeds {
     is_pass(graph, result.order) and result.order.size <= max_runs
   }
@@ -139,7 +143,6 @@ pub fn run_counts(graph: Graph) -> List<Nat> fails Inconsistent {
       and is_gain(graph, found.steps, found.numerator.value(), found.denominator.value())
   }
 
-  // The only recursion is in `big`, which splits very long numbers in half.
   claim never panics except ["deep recursion"]
   claim terminates
 

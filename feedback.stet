@@ -8,6 +8,7 @@ import ./flow_graph { Graph }
 import ./forest { Forest }
 import ./groups { group_numbers }
 import ./rates
+import ./rules { Counts, balances, is_consistent }
 import ./starvation { Starved }
 import ./trial { are_inputs, try_loops }
 
@@ -23,20 +24,16 @@ pub fn short_quota(graph: Graph, limit: Size) -> Size {
 // Tries a whole pass of as many groups as fit in `limit` runs altogether, and gives every node on a
 // loop at least `quota` runs. The graph's rates have to agree.
 pub fn find_starved_loop(graph: Graph, limit: Size, quota: Size) -> Starved? {
+  proved require is_consistent(graph)
   claim if result is some(found) { found.is_true_of(graph) }
+  claim never panics except ["deep recursion"]
+  claim terminates
 
   groups = group_numbers(graph)
-  var loops = Graph(), inputs = List.filled(graph.names.size, List<Size>())
-  for name in graph.names { loops.add_node(name) }
-
-  for number, edge in graph.edges {
-    invariant are_inputs(graph, inputs)
-
-    if groups[edge.from] != groups[edge.to] { continue }
-    inputs[edge.to].push(number)
-    _ = loops.connect(edge.from, edge.to, edge.produces, edge.consumes, edge.initial) catch _ {
-      panic("the edge was valid in the whole graph")
-    }
+  inputs = inputs_within(graph, groups)
+  loops = edges_within(graph, groups)
+  prove every whole: Counts {
+    if balances(graph, whole.runs) { balances(loops, whole.runs) }
   }
 
   counts = rates.run_counts(loops, Forest(loops)) catch _ {
@@ -54,15 +51,76 @@ pub fn find_starved_loop(graph: Graph, limit: Size, quota: Size) -> Starved? {
   none
 }
 
+// Returns, for each node, the edges that lead to it from its own group.
+fn inputs_within(graph: Graph, groups: [Size]) -> List<List<Size>> {
+  proved require groups.size == graph.names.size
+  claim are_inputs(graph, result)
+  claim every number, edge in graph.edges {
+    if groups[edge.from] == groups[edge.to] { result[edge.to].has(number) }
+  }
+
+  claim never panics
+  claim terminates
+
+  var inputs = List.filled(graph.names.size, List<Size>())
+  for number, edge in graph.edges {
+    invariant are_inputs(graph, inputs)
+    invariant every done, other in graph.edges[..number] {
+      if groups[other.from] == groups[other.to] { inputs[other.to].has(done) }
+    }
+
+    if groups[edge.from] == groups[edge.to] { inputs[edge.to].push(number) }
+  }
+
+  inputs
+}
+
+// Returns the graph without the edges that lead from one group to another.
+fn edges_within(graph: Graph, groups: [Size]) -> Graph {
+  proved require groups.size == graph.names.size
+  claim result.names.size == graph.names.size
+    and every edge in result.edges { graph.edges.has(edge) }
+  claim never panics
+  claim terminates
+
+  var loops = Graph()
+  for name in graph.names { loops.add_node(name) }
+
+  for edge in graph.edges {
+    invariant loops.names.size == graph.names.size
+      and every kept in loops.edges { graph.edges.has(kept) }
+
+    if groups[edge.from] != groups[edge.to] { continue }
+    _ = loops.connect(edge.from, edge.to, edge.produces, edge.consumes, edge.initial) catch _ {
+      panic("the edge was valid in the whole graph")
+    }
+  }
+
+  loops
+}
+
 // Returns the counts for the shortest groups that fit in `limit` runs, and 0 for all other nodes.
 fn affordable_runs(loops: Graph, groups: [Size], counts: [Nat], limit: Size) -> List<Size> {
+  proved require groups.size == loops.names.size, counts.size == groups.size
+  claim result.size == groups.size
+  claim never panics
+  claim terminates
+
   var members = Map<Size, List<Size>>()
   for node, group in groups {
+    invariant every _, nodes in members {
+      every member in nodes { member < groups.size }
+    }
+
     if not loops.steps_from(node).is_empty() { members.get_or_insert(group, []).push(node) }
   }
 
   var passes = List<GroupPass>()
   for _, nodes in members {
+    invariant every pass in passes {
+      every member in pass.nodes { member < groups.size }
+    }
+
     runs = rates.within_limit(nodes.map(node => counts[node]), limit) else continue
     passes.push(GroupPass { nodes, length: runs.sum(), runs })
   }
@@ -79,4 +137,4 @@ fn affordable_runs(loops: Graph, groups: [Size], counts: [Nat], limit: Size) -> 
   chosen
 }
 
-type GroupPass { nodes: List<Size>, runs: List<Size>, length: Size }
+type GroupPass { nodes: List<Size>, runs: List<Size>, length: Size } where runs.size == nodes.size

@@ -10,6 +10,8 @@ pub data Edge { from: Size, to: Size, produces: Rate, consumes: Rate, initial: I
 
 // How many items the edge holds once each node has fired this many times.
 internal fn Edge.level_after(self, fired: [Size]) -> i128 {
+  require @from < fired.size, @to < fired.size
+
   @initial + i128(@produces) * fired[@from] - i128(@consumes) * fired[@to]
 }
 
@@ -54,6 +56,8 @@ pub fn Graph.new() -> Graph { Graph { names: [], edges: [], exits: [] } }
 // Adds a node and returns its number. The name is only used in messages.
 pub fn Graph.add_node(edit self, take name: Text) -> ignorable Size {
   claim result == old @names.size and @names == old @names + [old name] and @edges == old @edges
+  claim never panics
+  claim terminates
 
   @names.push(name)
   @exits.push([])
@@ -83,6 +87,9 @@ pub fn Graph.connect(
   } else {
     identical(self, old self)
   }
+
+  claim never panics
+  claim terminates
 
   if not 0 <= from < @names.size { fail :no_such_node(from) }
   if not 0 <= to < @names.size { fail :no_such_node(to) }

@@ -52,6 +52,8 @@ pub spec fn are_inputs(graph: Graph, inputs: [List<Size>]) -> Bool {
 pub fn try_loops(graph: Graph, inputs: [List<Size>], quotas: [Size]) fails Starved {
   proved require are_inputs(graph, inputs), quotas.size == graph.names.size
   claim if fails Starved(found) { found.is_true_of(graph) }
+  claim never panics
+  claim terminates
 
   var trial = Trial {
     graph,
@@ -68,6 +70,7 @@ pub fn try_loops(graph: Graph, inputs: [List<Size>], quotas: [Size]) fails Starv
 
     while trial.fired[node] < quota {
       invariant trial.is_idle(graph, inputs, quotas)
+      decreases quotas.sum() - trial.fired.sum()
 
       trial.demand(node)
     }
@@ -77,8 +80,13 @@ pub fn try_loops(graph: Graph, inputs: [List<Size>], quotas: [Size]) fails Starv
 // Fires a node once, after whatever it's waiting for.
 fn Trial.demand(edit self, goal: Size) fails Starved {
   proved require goal < @fired.size, @fired[goal] < @quotas[goal], @chain.waits.is_empty()
-  claim if succeeds { @is_idle(old @graph, old @inputs, old @quotas) }
+  claim if succeeds {
+    @is_idle(old @graph, old @inputs, old @quotas) and @fired.sum() > old @fired.sum()
+  }
+
   claim if fails Starved(found) { found.is_true_of(old @graph) }
+  claim never panics
+  claim terminates
 
   var node = goal
   loop {
@@ -86,6 +94,8 @@ fn Trial.demand(edit self, goal: Size) fails Starved {
     invariant @chain.leads_to(node)
       and @chain.positions[node] is none
       and @fired[node] < @quotas[node]
+    invariant @fired.sum() >= old @fired.sum()
+    decreases (@quotas.sum() - @fired.sum(), @chain.idle_count())
 
     if @next_wait(node) is some(edge) {
       node = @chain.wait(Step { edge, is_forward: false })
@@ -114,6 +124,9 @@ fn Trial.fire(edit self, node: Size) -> Size? {
     @chain.waits.is_empty()
   }
 
+  claim never panics
+  claim terminates
+
   proof stay_fed(@graph, @inputs, @quotas, @order, node)
   @fired[node] += 1
   @order = proof_only(@order + [node])
@@ -131,7 +144,12 @@ fn Trial.next_wait(edit self, node: Size) -> Size? {
     every number in @inputs[node] { not holds_up(@graph.edges[number], @quotas, @order) }
   }
 
+  claim never panics
+  claim terminates
+
   while @inputs[node].get(@cleared[node]) is some(number) {
+    decreases @inputs[node].size - @cleared[node]
+
     edge = @graph.edges[number]
     is_excused = @fired[edge.from] == @quotas[edge.from]
     if not is_excused and edge.level_after(@fired) < edge.consumes { return number }
