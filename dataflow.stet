@@ -14,6 +14,7 @@ import ./rates
 import ./rules {
   Counts, Order, balances, can_repeat, can_repeat_within, is_consistent, is_dead_end,
   is_disagreeing_loop, is_gain, is_pass, is_peak, is_smallest, is_starved_loop, level,
+  starves_before,
 }
 import ./starvation
 
@@ -90,6 +91,10 @@ pub fn schedule(graph: Graph, max_runs: Size) -> Schedule
       and not can_repeat(graph)
   }
 
+  // A short loop that starves is reported, however long the whole pass would be.
+  spec short = max(1, min(max_runs, 1_000_000 / max(graph.edges.size, 1)))
+  claim if is_consistent(graph) and starves_before(graph, short) { fails Starved(_) }
+
   // If any schedule fits the limit, only a buffer's size can keep the caller from getting one.
   claim if can_repeat_within(graph, min(max_runs, Size.max_items())) {
     succeeds or fails BufferTooLarge(_)
@@ -112,6 +117,7 @@ pub fn schedule(graph: Graph, max_runs: Size) -> Schedule
   }
 
   proof passes_balance(graph)
+  proof starvation.starving_ends_all_passes(graph, short)
   forest = Forest(graph)
   counts = rates.run_counts(graph, forest)
   proof no_pass_is_shorter(graph, rates.values(counts))
@@ -123,6 +129,8 @@ pub fn schedule(graph: Graph, max_runs: Size) -> Schedule
   }
 
   queues = ordering.fire_one_pass(graph, forest, runs)
+  spec pass = Order { nodes: queues.order }
+  prove is_pass(graph, pass.nodes) and can_repeat(graph)
 
   var buffers = List<Int>()
   for edge, peak in queues.peaks { buffers.push(Int.of(peak) else fail BufferTooLarge { edge }) }

@@ -4,13 +4,13 @@
 // sooner than the whole graph does. Each strongly connected component of them is called a group.
 
 import big { Nat }
-import ./flow_graph { Graph }
+import ./flow_graph { Graph, Step }
 import ./forest { Forest }
-import ./groups { group_numbers }
+import ./groups { group_numbers, loop_stays_in_group }
 import ./rates
-import ./rules { Counts, balances, is_consistent }
+import ./rules { Counts, balances, is_consistent, Suspects, is_starved_loop, starves_before }
 import ./starvation { Starved }
-import ./trial { are_inputs, try_loops }
+import ./trial { are_inputs, is_within_reach, try_loops }
 
 // How many times edges may be looked at in the search for short loops. It takes some milliseconds,
 // so a caller with a very large `max_runs` still gets a prompt refusal.
@@ -26,6 +26,7 @@ pub fn short_quota(graph: Graph, limit: Size) -> Size {
 pub fn find_starved_loop(graph: Graph, limit: Size, quota: Size) -> Starved? {
   proved require is_consistent(graph)
   claim if result is some(found) { found.is_true_of(graph) }
+  claim if starves_before(graph, quota) { result is not none }
   claim never panics except ["deep recursion"]
   claim terminates
 
@@ -46,6 +47,18 @@ pub fn find_starved_loop(graph: Graph, limit: Size, quota: Size) -> Starved? {
   } else {
     max(passes[node], quota)
   })
+
+  prove every suspects: Suspects {
+    if is_starved_loop(graph, suspects.shortages)
+        and every shortage in suspects.shortages { shortage.runs < quota } {
+      is_within_reach(graph, inputs, quotas, suspects.shortages)
+    }
+  } by {
+    loop_stays_in_group(graph, groups, suspects.shortages.map(shortage => Step {
+      edge: shortage.edge,
+      is_forward: true,
+    }))
+  }
 
   try_loops(graph, inputs, quotas) catch starved { return starved }
   none

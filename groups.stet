@@ -2,7 +2,7 @@
 //
 // The `graph` package has such a search too, but nothing is proved of its answer or its panics.
 
-import ./flow_graph { Edge, Graph, Step }
+import ./flow_graph { Edge, Graph, Step, is_loop }
 
 // Returns a number for each node's group. Two nodes share one if items flow from each to the other.
 pub fn group_numbers(graph: Graph) -> List<Size> {
@@ -130,4 +130,21 @@ fn finishing_order(graph: Graph) -> List<Size> {
   }
 
   finished
+}
+
+pub proof fn loop_stays_in_group(graph: Graph, groups: [Size], steps: [Step]) {
+  require groups.size == graph.names.size,
+    every edge in graph.edges { groups[edge.from] <= groups[edge.to] }
+  require is_loop(graph.edges, steps), every step in steps { step.is_forward }
+  claim every step in steps {
+    groups[graph.edges[step.edge].from] == groups[graph.edges[step.edge].to]
+  }
+
+  spec along = steps.map(step => groups[graph.edges[step.edge].from])
+  prove every at in 1..along.size { along[at - 1] <= along[at] }
+  prove every at in 0..along.size { along[0] <= along[at] <= along[along.size - 1] }
+  prove every at in 0..along.size { along[at] == along[0] }
+  prove every at, step in steps {
+    groups[graph.edges[step.edge].to] == along[if at + 1 == steps.size { 0 } else { at + 1 }]
+  }
 }

@@ -134,6 +134,17 @@ pub spec fn is_starved_loop(graph: Graph, shortages: [Shortage]) -> Bool {
     }
 }
 
+// Any list of edges, with a number of runs for each.
+pub spec data Suspects { shortages: List<Shortage> }
+
+// On some feedback loop, no order gives any node this many runs.
+pub spec fn starves_before(graph: Graph, runs: Int) -> Bool {
+  any suspects: Suspects {
+    is_starved_loop(graph, suspects.shortages)
+      and every shortage in suspects.shortages { shortage.runs < runs }
+  }
+}
+
 // Some order that feeds the loop's edges gives each node just the runs that are stated. It leaves
 // each edge with just the items that are stated, and those are too few for a run.
 pub spec fn is_dead_end(graph: Graph, shortages: [Shortage]) -> Bool {

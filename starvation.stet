@@ -4,7 +4,8 @@ part proofs/starvation
 
 import ./flow_graph { Edge, Graph, Step, follows, is_loop }
 import ./rules {
-  Order, can_repeat, is_dead_end, is_fed, is_pass, is_starved_loop, level, never_negative,
+  Order, Suspects, starves_before, can_repeat, is_dead_end, is_fed, is_pass, is_starved_loop, level,
+  never_negative,
 }
 
 // A feedback loop that has too few initial items. More are needed on at least one of its edges.

@@ -6,9 +6,9 @@
 part proofs/trial
 
 import ./chain { Chain }
-import ./flow_graph { Edge, Graph, Step }
-import ./rules { is_fed, level }
-import ./starvation { Starved, is_short, starved_loop }
+import ./flow_graph { Edge, Graph, Step, follows }
+import ./rules { Order, Suspects, is_fed, is_starved_loop, level }
+import ./starvation { Shortage, Starved, is_short, starved_loop }
 
 type Trial {
   graph: read Graph,
@@ -52,6 +52,12 @@ pub spec fn are_inputs(graph: Graph, inputs: [List<Size>]) -> Bool {
 pub fn try_loops(graph: Graph, inputs: [List<Size>], quotas: [Size]) fails Starved {
   proved require are_inputs(graph, inputs), quotas.size == graph.names.size
   claim if fails Starved(found) { found.is_true_of(graph) }
+  claim if succeeds {
+    every suspects: Suspects {
+      not is_within_reach(graph, inputs, quotas, suspects.shortages)
+    }
+  }
+
   claim never panics
   claim terminates
 
@@ -67,14 +73,40 @@ pub fn try_loops(graph: Graph, inputs: [List<Size>], quotas: [Size]) fails Starv
 
   for node, quota in quotas {
     invariant trial.is_idle(graph, inputs, quotas)
+    invariant every done in 0..node { trial.fired[done] == quotas[done] }
 
     while trial.fired[node] < quota {
       invariant trial.is_idle(graph, inputs, quotas)
+      invariant every done in 0..node { trial.fired[done] == quotas[done] }
       decreases quotas.sum() - trial.fired.sum()
 
       trial.demand(node)
     }
   }
+
+  prove every suspects: Suspects {
+    not is_within_reach(graph, inputs, quotas, suspects.shortages)
+  } by {
+    if is_within_reach(graph, inputs, quotas, suspects.shortages) {
+      never_excused(graph, inputs, quotas, suspects.shortages, trial.order, trial.order.size)
+    }
+  }
+}
+
+// The edges form a starved loop of `inputs`, on which no node can have its quota of runs.
+pub spec fn is_within_reach(
+  graph: Graph,
+  inputs: [List<Size>],
+  quotas: [Size],
+  shortages: [Shortage],
+) -> Bool {
+  is_starved_loop(graph, shortages)
+    and inputs.size == graph.names.size
+    and quotas.size == inputs.size
+    and every shortage in shortages {
+      inputs[graph.edges[shortage.edge].to].has(shortage.edge)
+        and shortage.runs < quotas[graph.edges[shortage.edge].to]
+    }
 }
 
 // Fires a node once, after whatever it's waiting for.
@@ -82,6 +114,10 @@ fn Trial.demand(edit self, goal: Size) fails Starved {
   proved require goal < @fired.size, @fired[goal] < @quotas[goal], @chain.waits.is_empty()
   claim if succeeds {
     @is_idle(old @graph, old @inputs, old @quotas) and @fired.sum() > old @fired.sum()
+  }
+
+  claim if succeeds {
+    every other, count in old @fired { @fired[other] >= count }
   }
 
   claim if fails Starved(found) { found.is_true_of(old @graph) }
@@ -95,6 +131,7 @@ fn Trial.demand(edit self, goal: Size) fails Starved {
       and @chain.positions[node] is none
       and @fired[node] < @quotas[node]
     invariant @fired.sum() >= old @fired.sum()
+      and every other, count in old @fired { @fired[other] >= count }
     decreases (@quotas.sum() - @fired.sum(), @chain.idle_count())
 
     if @next_wait(node) is some(edge) {

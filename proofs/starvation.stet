@@ -62,6 +62,18 @@ proof fn stuck_loop_starves(graph: Graph, shortages: [Shortage]) {
   }
 }
 
+pub proof fn starving_ends_all_passes(graph: Graph, runs: Int) {
+  claim if starves_before(graph, runs) { not can_repeat(graph) }
+
+  prove every suspects: Suspects {
+    if is_starved_loop(graph, suspects.shortages) { not can_repeat(graph) }
+  } by {
+    prove every order: Order { not is_pass(graph, order.nodes) } by {
+      never_repeats(graph, suspects.shortages, order.nodes)
+    }
+  }
+}
+
 // The first node to pass its cap would have had to fire without its input.
 proof fn runs_are_capped(graph: Graph, shortages: [Shortage], order: [Size], done: Int) {
   require all_stuck(graph, shortages), 0 <= done <= order.size
@@ -76,12 +88,13 @@ proof fn runs_are_capped(graph: Graph, shortages: [Shortage], order: [Size], don
 
 // A pass that's doubled is still a pass, so passes could be made to exceed any cap.
 proof fn never_repeats(graph: Graph, shortages: [Shortage], order: [Size]) {
-  require all_stuck(graph, shortages), shortages.size > 0
+  require is_starved_loop(graph, shortages)
   decreases max(shortages[0].runs + 1 - order.count_of(graph.edges[shortages[0].edge].to), 0)
   claim not is_pass(graph, order)
 
   if is_pass(graph, order) {
-    runs_are_capped(graph, shortages, order, order.size)
+    spec pass = Order { nodes: order }
+    prove pass.nodes.count_of(graph.edges[shortages[0].edge].to) <= shortages[0].runs
     prove every edge in graph.edges {
       is_fed(edge, order + order) and level(edge, order + order) == edge.initial
     } by {

@@ -1,4 +1,4 @@
-// Why the loop that a trial reports is starved.
+// Why the loop that a trial reports is starved, and why it misses none that's within its reach.
 
 part of trial
 
@@ -36,4 +36,35 @@ proof fn stay_fed(graph: Graph, inputs: [List<Size>], quotas: [Size], order: [Si
   claim are_fed_until_excused(graph, inputs, quotas, order + [node])
 
   prove every at in 0..=order.size { (order + [node])[..at] == order[..at] }
+}
+
+// Until a node of the loop is excused, the loop's edges are all fed, and so none of its nodes gets
+// as far as its quota.
+proof fn never_excused(
+  graph: Graph,
+  inputs: [List<Size>],
+  quotas: [Size],
+  shortages: [Shortage],
+  order: [Size],
+  done: Int,
+) {
+  require is_within_reach(graph, inputs, quotas, shortages),
+    are_fed_until_excused(graph, inputs, quotas, order),
+    0 <= done <= order.size
+  decreases done
+  claim every shortage in shortages {
+    is_fed(graph.edges[shortage.edge], order[..done])
+      and order[..done].count_of(graph.edges[shortage.edge].to) <= shortage.runs
+  }
+
+  spec so_far = Order { nodes: order[..done] }
+  if done > 0 {
+    never_excused(graph, inputs, quotas, shortages, order, done - 1)
+    prove every at, shortage in shortages { is_fed(graph.edges[shortage.edge], so_far.nodes) } by {
+      spec supplier = shortages[if at == 0 { shortages.size - 1 } else { at - 1 }]
+      prove graph.edges[shortage.edge].from == graph.edges[supplier.edge].to
+    }
+  }
+
+  prove every shortage in shortages { is_fed(graph.edges[shortage.edge], so_far.nodes) }
 }
