@@ -13,8 +13,8 @@ import ./ordering
 import ./rates
 import ./rules {
   Counts, Order, balances, can_repeat, can_repeat_within, is_consistent, is_dead_end,
-  is_disagreeing_loop, is_gain, is_pass, is_peak, is_smallest, is_starved_loop, level,
-  starves_before,
+  is_disagreeing_loop, is_gain, is_pass, is_peak, is_smallest, is_starved_loop,
+  keeps_parts_together, level, starves_before,
 }
 import ./starvation
 
@@ -68,6 +68,7 @@ pub fn schedule(graph: Graph, max_runs: Size) -> Schedule
     is_pass(graph, result.order) and result.order.size <= max_runs
   }
 
+  claim if succeeds { keeps_parts_together(graph, result.order) }
   claim if succeeds {
     balances(graph, result.runs)
       and is_smallest(graph, result.runs)

@@ -3,6 +3,7 @@
 part proofs/forest
 
 import ./flow_graph { Graph, Step, is_walk }
+import ./rules { Labels, are_connected, keeps_parts_together }
 
 pub type Forest {
   // The steps from a parent to a child. A node is arrived at before any step leaves it.

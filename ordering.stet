@@ -10,9 +10,9 @@ part proofs/ordering
 
 import ./chain { Chain }
 import ./flow_graph { Edge, Graph, Step, leaves }
-import ./forest { Forest }
+import ./forest { Forest, trees_are_parts, turns_keep_parts_together }
 import ./queues { Queues }
-import ./rules { balances, never_negative }
+import ./rules { are_connected, keeps_parts_together, balances, never_negative }
 import ./starvation { Starved, starved_loop }
 
 type Search {
@@ -45,6 +45,7 @@ pub fn fire_one_pass(graph: Graph, forest: Forest, runs: [Size]) -> Queues fails
   from graph, runs
   proved require forest.spans(graph), balances(graph, runs)
   claim if succeeds { identical(result.graph, graph) and result.fired == runs }
+  claim if succeeds { keeps_parts_together(graph, result.order) }
   claim if fails Starved(found) { found.is_true_of(graph) }
   claim never panics
   claim terminates
@@ -65,16 +66,28 @@ pub fn fire_one_pass(graph: Graph, forest: Forest, runs: [Size]) -> Queues fails
   for done, node in goals {
     invariant search.is_idle(graph, runs)
     invariant every goal in goals[..done] { search.runs_left(goal) == 0 }
+    invariant forest.is_in_turn(
+      search.queues.order,
+      if done == 0 { 0 } else { forest.roots[goals[done - 1]] },
+    )
 
     while search.queues.fired[node] < runs[node] {
       invariant search.is_idle(graph, runs)
       invariant every goal in goals[..done] { search.runs_left(goal) == 0 }
+      invariant forest.is_in_turn(search.queues.order, forest.roots[node])
       decreases runs.sum() - search.queues.order.size
 
+      spec before = search.queues.order
       search.demand(node)
+      prove every other in search.queues.order[before.size..] {
+        other < runs.size and forest.roots[other] == forest.roots[node]
+      } by {
+        trees_are_parts(graph, forest, node, other)
+      }
     }
   }
 
+  proof turns_keep_parts_together(graph, forest, search.queues.order, Int.max_value())
   take search.queues
 }
 
@@ -95,6 +108,7 @@ fn Search.demand(edit self, goal: Size) fails Starved {
       and @queues.order.size > old @queues.order.size
   }
 
+  claim if succeeds { @stays_near(goal, old @queues.order) }
   claim if fails Starved(found) { found.is_true_of(old @graph) }
   claim never panics
   claim terminates
@@ -102,6 +116,7 @@ fn Search.demand(edit self, goal: Size) fails Starved {
   var node = goal
   loop {
     invariant @follows(old self) and @is_next(node)
+    invariant @stays_near(goal, old @queues.order) and are_connected(@graph, goal, node)
     decreases (@runs.sum() - @queues.order.size, @room_to_grow(), @chain.idle_count())
 
     if @next_wait(node) is some(step) {
@@ -120,6 +135,7 @@ fn Search.fire(edit self, node: Size) -> Size? {
   claim @follows(old self) and @capacities == old @capacities
   claim @queues.order == old @queues.order + [node]
   claim if result is some(next) { @is_next(next) } else { @chain.waits.is_empty() }
+  claim if result is some(next) { @backs_up_to(next, old @chain.waits) }
   claim never panics
   claim terminates
 
@@ -179,6 +195,7 @@ fn Search.break_deadlock(edit self, first: Size) -> Size fails Starved {
   claim if succeeds {
     @follows(old self)
       and @is_next(result)
+      and @backs_up_to(result, old @chain.waits)
       and @queues.order == old @queues.order
       and @room_to_grow() < (old self).room_to_grow()
   }

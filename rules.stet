@@ -158,3 +158,28 @@ pub spec fn is_dead_end(graph: Graph, shortages: [Shortage]) -> Bool {
     }
   }
 }
+
+// ## Parts
+
+// However the nodes are labeled, if each edge's ends match, then so do these two.
+pub spec fn are_connected(graph: Graph, a: Size, b: Size) -> Bool {
+  a < graph.names.size and b < graph.names.size and every labels: Labels {
+    if labels.of.size == graph.names.size
+        and every edge in graph.edges { labels.of[edge.from] == labels.of[edge.to] } {
+      labels.of[a] == labels.of[b]
+    }
+  }
+}
+
+pub spec data Labels { of: List<Size> }
+
+// Between two runs in one part of the graph, no other part runs.
+pub spec fn keeps_parts_together(graph: Graph, order: [Size]) -> Bool {
+  every last in 0..order.size {
+    every first in 0..last {
+      if are_connected(graph, order[first], order[last]) {
+        every between in first..last { are_connected(graph, order[first], order[between]) }
+      }
+    }
+  }
+}

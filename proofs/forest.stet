@@ -1,4 +1,4 @@
-// What's true of a forest while it grows.
+// What's true of a forest while it grows, and why its trees are the graph's parts.
 
 part of forest
 
@@ -28,4 +28,45 @@ spec fn Forest.extends(self, before: Forest, root: Size) -> Bool {
       (@roots[node] == was and @ranks[node] == before.ranks[node])
         or (was > root and @roots[node] == root and @ranks[node] > before.branches.size)
     }
+}
+
+pub proof fn trees_are_parts(graph: Graph, forest: Forest, a: Size, b: Size) {
+  require forest.spans(graph), a < graph.names.size, b < graph.names.size
+  claim are_connected(graph, a, b) == (forest.roots[a] == forest.roots[b])
+
+  spec by_root = Labels { of: forest.roots }
+  prove if are_connected(graph, a, b) { by_root.of[a] == by_root.of[b] }
+  joined_to_root(graph, forest, a)
+  joined_to_root(graph, forest, b)
+}
+
+proof fn joined_to_root(graph: Graph, forest: Forest, node: Size) {
+  require forest.spans(graph), node < graph.names.size
+  decreases forest.ranks[node]
+  claim are_connected(graph, node, forest.roots[node])
+
+  if forest.ranks[node] > 0 {
+    joined_to_root(graph, forest, graph.start(forest.branches[forest.ranks[node] - 1]))
+  }
+}
+
+// The order takes the trees one at a time, and has got no further than the tree of `root`.
+pub spec fn Forest.is_in_turn(self, order: [Size], root: Int) -> Bool {
+  (every node in order { node < @roots.size and @roots[node] <= root })
+    and every later in 0..order.size {
+      every earlier in 0..later { @roots[order[earlier]] <= @roots[order[later]] }
+    }
+}
+
+pub proof fn turns_keep_parts_together(graph: Graph, forest: Forest, order: [Size], root: Int) {
+  require forest.spans(graph), forest.is_in_turn(order, root)
+  claim keeps_parts_together(graph, order)
+
+  prove every a in order {
+    every b in order {
+      are_connected(graph, a, b) == (forest.roots[a] == forest.roots[b])
+    }
+  } by {
+    trees_are_parts(graph, forest, a, b)
+  }
 }

@@ -35,6 +35,20 @@ spec fn Search.is_next(self, node: Size) -> Bool {
   @chain.leads_to(node) and @chain.positions[node] is none and @runs_left(node) > 0
 }
 
+// Since `before`, only nodes in the goal's part have fired, and only they are waiting.
+spec fn Search.stays_near(self, goal: Size, before: [Size]) -> Bool {
+  before.is_prefix_of(@queues.order)
+    and (every node in @queues.order[before.size..] { are_connected(@graph, goal, node) })
+    and every step in @chain.waits { are_connected(@graph, goal, @graph.start(step)) }
+}
+
+// The chain has dropped its last few waits, and this node made the first of them.
+spec fn Search.backs_up_to(self, node: Size, waits: [Step]) -> Bool {
+  @chain.waits.is_prefix_of(waits)
+    and waits.get(@chain.waits.size) is some(step)
+    and leaves(@graph.edges, step, node)
+}
+
 // The chain has come back to the node at this position.
 spec fn Search.closes_at(self, first: Size) -> Bool {
   first < @chain.waits.size and @chain.leads_to(@graph.start(@chain.waits[first]))
