@@ -12,9 +12,9 @@ import ./forest { Forest }
 import ./ordering
 import ./rates
 import ./rules {
-  Counts, Order, balances, can_repeat, can_repeat_within, is_consistent, is_dead_end,
+  Counts, Order, balances, can_hold, can_repeat, can_repeat_within, is_consistent, is_dead_end,
   is_disagreeing_loop, is_gain, is_pass, is_peak, is_smallest, is_starved_loop,
-  keeps_parts_together, level, starves_before,
+  keeps_parts_together, level, is_on_loop, needs_room_for, starves_before,
 }
 import ./starvation
 
@@ -80,6 +80,14 @@ pub fn schedule(graph: Graph, max_runs: Size) -> Schedule
       and every number, edge in graph.edges { is_peak(edge, result.order, result.buffers[number]) }
   }
 
+  // An edge that's on no loop gets the least buffer that any schedule allows, if an Int can count
+  // it.
+  claim every number, edge in graph.edges {
+    if succeeds and not is_on_loop(graph, number) {
+      needs_room_for(graph, edge, result.buffers[number])
+    }
+  }
+
   claim (fails Inconsistent(_)) == not is_consistent(graph)
   claim if fails Inconsistent(found) {
     is_disagreeing_loop(graph, found.steps)
@@ -109,12 +117,11 @@ pub fn schedule(graph: Graph, max_runs: Size) -> Schedule
     }
   }
 
+  // Some schedule overflows the edge. If it's on no loop, they all do.
   claim if fails BufferTooLarge(refusal) {
-    refusal.edge < graph.edges.size and any order: Order {
-      is_pass(graph, order.nodes) and any done in 0..=order.nodes.size {
-        level(graph.edges[refusal.edge], order.nodes[..done]) > Int.max_value()
-      }
-    }
+    graph.edges.get(refusal.edge) is some(edge)
+      and can_hold(graph, edge, Int.max_value() + 1)
+      and (is_on_loop(graph, refusal.edge) or needs_room_for(graph, edge, Int.max_value() + 1))
   }
 
   proof passes_balance(graph)
@@ -132,6 +139,7 @@ pub fn schedule(graph: Graph, max_runs: Size) -> Schedule
   queues = ordering.fire_one_pass(graph, forest, runs)
   spec pass = Order { nodes: queues.order }
   prove is_pass(graph, pass.nodes) and can_repeat(graph)
+  prove every number, edge in graph.edges { can_hold(graph, edge, queues.peaks[number]) }
 
   var buffers = List<Int>()
   for edge, peak in queues.peaks { buffers.push(Int.of(peak) else fail BufferTooLarge { edge }) }

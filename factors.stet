@@ -67,6 +67,18 @@ pub proof fn gcd_is_greatest(a: Int, b: Int, a_left: Int, b_left: Int, factor: I
   }
 }
 
+pub spec data Pair { x: Int, y: Int }
+
+// Writes the gcd as a sum of multiples of the two numbers.
+pub spec fn bezout(a: Int, b: Int) -> Pair {
+  decreases max(b, 0)
+  claim a * result.x + b * result.y == euclid(a, b)
+
+  if a < 0 or b <= 0 { return Pair { x: 1, y: 0 } }
+  next = bezout(b, a % b)
+  Pair { x: next.y, y: next.x - a / b * next.y }
+}
+
 pub proof fn is_multiple(divisor: Int, quotient: Int, number: Int) {
   require divisor >= 1, number == quotient * divisor
   claim divides(divisor, number)

@@ -8,11 +8,14 @@
 
 part proofs/ordering
 
+import ./capacity { least_capacity, least_room, never_short_and_full, no_pass_needs_less }
 import ./chain { Chain }
-import ./flow_graph { Edge, Graph, Step, leaves }
+import ./flow_graph { Graph, Step, is_loop, leaves }
 import ./forest { Forest, trees_are_parts, turns_keep_parts_together }
 import ./queues { Queues }
-import ./rules { are_connected, keeps_parts_together, balances, never_negative }
+import ./rules {
+  are_connected, keeps_parts_together, Walk, is_on_loop, needs_room_for, balances, never_negative,
+}
 import ./starvation { Starved, starved_loop }
 
 type Search {
@@ -29,7 +32,13 @@ type Search {
   claim identical(@queues.graph, @graph) and identical(@chain.graph, @graph)
   claim balances(@graph, @runs) and every node, count in @runs { @queues.fired[node] <= count }
   claim @capacities.size == @graph.edges.size and @cleared.size == @graph.names.size
-  claim every number, edge in @graph.edges { @capacities[number] >= edge.initial }
+  claim every number, edge in @graph.edges {
+    @capacities[number] >= least_room(edge)
+      and (@capacities[number] == least_room(edge) or is_on_loop(@graph, number))
+  }
+  claim every number, edge in @graph.edges {
+    edge.from == edge.to or @queues.peaks[number] <= @capacities[number]
+  }
   claim every step in @chain.waits {
     @queues.fired[@graph.start(step)] < @runs[@graph.start(step)]
   }
@@ -45,6 +54,12 @@ pub fn fire_one_pass(graph: Graph, forest: Forest, runs: [Size]) -> Queues fails
   from graph, runs
   proved require forest.spans(graph), balances(graph, runs)
   claim if succeeds { identical(result.graph, graph) and result.fired == runs }
+  claim if succeeds {
+    every number, edge in graph.edges {
+      is_on_loop(graph, number) or needs_room_for(graph, edge, result.peaks[number])
+    }
+  }
+
   claim if succeeds { keeps_parts_together(graph, result.order) }
   claim if fails Starved(found) { found.is_true_of(graph) }
   claim never panics
@@ -88,15 +103,13 @@ pub fn fire_one_pass(graph: Graph, forest: Forest, runs: [Size]) -> Queues fails
   }
 
   proof turns_keep_parts_together(graph, forest, search.queues.order, Int.max_value())
-  take search.queues
-}
+  prove every number, edge in graph.edges {
+    is_on_loop(graph, number) or needs_room_for(graph, edge, search.queues.peaks[number])
+  } by {
+    if edge.from == edge.to { own_loop(graph, number) } else { no_pass_needs_less(graph, number) }
+  }
 
-// Returns the smallest buffer that lets an edge's two nodes keep running, if nothing else holds
-// them up. The level only moves in multiples of `unit`, and the producer has to run at the highest
-// such level that's too low for the consumer.
-fn least_capacity(edge: Edge) -> i128 {
-  unit = edge.produces.gcd(edge.consumes)
-  max(i128(edge.initial), i128(edge.produces) + edge.consumes - unit + edge.initial % unit)
+  take search.queues
 }
 
 // Fires a node once, after whatever it's waiting for.
@@ -140,12 +153,24 @@ fn Search.fire(edit self, node: Size) -> Size? {
   claim terminates
 
   prove every number, edge in @graph.edges {
-    if edge.to == node {
+    (if edge.to == node {
       lack(@queues, @capacities, Step { edge: number, is_forward: false }) <= 0
+    })
+      and if edge.from == node {
+        lack(@queues, @capacities, Step { edge: number, is_forward: true }) <= 0
+      }
+  }
+
+  spec before = @queues
+  @queues.fire(node)
+
+  // A run never holds up another node.
+  prove every step: Step {
+    if not leaves(@graph.edges, step, node) {
+      lack(@queues, @capacities, step) <= lack(before, @capacities, step)
     }
   }
 
-  @queues.fire(node)
   @cleared[node] = 0
   if @chain.waits.is_empty() { none } else { @chain.resume_from(@chain.waits.size - 1) }
 }
@@ -210,6 +235,7 @@ fn Search.break_deadlock(edit self, first: Size) -> Size fails Starved {
     @queues.fired,
     proof_only(@queues.order),
   )
+  proof deadlock_is_loop(self, first, chosen)
   proof level_fits(self, @chain.waits[chosen].edge)
   @capacities[@chain.waits[chosen].edge] += @room_to_break(first, chosen)
   @chain.resume_from(chosen)

@@ -37,6 +37,14 @@ pub fn Queues.fire(edit self, node: Size) {
   }
 
   claim @order == old @order + [node] and identical(@graph, old @graph)
+  claim every number, edge in @graph.edges {
+    @levels[number]
+      == (old @levels)[number]
+        + (if edge.from == node { edge.produces } else { 0 })
+        - (if edge.to == node { edge.consumes } else { 0 })
+  }
+
+  claim every number, peak in @peaks { peak == max((old @peaks)[number], @levels[number]) }
   claim never panics
   claim terminates
 

@@ -159,6 +159,34 @@ pub spec fn is_dead_end(graph: Graph, shortages: [Shortage]) -> Bool {
   }
 }
 
+// ## Buffers
+
+// In some repeating schedule, the edge holds at least this many items at once.
+pub spec fn can_hold(graph: Graph, edge: Edge, size: Int) -> Bool {
+  any order: Order {
+    is_pass(graph, order.nodes)
+      and any done in 0..=order.nodes.size { level(edge, order.nodes[..done]) >= size }
+  }
+}
+
+// In every repeating schedule, of whatever length, the edge holds at least this many items at once.
+pub spec fn needs_room_for(graph: Graph, edge: Edge, size: Int) -> Bool {
+  every order: Order {
+    if is_pass(graph, order.nodes) {
+      any done in 0..=order.nodes.size { level(edge, order.nodes[..done]) >= size }
+    }
+  }
+}
+
+// Some loop, which may follow edges in either direction, crosses this edge just once.
+pub spec fn is_on_loop(graph: Graph, edge: Size) -> Bool {
+  any walk: Walk {
+    is_loop(graph.edges, walk.steps) and walk.steps.count(step => step.edge == edge) == 1
+  }
+}
+
+pub spec data Walk { steps: List<Step> }
+
 // ## Parts
 
 // However the nodes are labeled, if each edge's ends match, then so do these two.

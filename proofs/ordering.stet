@@ -83,3 +83,33 @@ proof fn level_fits(search: Search, edge: Size) {
 
   never_negative(search.graph.edges[edge], search.queues.order, search.queues.order.size)
 }
+
+// No edge is both full and short, so a closed chain never just crosses one and comes back.
+proof fn deadlock_is_loop(search: Search, first: Size, chosen: Size) {
+  spec waits = search.chain.waits
+
+  require search.closes_at(first), first <= chosen < waits.size, waits[chosen].is_forward
+
+  claim is_on_loop(search.graph, waits[chosen].edge)
+
+  spec number = waits[chosen].edge
+  spec walk = Walk { steps: waits[first..] }
+  prove is_loop(search.graph.edges, walk.steps)
+  prove every at, step in waits {
+    if step.edge == number { at == chosen }
+  } by {
+    if not step.is_forward {
+      never_short_and_full(search.graph.edges[number], search.queues.order)
+    }
+  }
+
+  count_differs_at(walk.steps, chosen - first, step => step.edge == number, _ => false)
+}
+
+proof fn own_loop(graph: Graph, number: Size) {
+  require number < graph.edges.size, graph.edges[number].from == graph.edges[number].to
+  claim is_on_loop(graph, number)
+
+  spec walk = Walk { steps: [Step { edge: number, is_forward: true }] }
+  prove is_loop(graph.edges, walk.steps)
+}
