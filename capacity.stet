@@ -2,7 +2,7 @@
 
 part proofs/capacity
 
-import ./factors { bezout, divides, euclid, gcd_divides_both, is_multiple }
+import ./factors { bezout, euclid, gcd_divides_both }
 import ./flow_graph { Edge, Graph }
 import ./rules { Order, is_fed, is_pass, level, needs_room_for, never_negative }
 

@@ -61,7 +61,6 @@ pub fn Chain.resume_from(edit self, position: Size) -> Size {
 
   node = @graph.start(@waits[position])
   for done, step in @waits[position..] {
-    invariant @positions.size == @graph.names.size
     invariant every other, was in old @positions {
       @positions[other]
         == if was is some(at) and position <= at < position + done { none } else { was }

@@ -13,8 +13,8 @@ import ./ordering
 import ./rates
 import ./rules {
   Counts, Order, balances, can_hold, can_repeat, can_repeat_within, is_consistent, is_dead_end,
-  is_disagreeing_loop, is_gain, is_pass, is_peak, is_smallest, is_starved_loop,
-  keeps_parts_together, level, is_on_loop, needs_room_for, starves_before,
+  is_disagreeing_loop, is_gain, is_on_loop, is_pass, is_peak, is_smallest, is_starved_loop,
+  keeps_parts_together, needs_room_for, starves_before,
 }
 import ./starvation
 

@@ -47,11 +47,7 @@ pub proof fn gcd_divides_both(a: Int, b: Int) {
   decreases b
   claim divides(euclid(a, b), a) and divides(euclid(a, b), b)
 
-  if b > 0 {
-    gcd_divides_both(b, a % b)
-    spec common = euclid(a, b)
-    is_multiple(common, a / b * (b / common) + a % b / common, a)
-  }
+  if b > 0 { gcd_divides_both(b, a % b) }
 }
 
 // Once two numbers are divided by their gcd, no factor is left in both.
@@ -63,7 +59,6 @@ pub proof fn gcd_is_greatest(a: Int, b: Int, a_left: Int, b_left: Int, factor: I
     spec common = euclid(a, b)
     spec times = scaled_gcd(factor * common, 1, a, b, a_left / factor, b_left / factor)
     prove common == times * factor * common and common >= 1
-    prove times * factor == 1
   }
 }
 
@@ -93,6 +88,8 @@ pub proof fn multiplier_is_forced(supplied: Int, needed: Int, multiplier: Int, k
 
   spec common = euclid(needed, supplied)
   spec t = scaled_gcd(needed, k, needed, supplied, k, j)
+
+  // `needed` divides k times the gcd.
   prove k * common == t * multiplier * common
 
   // The common factor cancels.

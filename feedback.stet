@@ -8,7 +8,7 @@ import ./flow_graph { Graph, Step }
 import ./forest { Forest }
 import ./groups { group_numbers, loop_stays_in_group }
 import ./rates
-import ./rules { Counts, balances, is_consistent, Suspects, is_starved_loop, starves_before }
+import ./rules { Counts, Suspects, balances, is_consistent, is_starved_loop, starves_before }
 import ./starvation { Starved }
 import ./trial { are_inputs, is_within_reach, try_loops }
 
@@ -33,6 +33,8 @@ pub fn find_starved_loop(graph: Graph, limit: Size, quota: Size) -> Starved? {
   groups = group_numbers(graph)
   inputs = inputs_within(graph, groups)
   loops = edges_within(graph, groups)
+
+  // Whatever balances the whole graph balances its loops.
   prove every whole: Counts {
     if balances(graph, whole.runs) { balances(loops, whole.runs) }
   }
@@ -77,11 +79,6 @@ fn inputs_within(graph: Graph, groups: [Size]) -> List<List<Size>> {
 
   var inputs = List.filled(graph.names.size, List<Size>())
   for number, edge in graph.edges {
-    invariant are_inputs(graph, inputs)
-    invariant every done, other in graph.edges[..number] {
-      if groups[other.from] == groups[other.to] { inputs[other.to].has(done) }
-    }
-
     if groups[edge.from] == groups[edge.to] { inputs[edge.to].push(number) }
   }
 
@@ -100,9 +97,6 @@ fn edges_within(graph: Graph, groups: [Size]) -> Graph {
   for name in graph.names { loops.add_node(name) }
 
   for edge in graph.edges {
-    invariant loops.names.size == graph.names.size
-      and every kept in loops.edges { graph.edges.has(kept) }
-
     if groups[edge.from] != groups[edge.to] { continue }
     _ = loops.connect(edge.from, edge.to, edge.produces, edge.consumes, edge.initial) catch _ {
       panic("the edge was valid in the whole graph")

@@ -3,7 +3,7 @@
 part proofs/forest
 
 import ./flow_graph { Graph, Step, is_walk }
-import ./rules { Labels, are_connected, keeps_parts_together }
+import ./rules { are_connected, keeps_parts_together }
 
 pub type Forest {
   // The steps from a parent to a child. A node is arrived at before any step leaves it.
@@ -54,8 +54,6 @@ pub fn Forest.new(graph: Graph) -> Forest {
   }
 
   for root in 0..graph.names.size {
-    invariant forest.is_grown(graph, root) and forest.is_finished_below(graph, root)
-
     if forest.ranks[root] == 0 { forest.grow_tree(graph, root) }
   }
 
@@ -73,7 +71,6 @@ fn Forest.grow_tree(edit self, graph: Graph, root: Size) {
   @adopt_neighbors(graph, root)
   while @branches.get(next) is some(branch) {
     invariant @is_grown(graph, root + 1) and @is_finished_below(graph, root)
-    invariant next <= @branches.size and @roots[root] == root
     invariant every at in next..@branches.size { @roots[graph.end(@branches[at])] == root }
     invariant every edge in graph.edges {
       (if @roots[edge.from] == root and @ranks[edge.from] <= next { @roots[edge.to] == root })

@@ -18,11 +18,6 @@ pub fn group_numbers(graph: Graph) -> List<Size> {
   for group, root in roots {
     invariant groups.size == graph.names.size
       and every done in roots[..group] { groups[done] is not none }
-    invariant every given in groups {
-      if given is some(number) { number < group }
-    }
-
-    invariant every edge in graph.edges { is_ordered(groups, edge) }
 
     if groups[root] is none { gather(graph, edit groups, root, group) }
   }
@@ -96,7 +91,6 @@ fn finishing_order(graph: Graph) -> List<Size> {
   var finished = List<Size>(), is_seen = List.filled(graph.names.size, false)
   var path = List<Size>(), tried = List<Size>.filled(graph.names.size, 0)
   for root in 0..graph.names.size {
-    invariant is_seen.size == graph.names.size and tried.size == is_seen.size and path.is_empty()
     invariant (every node in 0..root { is_seen[node] })
       and every node in finished { node < is_seen.size }
     invariant every node, seen in is_seen {
@@ -108,8 +102,6 @@ fn finishing_order(graph: Graph) -> List<Size> {
     path.push(root)
     while path.last() is some(node) {
       invariant is_seen.size == graph.names.size and tried.size == is_seen.size
-      invariant (every done in 0..=root { is_seen[done] })
-        and every other in finished + path { other < is_seen.size }
       invariant every other, seen in is_seen {
         if seen { finished.has(other) or path.has(other) }
       }
@@ -143,8 +135,4 @@ pub proof fn loop_stays_in_group(graph: Graph, groups: [Size], steps: [Step]) {
   spec along = steps.map(step => groups[graph.edges[step.edge].from])
   prove every at in 1..along.size { along[at - 1] <= along[at] }
   prove every at in 0..along.size { along[0] <= along[at] <= along[along.size - 1] }
-  prove every at in 0..along.size { along[at] == along[0] }
-  prove every at, step in steps {
-    groups[graph.edges[step.edge].to] == along[if at + 1 == steps.size { 0 } else { at + 1 }]
-  }
 }

@@ -14,7 +14,7 @@ import ./flow_graph { Graph, Step, is_loop, leaves }
 import ./forest { Forest, trees_are_parts, turns_keep_parts_together }
 import ./queues { Queues }
 import ./rules {
-  are_connected, keeps_parts_together, Walk, is_on_loop, needs_room_for, balances, never_negative,
+  Walk, are_connected, balances, is_on_loop, keeps_parts_together, needs_room_for, never_negative,
 }
 import ./starvation { Starved, starved_loop }
 
@@ -87,8 +87,6 @@ pub fn fire_one_pass(graph: Graph, forest: Forest, runs: [Size]) -> Queues fails
     )
 
     while search.queues.fired[node] < runs[node] {
-      invariant search.is_idle(graph, runs)
-      invariant every goal in goals[..done] { search.runs_left(goal) == 0 }
       invariant forest.is_in_turn(search.queues.order, forest.roots[node])
       decreases runs.sum() - search.queues.order.size
 
@@ -102,13 +100,14 @@ pub fn fire_one_pass(graph: Graph, forest: Forest, runs: [Size]) -> Queues fails
     }
   }
 
-  proof turns_keep_parts_together(graph, forest, search.queues.order, Int.max_value())
   prove every number, edge in graph.edges {
     is_on_loop(graph, number) or needs_room_for(graph, edge, search.queues.peaks[number])
   } by {
     if edge.from == edge.to { own_loop(graph, number) } else { no_pass_needs_less(graph, number) }
   }
 
+  // The goals took the forest's trees in turn, and those are the graph's parts.
+  proof turns_keep_parts_together(graph, forest, search.queues.order, Int.max_value())
   take search.queues
 }
 

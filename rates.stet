@@ -7,14 +7,14 @@ part proofs/rates
 
 import big { Nat }
 import ./factors {
-  divide_exactly, divides, euclid, gcd, gcd_divides_both, is_multiple, gcd_is_greatest,
+  divide_exactly, divides, euclid, gcd, gcd_divides_both, gcd_is_greatest, is_multiple,
   multiplier_is_forced, nat,
 }
 import ./flow_graph { Graph, Step, is_loop }
 import ./forest { Forest }
 import ./rules {
-  Counts, all_run, balances, is_consistent, is_disagreeing_loop, is_gain, rate_product, Whole,
-  is_even, is_smallest,
+  Counts, Whole, all_run, balances, is_consistent, is_disagreeing_loop, is_even, is_gain,
+  is_smallest, rate_product,
 }
 
 // A loop whose rates disagree. It may follow some of its edges backward, as it does when two paths

@@ -2,10 +2,10 @@
 
 part proofs/starvation
 
-import ./flow_graph { Edge, Graph, Step, follows, is_loop }
+import ./flow_graph { Edge, Graph, Step, is_loop }
 import ./rules {
-  Order, Suspects, starves_before, can_repeat, is_dead_end, is_fed, is_pass, is_starved_loop, level,
-  never_negative,
+  Order, Suspects, can_repeat, is_dead_end, is_fed, is_pass, is_starved_loop, level, never_negative,
+  starves_before,
 }
 
 // A feedback loop that has too few initial items. More are needed on at least one of its edges.

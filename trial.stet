@@ -6,7 +6,7 @@
 part proofs/trial
 
 import ./chain { Chain }
-import ./flow_graph { Edge, Graph, Step, follows }
+import ./flow_graph { Edge, Graph, Step }
 import ./rules { Order, Suspects, is_fed, is_starved_loop, level }
 import ./starvation { Shortage, Starved, is_short, starved_loop }
 
@@ -76,8 +76,6 @@ pub fn try_loops(graph: Graph, inputs: [List<Size>], quotas: [Size]) fails Starv
     invariant every done in 0..node { trial.fired[done] == quotas[done] }
 
     while trial.fired[node] < quota {
-      invariant trial.is_idle(graph, inputs, quotas)
-      invariant every done in 0..node { trial.fired[done] == quotas[done] }
       decreases quotas.sum() - trial.fired.sum()
 
       trial.demand(node)

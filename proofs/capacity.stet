@@ -12,8 +12,6 @@ pub proof fn never_short_and_full(edge: Edge, order: [Size]) {
     + edge.produces / unit * order.count_of(edge.from)
     - edge.consumes / unit * order.count_of(edge.to)
   prove level(edge, order) == units * unit + edge.initial % unit
-  prove units < edge.consumes / unit
-  prove units * unit <= edge.consumes - unit
 }
 
 pub proof fn no_pass_needs_less(graph: Graph, number: Size) {
@@ -48,7 +46,6 @@ proof fn reaches_least_room(edge: Edge, order: [Size]) {
   prove level(edge, order[..at]) == batches * edge.consumes + spare and spare < edge.consumes
   prove batches >= 0
   prove level(edge, order[..at + 1]) >= spare + edge.produces
-  prove level(edge, order[..0]) == edge.initial
 }
 
 spec data WorstRun { runs: Int, batches: Int }

@@ -13,8 +13,6 @@ proof fn no_pass_is_shorter(graph: Graph, runs: [Int]) {
   } by {
     spec rival = Counts { runs: tally(graph.names.size, order.nodes) }
     prove balances(graph, rival.runs)
-    prove runs.size == rival.runs.size and every node, count in runs { count <= rival.runs[node] }
-    prove runs.sum() <= rival.runs.sum()
   }
 }
 

@@ -34,8 +34,6 @@ pub proof fn trees_are_parts(graph: Graph, forest: Forest, a: Size, b: Size) {
   require forest.spans(graph), a < graph.names.size, b < graph.names.size
   claim are_connected(graph, a, b) == (forest.roots[a] == forest.roots[b])
 
-  spec by_root = Labels { of: forest.roots }
-  prove if are_connected(graph, a, b) { by_root.of[a] == by_root.of[b] }
   joined_to_root(graph, forest, a)
   joined_to_root(graph, forest, b)
 }

@@ -102,8 +102,6 @@ proof fn deadlock_is_loop(search: Search, first: Size, chosen: Size) {
       never_short_and_full(search.graph.edges[number], search.queues.order)
     }
   }
-
-  count_differs_at(walk.steps, chosen - first, step => step.edge == number, _ => false)
 }
 
 proof fn own_loop(graph: Graph, number: Size) {

@@ -54,22 +54,6 @@ proof fn grows_to_suit(
   }
 
   gcd_divides_both(needed, supplied)
-  is_multiple(needed, supplied / euclid(needed, supplied), after[parent] * graph.start_rate(step))
-  prove suits_child(graph, step, after)
-  prove every later in at + 1..forest.branches.size {
-    suits_child(graph, forest.branches[later], after)
-  } by {
-    spec other = forest.branches[later]
-    spec wanted = before[graph.end(other)] * graph.end_rate(other)
-    prove graph.end(other) != parent
-    if graph.start(other) == parent {
-      is_multiple(
-        wanted,
-        before[parent] * graph.start_rate(other) / wanted * multiplier,
-        after[parent] * graph.start_rate(other),
-      )
-    }
-  }
 }
 
 // Any multiple of a count that suits a child suits it too.
@@ -81,7 +65,6 @@ proof fn multiple_is_whole(graph: Graph, step: Step, parent: Int, child: Int, co
 
   spec times = count / parent * (parent * graph.start_rate(step) / (child * graph.end_rate(step)))
   is_multiple(graph.end_rate(step), times * child, count * graph.start_rate(step))
-  is_multiple(child, times, count * graph.start_rate(step) / graph.end_rate(step))
 }
 
 proof fn bound_crosses(graph: Graph, step: Step, near: Int, far: Int) {

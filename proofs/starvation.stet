@@ -33,9 +33,6 @@ proof fn reached_and_stuck(graph: Graph, shortages: [Shortage], order: [Size]) {
   }
 
   claim all_stuck(graph, shortages) and is_dead_end(graph, shortages)
-
-  spec reached = Order { nodes: order }
-  prove every shortage in shortages { is_fed(graph.edges[shortage.edge], reached.nodes) }
 }
 
 proof fn stuck_loop_starves(graph: Graph, shortages: [Shortage]) {
@@ -93,8 +90,6 @@ proof fn never_repeats(graph: Graph, shortages: [Shortage], order: [Size]) {
   claim not is_pass(graph, order)
 
   if is_pass(graph, order) {
-    spec pass = Order { nodes: order }
-    prove pass.nodes.count_of(graph.edges[shortages[0].edge].to) <= shortages[0].runs
     prove every edge in graph.edges {
       is_fed(edge, order + order) and level(edge, order + order) == edge.initial
     } by {

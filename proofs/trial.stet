@@ -34,8 +34,6 @@ proof fn stay_fed(graph: Graph, inputs: [List<Size>], quotas: [Size], order: [Si
   require are_fed_until_excused(graph, inputs, quotas, order), node < inputs.size
   require every number in inputs[node] { not holds_up(graph.edges[number], quotas, order) }
   claim are_fed_until_excused(graph, inputs, quotas, order + [node])
-
-  prove every at in 0..=order.size { (order + [node])[..at] == order[..at] }
 }
 
 // Until a node of the loop is excused, the loop's edges are all fed, and so none of its nodes gets
@@ -65,6 +63,4 @@ proof fn never_excused(
       prove graph.edges[shortage.edge].from == graph.edges[supplier.edge].to
     }
   }
-
-  prove every shortage in shortages { is_fed(graph.edges[shortage.edge], so_far.nodes) }
 }
