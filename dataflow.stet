@@ -59,7 +59,7 @@ BufferTooLarge is Shown {
 // Returns the shortest repeating schedule, in an order that keeps queues short. A few edges can
 // call for trillions of runs, so `max_runs` says how long a schedule the caller is willing to hold.
 pub fn schedule(graph: Graph, max_runs: Size) -> Schedule
-    fails Inconsistent | Starved | TooLong | BufferTooLarge {
+    fails Inconsistent | Starved | TooLong | BufferTooLarge uses nothing {
   // The only recursion is in `big`, which splits very long numbers in half.
   claim never panics except ["deep recursion"]
   claim terminates
@@ -149,7 +149,7 @@ pub fn schedule(graph: Graph, max_runs: Size) -> Schedule
 
 // Returns, for each node, the smallest positive number of runs that leaves every queue as it was.
 // The numbers can be of any size. It doesn't look for an order, so a loop may still starve.
-pub fn run_counts(graph: Graph) -> List<Nat> fails Inconsistent {
+pub fn run_counts(graph: Graph) -> List<Nat> fails Inconsistent uses nothing {
   claim if succeeds {
     balances(graph, rates.values(result)) and is_smallest(graph, rates.values(result))
   }

@@ -116,12 +116,16 @@ internal fn Graph.steps_from(self, node: Size) -> [Step] {
 
 // The node that a step leaves.
 pub fn Graph.start(self, step: Step) -> Size {
+  claim leaves(@edges, step, result)
+
   edge = @edges[step.edge]
   if step.is_forward { edge.from } else { edge.to }
 }
 
 // The node that a step arrives at.
 pub fn Graph.end(self, step: Step) -> Size {
+  claim arrives(@edges, step, result)
+
   edge = @edges[step.edge]
   if step.is_forward { edge.to } else { edge.from }
 }

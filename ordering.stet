@@ -30,8 +30,10 @@ type Search {
   cleared: List<Size>,
 }
   claim identical(@queues.graph, @graph) and identical(@chain.graph, @graph)
+  // No node fires too often.
   claim balances(@graph, @runs) and every node, count in @runs { @queues.fired[node] <= count }
   claim @capacities.size == @graph.edges.size and @cleared.size == @graph.names.size
+  // Only an edge on a loop gets more than the least room, and no queue outgrows what it's given.
   claim every number, edge in @graph.edges {
     @capacities[number] >= least_room(edge)
       and (@capacities[number] == least_room(edge) or is_on_loop(@graph, number))
@@ -39,6 +41,8 @@ type Search {
   claim every number, edge in @graph.edges {
     edge.from == edge.to or @queues.peaks[number] <= @capacities[number]
   }
+  // A node only waits if it has runs left, and is really held up.
+  claim every step in @chain.waits { lack(@queues, @capacities, step) > 0 }
   claim every step in @chain.waits {
     @queues.fired[@graph.start(step)] < @runs[@graph.start(step)]
   }
@@ -47,7 +51,6 @@ type Search {
       if at < count { lack(@queues, @capacities, step) <= 0 }
     }
   }
-  claim every step in @chain.waits { lack(@queues, @capacities, step) > 0 }
 
 // Fires each node as often as `runs` says, which has to balance the graph.
 pub fn fire_one_pass(graph: Graph, forest: Forest, runs: [Size]) -> Queues fails Starved {

@@ -21,6 +21,7 @@ type Trial {
   chain: Chain,
   // For each node, how many of its inputs are known not to hold it up, until it fires again.
   cleared: List<Size>,
+  // The nodes that have fired. Only the proofs need it, so a long trial takes no memory.
   order: ProofOnly<List<Size>>,
 }
   claim identical(@chain.graph, @graph) and are_inputs(@graph, @inputs)
@@ -29,6 +30,7 @@ type Trial {
     and @cleared.size == @inputs.size
   claim every node, count in @fired { count == @order.count_of(node) and count <= @quotas[node] }
   claim are_fed_until_excused(@graph, @inputs, @quotas, @order)
+  // A node only waits if it has runs left, and is really held up.
   claim every step in @chain.waits {
     not step.is_forward
       and @inputs[@graph.start(step)].has(step.edge)
