@@ -41,30 +41,39 @@ Nodes run one at a time, and a run takes all its input before it adds its output
 | `TooLong` | The rates agree, but a pass has more than `max_runs` runs (or 2^48, the most that a list holds). | How many runs are `needed`. |
 | `BufferTooLarge` | A queue in the schedule would hold more items than an Int can count. | The `edge`. |
 
-## Buffer sizes and speed
-If the edges form no loop in either direction, every buffer is the smallest that any schedule allows. Otherwise the least total is NP-hard to find, and the package only aims for it. On 500 small random graphs, at least 95% get the least total, and none is more than 25% over.
+A *short* loop that starves is reported as `Starved` even when the pass is too long, whatever other loops share its nodes. A loop is short if it can't run at all, or if each of its nodes gets stuck at fewer runs than both `max_runs` and a million divided by the graph's number of edges (rounded down). A loop that starves later than that may hide behind `TooLong`.
 
-A chain, ring or join of a million nodes, or a pass of 20 million runs, takes under half a second (test/large.stet). Two shapes take time that grows with the square of their size:
+## Buffer sizes and speed
+An edge that's on no loop, in either direction, gets the smallest buffer that any schedule allows. So in a chain or a tree, every edge does. With loops, the least total is NP-hard to find, and the package only aims for it. On 500 small random graphs, at least 95% get the least total, and none is more than 25% over.
+
+A chain, ring or join of a million nodes, or a pass of 20 million runs, takes under half a second, and trying a ring that large for starvation when its pass is too long takes about a second (test/large.stet). Two shapes take time that grows with the square of their size:
 - **Many long bypasses,** since a buffer grows by a walk around its loop. With a bypass into every node, 10,000 nodes take half a second, and 100,000 take a minute and a half.
 - **Rates that compound along a chain,** since the counts get long, whatever `max_runs` is. With unrelated 60-bit rates, 10,000 nodes take 2 seconds and 700 MB.
 
 ## How it's checked
 rules.stet defines the terms that the claims use.
 
-**Proved,** for every call that returns an answer or a failure:
+**Proved,** for every graph and every `max_runs`. The claims are on `schedule` and `run_counts`, in dataflow.stet.
+- Every call ends, and without a panic. If any schedule fits in `max_runs`, you get one, unless it's refused with `BufferTooLarge`.
+- The order has at most `max_runs` runs, and fires each node as often as `runs` says. No node fires without enough input, and one pass returns every edge to exactly its starting count.
 - Every node runs at least once, the runs balance every edge, and no other balancing numbers give any node fewer.
-- Each buffer size is exactly the most that its queue holds during the pass.
-- The failure is `Inconsistent` exactly when no numbers of runs balance the graph. So `Starved` is never reported for rates that disagree, however large the numbers get.
-- `TooLong` gives the pass's true length, and is only reported if that's over the limit. `BufferTooLarge` is only reported if a working schedule overflows that edge.
+- Parts that aren't connected run one after another.
+- Each buffer size is exactly the most that its queue holds during the pass. For an edge that's on no loop, no schedule of any length does with less.
+- The failure is `Inconsistent` exactly when no numbers of runs balance the graph, however large the numbers get. Its steps are a loop of the graph, whose edges alone can't be balanced. Its fraction is what their rates multiply to, in lowest terms, and isn't 1.
+- `Starved` is only reported if the rates agree and the graph has no repeating schedule. Its edges are a feedback loop. With just those edges to wait on, no order gives their nodes more `runs` than it states, and some order gives them exactly those. That leaves each edge with its `waiting` count, which is too few for a run.
+- If the rates agree and a short loop starves, the failure is `Starved`, however long the whole pass is.
+- `TooLong` gives the pass's true length, and is only reported if that's over the limit.
+- `BufferTooLarge` is only reported if a working schedule overflows that edge. If the edge is on no loop, every schedule does. On a loop, another order might have fit.
 
-**Checked on every call,** by code that's proved to let no wrong answer through. A bug in the search would be a panic.
-- No node fires without enough input.
-- The order fires each node as often as `runs` says, so one pass returns every edge to exactly its starting count.
-- An `Inconsistent` loop is a loop of the graph, and its edges alone can't be balanced.
-- A `Starved` loop is a feedback loop of the graph, no order gives its nodes more runs than it states, and the graph has no repeating schedule.
+**Where the proofs stop:**
+- They don't cover running out of memory, or say how long a call takes.
+- They don't cover running out of stack in Stet's `big` package, which recurses on halves of very long numbers. This package has no recursion of its own.
+- They rely on the claims of `big` and of Stet's standard library, some of which Stet only assumes.
+
+No rule is left to a check at run time.
 
 **Only tested,** mostly against a plain model in tests/:
-- That every call ends, and without a panic.
-- How small the buffers are.
-- That a short starved loop is found even when the whole pass is too long.
-- The fraction in `Inconsistent`, the `waiting` counts in `Starved`, the routes and the messages.
+- How small the buffers are on edges that lie on a loop.
+- That a loop which starves late is found in a pass that's too long, if its group of loops fits in `max_runs` (NOTES.md).
+- That a reported loop visits no node twice, and which part of a graph runs first.
+- The routes, the messages and the speed.
