@@ -89,3 +89,13 @@ test "a buffer may be as large as an Int, and no larger" {
   expect complaint(graph_of(2, [(0, 1, 1, 1, 0), (0, 1, most, most, 1)]), 2)
     == "edge 1 would hold more than 9223372036854775807 items"
 }
+
+test "a loop's backlog goes on an edge that can count it" {
+  most = Int.max_value()
+  expect schedule(graph_of(2, [(0, 1, 1, 1, 1), (1, 0, 1, 1, most)]), 2).buffers == [2, most]
+  expect schedule(graph_of(2, [(1, 0, 1, 1, 1), (0, 1, 1, 1, most)]), 2).buffers == [2, most]
+
+  // Neither edge of this bypass could take the whole batch.
+  rows = [(0, 1, 1, 8, 0), (1, 2, 8, 1, 0), (0, 3, 1, 1, most - 2), (3, 2, 1, 1, most - 6)]
+  expect schedule(graph_of(4, rows), 25).buffers == [8, 8, most, most]
+}
