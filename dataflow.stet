@@ -12,9 +12,9 @@ import ./forest { Forest }
 import ./ordering
 import ./rates
 import ./rules {
-  Counts, Order, balances, can_hold, can_repeat, can_repeat_within, is_consistent, is_dead_end,
-  is_disagreeing_loop, is_gain, is_on_loop, is_pass, is_peak, is_smallest, is_starved_loop,
-  keeps_parts_together, needs_room_for, starves_before,
+  Counts, Order, always_overflows, balances, can_hold, can_repeat, can_repeat_within, is_consistent,
+  is_dead_end, is_disagreeing_loop, is_gain, is_on_loop, is_pass, is_peak, is_smallest,
+  is_starved_loop, keeps_parts_together, needs_room_for, starves_before,
 }
 import ./starvation
 
@@ -116,6 +116,8 @@ pub fn schedule(graph: Graph, max_runs: Size) -> Schedule
         and refusal.needed.value() == least.runs.sum()
     }
   }
+
+  claim if fails BufferTooLarge(_) { always_overflows(graph) }
 
   // Some schedule overflows the edge. If it's on no loop, they all do.
   claim if fails BufferTooLarge(refusal) {

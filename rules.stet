@@ -178,6 +178,20 @@ pub spec fn needs_room_for(graph: Graph, edge: Edge, size: Int) -> Bool {
   }
 }
 
+// Every repeating schedule, of whatever length, overflows one edge or another.
+pub spec fn always_overflows(graph: Graph) -> Bool {
+  every order: Order {
+    if is_pass(graph, order.nodes) { not is_countable(graph, order.nodes) }
+  }
+}
+
+// No edge ever holds more items than an Int can count.
+pub spec fn is_countable(graph: Graph, order: [Size]) -> Bool {
+  every edge in graph.edges {
+    every done in 0..=order.size { level(edge, order[..done]) <= Int.max_value() }
+  }
+}
+
 // Some loop, which may follow edges in either direction, crosses this edge just once.
 pub spec fn is_on_loop(graph: Graph, edge: Size) -> Bool {
   any walk: Walk {
