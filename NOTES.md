@@ -13,7 +13,7 @@
 4. Every node runs at least once, and no smaller numbers of runs would balance the queues.
 5. I'm only told that my rates disagree if they do, and I'm shown a loop on which they do.
 6. I'm only told that a loop starves if my rates agree and no order of runs could keep that loop going.
-7. Every call ends with a schedule or one of the four failures. No order is longer than my `max_runs`, and I'm not told `TooLong` if a schedule fits in it.
+7. Every call ends with a schedule or one of the four failures. No order is longer than my `max_runs`, and I'm not told `TooLong` if a schedule fits in it, or `BufferTooLarge` if an Int can count some schedule's queues.
 8. An edge that's on no loop gets the least buffer that any schedule allows.
 9. If my rates agree and a short loop starves, I'm told of a starved loop, however long the pass is.
 10. The fraction and the counts in a failure are exactly those of the loop that it shows.

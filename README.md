@@ -39,7 +39,7 @@ Nodes run one at a time, and a run takes all its input before it adds its output
 | `Inconsistent` | The rates disagree, so some queue would grow or run dry however many items you added. | The loop's `steps` and `route`, and the fraction that its rates multiply to. The loop may follow edges backward, as when two paths meet again. |
 | `Starved` | The rates agree, but a feedback loop has too few initial items. | The loop's `route`, and `shortages`, which say where each of its edges gets stuck. |
 | `TooLong` | The rates agree, but a pass has more than `max_runs` runs (or 2^48, the most that a list holds). | How many runs are `needed`. |
-| `BufferTooLarge` | A queue in the schedule would hold more items than an Int can count. | The `edge`. |
+| `BufferTooLarge` | In every schedule, some queue would hold more items than an Int can count. | An `edge` that overflows. |
 
 A *short* loop that starves is reported as `Starved` even when the pass is too long, whatever other loops share its nodes. A loop is short if it can't run at all, or if each of its nodes gets stuck at fewer runs than both `max_runs` and a million divided by the graph's number of edges (rounded down). A loop that starves later than that may hide behind `TooLong`.
 
@@ -54,7 +54,7 @@ A chain, ring or join of a million nodes, or a pass of 20 million runs, takes un
 rules.stet defines the terms that the claims use.
 
 **Proved,** for every graph and every `max_runs`. The claims are on `schedule` and `run_counts`, in dataflow.stet.
-- Every call ends, and without a panic. If any schedule fits in `max_runs`, you get one, unless it's refused with `BufferTooLarge`.
+- Every call ends, and without a panic. If any schedule fits in `max_runs` and has queues that an Int can count, you get one.
 - The order has at most `max_runs` runs, and fires each node as often as `runs` says. No node fires without enough input, and one pass returns every edge to exactly its starting count.
 - Every node runs at least once, the runs balance every edge, and no other balancing numbers give any node fewer.
 - Parts that aren't connected run one after another.
@@ -63,7 +63,7 @@ rules.stet defines the terms that the claims use.
 - `Starved` is only reported if the rates agree and the graph has no repeating schedule. Its edges are a feedback loop. With just those edges to wait on, no order gives their nodes more `runs` than it states, and some order gives them exactly those. That leaves each edge with its `waiting` count, which is too few for a run.
 - If the rates agree and a short loop starves, the failure is `Starved`, however long the whole pass is.
 - `TooLong` gives the pass's true length, and is only reported if that's over the limit.
-- `BufferTooLarge` is only reported if a working schedule overflows that edge. If the edge is on no loop, every schedule does. On a loop, another order might have fit.
+- `BufferTooLarge` is only reported if every schedule overflows some edge. A working schedule overflows the edge that it names, and if that edge is on no loop, every schedule does.
 
 **Where the proofs stop:**
 - They don't cover running out of memory, or say how long a call takes.

@@ -10,6 +10,7 @@ import ./feedback
 import ./flow_graph
 import ./forest { Forest }
 import ./ordering
+import ./overflow { overflows_within }
 import ./rates
 import ./rules {
   Counts, Order, always_overflows, balances, can_hold, can_repeat, can_repeat_within, is_consistent,
@@ -49,7 +50,8 @@ TooLong is Shown {
   }
 }
 
-// A schedule was found, but in it this edge holds more items than an Int can count.
+// Every schedule puts more items on some edge than an Int can count. In the one that was found,
+// it's this edge.
 pub data BufferTooLarge { edge: Size }
 
 BufferTooLarge is Shown {
@@ -143,8 +145,14 @@ pub fn schedule(graph: Graph, max_runs: Size) -> Schedule
   prove is_pass(graph, pass.nodes) and can_repeat(graph)
   prove every number, edge in graph.edges { can_hold(graph, edge, queues.peaks[number]) }
 
+  proof longer_passes_overflow(graph, runs)
+  prove every peak in queues.peaks { peak <= Int.max_value() or always_overflows(graph) }
+
   var buffers = List<Int>()
-  for edge, peak in queues.peaks { buffers.push(Int.of(peak) else fail BufferTooLarge { edge }) }
+  for edge, peak in queues.peaks {
+    proof too_large(graph, edge, peak)
+    buffers.push(Int.of(peak) else fail BufferTooLarge { edge })
+  }
 
   Schedule { runs, order: queues.into_order(), buffers }
 }

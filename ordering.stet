@@ -12,6 +12,7 @@ import ./capacity { least_capacity, least_room, never_short_and_full, no_pass_ne
 import ./chain { Chain }
 import ./flow_graph { Graph, Step, is_loop, leaves }
 import ./forest { Forest, trees_are_parts, turns_keep_parts_together }
+import ./overflow { is_jammed, jam_forces_overflow, overflows_within }
 import ./queues { Queues }
 import ./rules {
   Walk, are_connected, balances, is_on_loop, keeps_parts_together, needs_room_for, never_negative,
@@ -41,6 +42,10 @@ type Search {
   claim every number, edge in @graph.edges {
     edge.from == edge.to or @queues.peaks[number] <= @capacities[number]
   }
+  // No edge is given more room than an Int can count, while any schedule could do without.
+  claim overflows_within(@graph, @runs) or every number, edge in @graph.edges {
+    @capacities[number] <= max(least_room(edge), Int.max_value())
+  }
   // A node only waits if it has runs left, and is really held up.
   claim every step in @chain.waits { lack(@queues, @capacities, step) > 0 }
   claim every step in @chain.waits {
@@ -61,6 +66,10 @@ pub fn fire_one_pass(graph: Graph, forest: Forest, runs: [Size]) -> Queues fails
     every number, edge in graph.edges {
       is_on_loop(graph, number) or needs_room_for(graph, edge, result.peaks[number])
     }
+  }
+
+  claim if succeeds {
+    every peak in result.peaks { peak <= Int.max_value() or overflows_within(graph, runs) }
   }
 
   claim if succeeds { keeps_parts_together(graph, result.order) }
@@ -107,6 +116,12 @@ pub fn fire_one_pass(graph: Graph, forest: Forest, runs: [Size]) -> Queues fails
     is_on_loop(graph, number) or needs_room_for(graph, edge, search.queues.peaks[number])
   } by {
     if edge.from == edge.to { own_loop(graph, number) } else { no_pass_needs_less(graph, number) }
+  }
+
+  prove every number, peak in search.queues.peaks {
+    peak <= Int.max_value() or overflows_within(graph, runs)
+  } by {
+    overflow_is_forced(search, number)
   }
 
   // The goals took the forest's trees in turn, and those are the graph's parts.
@@ -238,13 +253,18 @@ fn Search.break_deadlock(edit self, first: Size) -> Size fails Starved {
     proof_only(@queues.order),
   )
   proof deadlock_is_loop(self, first, chosen)
-  proof level_fits(self, @chain.waits[chosen].edge)
-  @capacities[@chain.waits[chosen].edge] += @room_to_break(first, chosen)
+  proof deadlock_forces_overflow(self, first)
+  edge = @chain.waits[chosen].edge
+  proof level_fits(self, edge)
+  wanted = @capacities[edge] + @room_to_break(first, chosen)
+
+  // What this edge can't count is left for the loop's other full edges, if any of them can take it.
+  @capacities[edge] = if @would_overflow(edge) { wanted } else { min(wanted, Int.max_value()) }
   @chain.resume_from(chosen)
 }
 
 // Returns the position of the loop's full edge that carries the fewest items in a pass. Room for
-// one more item there lets its producer get furthest ahead.
+// one more item there lets its producer get furthest ahead. An edge that would overflow comes last.
 fn Search.quietest_full_edge(self, first: Size) -> Size? {
   claim if result is some(at) {
     first <= at < @chain.waits.size and @chain.waits[at].is_forward
@@ -252,23 +272,38 @@ fn Search.quietest_full_edge(self, first: Size) -> Size? {
     every at in first..@chain.waits.size { not @chain.waits[at].is_forward }
   }
 
-  var quietest: Size? = none, least = i128.max_value()
+  claim if result is some(at) and @would_overflow(@chain.waits[at].edge) {
+    @would_all_overflow(first, @chain.waits.size)
+  }
+
+  var quietest: Size? = none, least = (true, i128.max_value())
   for position in first..@chain.waits.size {
     invariant if quietest is some(at) {
-      first <= at < position and @chain.waits[at].is_forward
+      first <= at < position
+        and @chain.waits[at].is_forward
+        and least.0 == @would_overflow(@chain.waits[at].edge)
     } else {
-      least == i128.max_value() and every at in first..position { not @chain.waits[at].is_forward }
+      least == (true, i128.max_value())
+        and every at in first..position { not @chain.waits[at].is_forward }
     }
+
+    invariant if least.0 { @would_all_overflow(first, position) }
 
     step = @chain.waits[position]
     traffic = i128(@runs[@graph.start(step)]) * @graph.start_rate(step)
-    if step.is_forward and traffic < least {
+    rank = (@would_overflow(step.edge), traffic)
+    if step.is_forward and rank < least {
       quietest = position
-      least = traffic
+      least = rank
     }
   }
 
   quietest
+}
+
+// One more run of the edge's producer would leave it with more items than an Int can count.
+fn Search.would_overflow(self, edge: Size) -> Bool {
+  @queues.levels[edge] > Int.max_value() - @graph.edges[edge].produces
 }
 
 // Returns how much more room the chosen edge needs before its consumer can fire. Each node around

@@ -16,6 +16,31 @@ proof fn no_pass_is_shorter(graph: Graph, runs: [Int]) {
   }
 }
 
+proof fn longer_passes_overflow(graph: Graph, runs: [Int]) {
+  require is_smallest(graph, runs)
+  claim if overflows_within(graph, runs) { always_overflows(graph) }
+
+  prove every order: Order {
+    if is_pass(graph, order.nodes) {
+      every node, count in runs { order.nodes.count_of(node) >= count }
+    }
+  } by {
+    spec rival = Counts { runs: tally(graph.names.size, order.nodes) }
+    prove balances(graph, rival.runs)
+  }
+}
+
+proof fn too_large(graph: Graph, number: Size, peak: Int) {
+  require number < graph.edges.size
+  require can_hold(graph, graph.edges[number], peak)
+  require is_on_loop(graph, number) or needs_room_for(graph, graph.edges[number], peak)
+  claim if peak > Int.max_value() {
+    can_hold(graph, graph.edges[number], Int.max_value() + 1)
+      and (is_on_loop(graph, number)
+        or needs_room_for(graph, graph.edges[number], Int.max_value() + 1))
+  }
+}
+
 proof fn passes_balance(graph: Graph) {
   claim if can_repeat(graph) { is_consistent(graph) }
 

@@ -54,6 +54,13 @@ spec fn Search.closes_at(self, first: Size) -> Bool {
   first < @chain.waits.size and @chain.leads_to(@graph.start(@chain.waits[first]))
 }
 
+// Each full edge in this stretch of the chain would overflow.
+spec fn Search.would_all_overflow(self, first: Int, end: Int) -> Bool {
+  every at, step in @chain.waits {
+    if first <= at < end and step.is_forward { @would_overflow(step.edge) }
+  }
+}
+
 // How much room or how many items the step's edge lacks for one run of the step's start.
 spec fn lack(queues: Queues, capacities: [i128], step: Step) -> Int {
   edge = queues.graph.edges.get(step.edge) else return 0
@@ -110,4 +117,32 @@ proof fn own_loop(graph: Graph, number: Size) {
 
   spec walk = Walk { steps: [Step { edge: number, is_forward: true }] }
   prove is_loop(graph.edges, walk.steps)
+}
+
+proof fn deadlock_forces_overflow(search: Search, first: Size) {
+  require search.closes_at(first)
+  claim if search.would_all_overflow(first, search.chain.waits.size) {
+    overflows_within(search.graph, search.runs)
+  }
+
+  spec steps = search.chain.waits[first..]
+  if search.would_all_overflow(first, search.chain.waits.size) {
+    prove every step in steps { is_jammed(search.graph, step, search.queues.order) }
+    jam_forces_overflow(search.graph, search.runs, steps, search.queues.order)
+  }
+}
+
+// An edge that overflows was either enlarged in a jam, or needs that much room for its own sake.
+proof fn overflow_is_forced(search: Search, number: Size) {
+  require number < search.graph.edges.size
+  claim search.queues.peaks[number] <= Int.max_value()
+    or overflows_within(search.graph, search.runs)
+
+  spec edge = search.graph.edges[number]
+  if edge.from == edge.to {
+    prove edge.produces == edge.consumes
+    prove search.queues.peaks[number] == edge.initial
+  } else {
+    no_pass_needs_less(search.graph, number)
+  }
 }
