@@ -99,3 +99,15 @@ test "a loop's backlog goes on an edge that can count it" {
   rows = [(0, 1, 1, 8, 0), (1, 2, 8, 1, 0), (0, 3, 1, 1, most - 2), (3, 2, 1, 1, most - 6)]
   expect schedule(graph_of(4, rows), 25).buffers == [8, 8, most, most]
 }
+
+test "a backlog waits where a fork's branches have merged, and not on each of them" {
+  // Node b works on batches of 1,000. Meanwhile 64 branches lead from a to d, and d leads to c.
+  var rows: List<(Int, Int, Int, Int, Int)> = [
+    (0, 1, 1, 1_000, 0),
+    (1, 2, 1_000, 1, 0),
+    (3, 2, 1, 1, 0),
+  ]
+  for branch in 4..68 { rows.extend([(0, branch, 1, 1, 0), (branch, 3, 1, 1, 0)]) }
+
+  expect schedule(graph_of(68, rows), 100_000).buffers.sum() == 3_126
+}
