@@ -307,6 +307,58 @@ test "with loops, the buffers' total is nearly always the least possible" {
   expect best * 100 >= tried * 95
 }
 
+// Returns the same graph, with its nodes and its edges each in a random order.
+fn shuffled(edit rng: random.Rng, graph: Graph) -> Graph {
+  var mixed = unconnected(graph.names.size), edges = copy graph.edges
+  var places = List.filled_by(graph.names.size, node => node)
+  rng.shuffle(edit places)
+  rng.shuffle(edit edges)
+  for edge in edges {
+    mixed.connect(places[edge.from], places[edge.to], edge.produces, edge.consumes, edge.initial)
+  }
+
+  mixed
+}
+
+// Joins two nodes by parallel branches. Returns the fewest items that they can hold between them
+// for each run that `from` is ahead of `to`.
+fn add_fork(edit graph: Graph, edit rng: random.Rng, from: Int, to: Int) -> Int {
+  var width = 0
+  for _ in 0..1 << rng.below(5) {
+    rates = List.filled_by(1 + rng.below(3), _ => 1 + rng.below(3))
+    var at = from
+    for done, rate in rates {
+      next = if done == rates.size - 1 { to } else { graph.add_node("branch") }
+      graph.connect(at, next, rate, rate)
+      at = next
+    }
+
+    width += rates.min() else panic("a branch has an edge")
+  }
+
+  width
+}
+
+test "a bypass through several forks holds its batch at the narrowest, however it's numbered" {
+  var rng = random.new(7)
+  batch = 100
+  for round in 0..300 {
+    var graph = unconnected(3), widths = List<Int>()
+    graph.connect(0, 1, 1, batch)
+    graph.connect(1, 2, batch, 1)
+    var at = 0
+    for left in reverse 0..2 + round % 3 {
+      next = if left == 0 { 2 } else { graph.add_node("merge") }
+      widths.push(add_fork(edit graph, edit rng, at, next))
+      at = next
+    }
+
+    enough = graph.edges.sum(edge => Int(max(edge.produces, edge.consumes)))
+      + (batch - 1) * (try widths.min())
+    expect dataflow.schedule(shuffled(edit rng, graph), 100_000).buffers.sum() <= enough
+  }
+}
+
 test "counting items in far smaller units only multiplies the buffers" {
   var rng = random.new(4)
   for round in 0..300 {
