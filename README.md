@@ -44,7 +44,7 @@ Nodes run one at a time, and a run takes all its input before it adds its output
 A *short* loop that starves is reported as `Starved` even when the pass is too long, whatever other loops share its nodes. A loop is short if it can't run at all, or if each of its nodes gets stuck at fewer runs than both `max_runs` and a million divided by the graph's number of edges (rounded down). A loop that starves later than that may hide behind `TooLong`.
 
 ## Buffer sizes and speed
-An edge that's on no loop, in either direction, gets the smallest buffer that any schedule allows. So in a chain or a tree, every edge does. With loops, the least total is NP-hard to find, and the package only aims for it. On 500 small random graphs, at least 95% get the least total, and none is more than 25% over.
+An edge that's on no loop, in either direction, gets the smallest buffer that any schedule allows. So in a chain or a tree, every edge does. With loops, the least total is NP-hard to find, and the package only aims for it. On 500 small random graphs, at least 95% get the least total, and none is more than 25% over. Other graphs can be further off. If parallel branches each hold a backlog that an edge they share could hold more cheaply, the package searches twice more and keeps the smaller total. That takes three times as long, and holds two orders at once.
 
 A chain, ring or join of a million nodes, or a pass of 20 million runs, takes under half a second, and trying a ring that large for starvation when its pass is too long takes about a second (test/large.stet). Two shapes take time that grows with the square of their size:
 - **Many long bypasses,** since a buffer grows by a walk around its loop. With a bypass into every node, 10,000 nodes take half a second, and 100,000 take a minute and a half.

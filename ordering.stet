@@ -5,6 +5,9 @@
 // may be waiting for another, and the search follows that chain to a node that can fire. If the
 // chain closes on itself, it either passes through a full edge, which is then given more room, or
 // is a loop that starves.
+//
+// A search sees one such loop at a time, so it may enlarge many parallel branches where one edge
+// that they all lead through would have done. If so, further searches favor the shared edges.
 
 part proofs/ordering
 
@@ -13,6 +16,7 @@ import ./chain { Chain }
 import ./flow_graph { Graph, Step, is_loop, leaves }
 import ./forest { Forest, trees_are_parts, turns_keep_parts_together }
 import ./overflow { is_jammed, jam_forces_overflow, overflows_within }
+import ./prices { Prices }
 import ./queues { Queues }
 import ./rules {
   Walk, are_connected, balances, is_on_loop, keeps_parts_together, needs_room_for, never_negative,
@@ -24,6 +28,7 @@ type Search {
   runs: [Size],
   queues: Queues,
   capacities: List<i128>,
+  prices: Prices,
   // A node waits forward for room, and backward for items.
   chain: Chain,
   // For each node, how many of its steps are known not to hold it up. Only its own firing can undo
@@ -34,6 +39,7 @@ type Search {
   // No node fires too often.
   claim balances(@graph, @runs) and every node, count in @runs { @queues.fired[node] <= count }
   claim @capacities.size == @graph.edges.size and @cleared.size == @graph.names.size
+  claim @prices.listed.size == @graph.edges.size
   // Only an edge on a loop gets more than the least room, and no queue outgrows what it's given.
   claim every number, edge in @graph.edges {
     @capacities[number] >= least_room(edge)
@@ -61,18 +67,40 @@ type Search {
 pub fn fire_one_pass(graph: Graph, forest: Forest, runs: [Size]) -> Queues fails Starved {
   from graph, runs
   proved require forest.spans(graph), balances(graph, runs)
-  claim if succeeds { identical(result.graph, graph) and result.fired == runs }
-  claim if succeeds {
-    every number, edge in graph.edges {
-      is_on_loop(graph, number) or needs_room_for(graph, edge, result.peaks[number])
-    }
-  }
+  claim if succeeds { is_finished(graph, runs, result) }
+  claim if fails Starved(found) { found.is_true_of(graph) }
+  claim never panics
+  claim terminates
 
-  claim if succeeds {
-    every peak in result.peaks { peak <= Int.max_value() or overflows_within(graph, runs) }
-  }
+  plain = search_at(graph, forest, runs, Prices.by_traffic(graph, runs, charges_net: false))
+  if not plain.prices.has_overpaid() { return take plain.queues }
 
-  claim if succeeds { keeps_parts_together(graph, result.order) }
+  // At net prices, a search turns to a shared edge once its branches have cost as much. The last
+  // search takes the shared edges from the start. That isn't always better, so the best is kept.
+  net_prices = Prices.by_traffic(graph, runs, charges_net: true)
+  shared_first = search_at(graph, forest, runs, net_prices).prices.favoring_latest()
+  revised = search_at(graph, forest, runs, shared_first)
+  if revised.queues.needs_less_than(plain.queues) { take revised.queues } else { take plain.queues }
+}
+
+// All the runs have fired, a part at a time. An edge on no loop held no more than it had to, and
+// none overflowed unless some edge had to.
+pub spec fn is_finished(graph: Graph, runs: [Size], queues: Queues) -> Bool {
+  identical(queues.graph, graph)
+    and queues.fired == runs
+    and keeps_parts_together(graph, queues.order)
+    and (every number, edge in graph.edges {
+      is_on_loop(graph, number) or needs_room_for(graph, edge, queues.peaks[number])
+    })
+    and every peak in queues.peaks { peak <= Int.max_value() or overflows_within(graph, runs) }
+}
+
+// Makes one search for an order, in which each deadlock enlarges its cheapest full edge.
+fn search_at(graph: Graph, forest: Forest, runs: [Size], take prices: Prices) -> Search
+    fails Starved {
+  from graph, runs
+  proved require forest.spans(graph), balances(graph, runs), prices.listed.size == graph.edges.size
+  claim if succeeds { is_finished(graph, runs, result.queues) }
   claim if fails Starved(found) { found.is_true_of(graph) }
   claim never panics
   claim terminates
@@ -82,6 +110,7 @@ pub fn fire_one_pass(graph: Graph, forest: Forest, runs: [Size]) -> Queues fails
     runs,
     queues: Queues(graph),
     capacities: graph.edges.map(least_capacity),
+    prices,
     chain: Chain(graph),
     cleared: List.filled(graph.names.size, 0),
   }
@@ -126,7 +155,7 @@ pub fn fire_one_pass(graph: Graph, forest: Forest, runs: [Size]) -> Queues fails
 
   // The goals took the forest's trees in turn, and those are the graph's parts.
   proof turns_keep_parts_together(graph, forest, search.queues.order, Int.max_value())
-  take search.queues
+  search
 }
 
 // Fires a node once, after whatever it's waiting for.
@@ -246,15 +275,16 @@ fn Search.break_deadlock(edit self, first: Size) -> Size fails Starved {
   claim never panics
   claim terminates
 
-  chosen = @quietest_full_edge(first) else fail starved_loop(
+  chosen = @cheapest_full_edge(first) else fail starved_loop(
     @graph,
     @chain.loop_from(first),
     @queues.fired,
     proof_only(@queues.order),
   )
+  edge = @chain.waits[chosen].edge
+  @prices.buy(edge, @chain.loop_from(first))
   proof deadlock_is_loop(self, first, chosen)
   proof deadlock_forces_overflow(self, first)
-  edge = @chain.waits[chosen].edge
   proof level_fits(self, edge)
   wanted = @capacities[edge] + @room_to_break(first, chosen)
 
@@ -263,9 +293,8 @@ fn Search.break_deadlock(edit self, first: Size) -> Size fails Starved {
   @chain.resume_from(chosen)
 }
 
-// Returns the position of the loop's full edge that carries the fewest items in a pass. Room for
-// one more item there lets its producer get furthest ahead. An edge that would overflow comes last.
-fn Search.quietest_full_edge(self, first: Size) -> Size? {
+// Returns the position of the loop's cheapest full edge. An edge that would overflow comes last.
+fn Search.cheapest_full_edge(self, first: Size) -> Size? {
   claim if result is some(at) {
     first <= at < @chain.waits.size and @chain.waits[at].is_forward
   } else {
@@ -276,29 +305,28 @@ fn Search.quietest_full_edge(self, first: Size) -> Size? {
     @would_all_overflow(first, @chain.waits.size)
   }
 
-  var quietest: Size? = none, least = (true, i128.max_value())
+  var cheapest: Size? = none, least = (true, 0.0)
   for position in first..@chain.waits.size {
-    invariant if quietest is some(at) {
+    invariant if cheapest is some(at) {
       first <= at < position
         and @chain.waits[at].is_forward
         and least.0 == @would_overflow(@chain.waits[at].edge)
     } else {
-      least == (true, i128.max_value())
-        and every at in first..position { not @chain.waits[at].is_forward }
+      least.0 and every at in first..position { not @chain.waits[at].is_forward }
     }
 
     invariant if least.0 { @would_all_overflow(first, position) }
 
     step = @chain.waits[position]
-    traffic = i128(@runs[@graph.start(step)]) * @graph.start_rate(step)
-    rank = (@would_overflow(step.edge), traffic)
-    if step.is_forward and rank < least {
-      quietest = position
+    if not step.is_forward { continue }
+    rank = (@would_overflow(step.edge), @prices.of(step.edge))
+    if cheapest is none or rank < least {
+      cheapest = position
       least = rank
     }
   }
 
-  quietest
+  cheapest
 }
 
 // One more run of the edge's producer would leave it with more items than an Int can count.

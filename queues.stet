@@ -88,6 +88,18 @@ pub fn Queues.fire(edit self, node: Size) {
   }
 }
 
+// Compares the totals of the peaks. It adds up their differences, so that a huge queue that's the
+// same in both doesn't round the others away.
+pub fn Queues.needs_less_than(self, other: Queues) -> Bool {
+  proved require other.peaks.size == @peaks.size
+  claim never panics
+  claim terminates
+
+  var excess = 0.0
+  for number, peak in @peaks { excess += F64(peak - other.peaks[number]) }
+  excess < 0.0
+}
+
 pub fn Queues.into_order(take self) -> List<Size> { take @order }
 
 proof fn peak_after_run(edge: Edge, order: [Size], node: Size, peak: Int) {

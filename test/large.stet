@@ -47,6 +47,20 @@ fn bypassed_batch(stages: Int, batch: Int) -> Graph {
   graph
 }
 
+// A bypass forks into many branches, and can hold a batch once they've merged.
+fn forked_bypass(branches: Int, batch: Int) -> Graph {
+  var graph = unconnected(4 + branches)
+  graph.connect(0, 1, 1, batch)
+  graph.connect(1, 2, batch, 1)
+  graph.connect(3, 2, 1, 1)
+  for branch in 4..4 + branches {
+    graph.connect(0, branch, 1, 1)
+    graph.connect(branch, 3, 1, 1)
+  }
+
+  graph
+}
+
 // Each node runs three times for every two runs of the one before it.
 fn growing_chain(node_count: Int) -> Graph {
   var graph = unconnected(node_count)
@@ -113,6 +127,7 @@ fn main() {
   time("join", join(million), "1000001 runs, 1000000 items")
   time("coprime pair", coprime_pair(), "20000000 runs, 19999999 items")
   time("bypassed batch", bypassed_batch(10_000, million), "2010000 runs, 3009999 items")
+  time("forked bypass", forked_bypass(10_000, 1_000), "10003001 runs, 22998 items")
   time("growing chain", growing_chain(10_000), "a length of 15850 bits")
   time("growing loops", growing_loops(10_000, 4), "a length of 15850 bits")
   time("growing loops, one starved", growing_loops(10_000, 3), "2 edges starve")
