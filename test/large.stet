@@ -86,6 +86,16 @@ fn ring_and_flood(node_count: Int, initial: Int) -> Graph {
   graph
 }
 
+// A loop with just enough items takes twice this many runs to repeat, and feeds a node that makes
+// the whole pass too long for any limit.
+fn long_loop_and_flood(runs: Int) -> Graph {
+  var graph = unconnected(3)
+  graph.connect(0, 1, runs + 1, runs - 1)
+  graph.connect(1, 0, runs - 1, runs + 1, 2 * runs - 1)
+  graph.connect(1, 2, 1 << 60, 1)
+  graph
+}
+
 // Stages run from 1 to 64 times each, and every stage also takes input from some earlier one.
 fn tangle(node_count: Int) -> Graph {
   var graph = unconnected(node_count), rng = random.new(1)
@@ -99,8 +109,8 @@ fn tangle(node_count: Int) -> Graph {
   graph
 }
 
-fn answer_for(graph: Graph) -> Text {
-  found = dataflow.schedule(graph, 100 * million) catch problem {
+fn answer_for(graph: Graph, max_runs: Size) -> Text {
+  found = dataflow.schedule(graph, max_runs) catch problem {
     return match problem {
       dataflow.Inconsistent(conflict) => "{conflict.steps.size} edges disagree"
       dataflow.Starved(starved) => "{starved.shortages.size} edges starve"
@@ -112,9 +122,9 @@ fn answer_for(graph: Graph) -> Text {
   "{found.order.size} runs, {found.buffers.sum()} items"
 }
 
-fn time(shape: Str, graph: Graph, expected: Str) {
+fn time(shape: Str, graph: Graph, expected: Str, max_runs: Size = 100 * million) {
   started = Clock.monotonic()
-  answer = answer_for(graph)
+  answer = answer_for(graph, max_runs)
   Console.print("{shape}: {answer}, in {(Clock.monotonic() - started).ms()} ms")
   if answer != expected { fail WrongAnswer { shape, answer } }
 }
@@ -133,6 +143,7 @@ fn main() {
   time("growing loops, one starved", growing_loops(10_000, 3), "2 edges starve")
   time("ring and flood", ring_and_flood(million, 1), "a length of 41 bits")
   time("empty ring and flood", ring_and_flood(million, 0), "1000000 edges starve")
+  time("long loop and flood", long_loop_and_flood(1 << 44), "a length of 105 bits", 1 << 56)
 
   // This total is what the search finds, and may not be the least.
   time("tangle", tangle(10_000), "323547 runs, 11060265 items")
