@@ -25,6 +25,7 @@ pub fn short_quota(graph: Graph, limit: Size) -> Size {
 // loop at least `quota` runs. The graph's rates have to agree.
 pub fn find_starved_loop(graph: Graph, limit: Size, quota: Size) -> Starved? {
   proved require is_consistent(graph)
+  proved require quota * graph.edges.size <= max(short_loop_effort, graph.edges.size)
   claim if result is some(found) { found.is_true_of(graph) }
   claim if starves_before(graph, quota) { result is not none }
   claim never panics except ["deep recursion"]

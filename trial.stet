@@ -53,6 +53,9 @@ pub spec fn are_inputs(graph: Graph, inputs: [List<Size>]) -> Bool {
 // Fails if some loop of `inputs` gets stuck before any of its nodes has had its quota of runs.
 pub fn try_loops(graph: Graph, inputs: [List<Size>], quotas: [Size]) fails Starved {
   proved require are_inputs(graph, inputs), quotas.size == graph.names.size
+
+  // A trial only leads to a refusal, so no `max_runs` may keep a caller waiting long for it.
+  proved require quotas.sum() <= 101_000_000 + graph.edges.size
   claim if fails Starved(found) { found.is_true_of(graph) }
   claim if succeeds {
     every suspects: Suspects {
