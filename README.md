@@ -41,7 +41,7 @@ Nodes run one at a time, and a run takes all its input before it adds its output
 | `TooLong` | The rates agree, but a pass has more than `max_runs` runs (or 2^48, the most that a list holds). | How many runs are `needed`. |
 | `BufferTooLarge` | In every schedule, some queue would hold more items than an Int can count. | An `edge` that overflows. |
 
-A *short* loop that starves is reported as `Starved` even when the pass is too long, whatever other loops share its nodes. A loop is short if it can't run at all, or if each of its nodes gets stuck at fewer runs than both `max_runs` and a million divided by the graph's number of edges (rounded down). A loop that starves later than that may hide behind `TooLong`.
+A *short* loop that starves is reported as `Starved` even when the pass is too long, whatever other loops share its nodes. A loop is short if it can't run at all, or if each of its nodes gets stuck at fewer runs than both `max_runs` and a million divided by the graph's number of edges (rounded down). A loop that starves later than that may hide behind `TooLong`. The search for one stops after about 100 million runs, however large `max_runs` is.
 
 ## Buffer sizes and speed
 An edge that's on no loop, in either direction, gets the smallest buffer that any schedule allows. So in a chain or a tree, every edge does. With loops, the least total is NP-hard to find, and the package only aims for it. On 500 small random graphs, at least 95% get the least total, and none is more than 25% over. Other graphs can be further off. If parallel branches each hold a backlog that an edge they share could hold more cheaply, the package searches twice more and keeps the smaller total. That takes three times as long, and holds two orders at once.
@@ -74,6 +74,6 @@ No rule is left to a check at run time.
 
 **Only tested,** mostly against a plain model in tests/:
 - How small the buffers are on edges that lie on a loop.
-- That a loop which starves late is found in a pass that's too long, if its group of loops fits in `max_runs` (NOTES.md).
+- That a loop which starves late is found in a pass that's too long, if its group of loops, together with the shorter groups, fits in `max_runs` and in 100 million runs (NOTES.md).
 - That a reported loop visits no node twice, and which part of a graph runs first.
 - The routes, the messages and the speed.

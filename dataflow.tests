@@ -68,7 +68,7 @@ test "a short loop that starves is reported even if it shares an edge with a lon
   expect complaint(graph, each(2, 1 << 56)).ends_with("starves for lack of initial items")
 }
 
-test "a long loop is refused promptly, however large the limit" {
+test "a loop that's longer than any limit is refused promptly" {
   (up, down) = ((1 << 50) + 1, (1 << 50) - 1)
   graph = graph_of(2, [(0, 1, up, down, 0), (1, 0, down, up, up + down)])
   expect schedule(graph, 1 << 56) fails TooLong { .. }
@@ -81,6 +81,12 @@ test "a loop whose own pass fits the limit is tried in full, however late it sta
   rows = [(0, 1, up, down, 0), (1, 0, down, up, up + 550_000), (1, 2, 1 << 60, 1, 0)]
   expect schedule(graph_of(3, rows), up + down) fails Starved { .. }
   expect schedule(graph_of(3, rows), up + down - 1) fails TooLong { .. }
+}
+
+test "a loop that fits a huge limit, but would take days to try in full, is still tried a while" {
+  (up, down) = ((1 << 44) + 1, 1 << 44)
+  rows = [(0, 1, up, down, 0), (1, 0, down, up, up + 550_000), (1, 2, 1 << 60, 1, 0)]
+  expect schedule(graph_of(3, rows), 1 << 56) fails Starved { .. }
 }
 
 test "a buffer may be as large as an Int, and no larger" {

@@ -12,17 +12,20 @@ import ./rules { Counts, Suspects, balances, is_consistent, is_starved_loop, sta
 import ./starvation { Starved }
 import ./trial { are_inputs, is_within_reach, try_loops }
 
-// How many times edges may be looked at in the search for short loops. It takes some milliseconds,
-// so a caller with a very large `max_runs` still gets a prompt refusal.
+// How many times edges may be looked at in the search for short loops. It takes some milliseconds.
 const short_loop_effort = 1_000_000
+
+// How many runs may be spent on the groups' own passes. It takes about a second, so a caller with a
+// very large `max_runs` still gets a prompt refusal.
+const whole_pass_effort = 100_000_000
 
 // Returns how many runs each node gets, even if its group is too long to try.
 pub fn short_quota(graph: Graph, limit: Size) -> Size {
   max(1, min(limit, short_loop_effort / max(graph.edges.size, 1)))
 }
 
-// Tries a whole pass of as many groups as fit in `limit` runs altogether, and gives every node on a
-// loop at least `quota` runs. The graph's rates have to agree.
+// Tries a whole pass of as many groups as fit in both `limit` and `whole_pass_effort`, and gives
+// every node on a loop at least `quota` runs. The graph's rates have to agree.
 pub fn find_starved_loop(graph: Graph, limit: Size, quota: Size) -> Starved? {
   proved require is_consistent(graph)
   proved require quota * graph.edges.size <= max(short_loop_effort, graph.edges.size)
@@ -44,12 +47,8 @@ pub fn find_starved_loop(graph: Graph, limit: Size, quota: Size) -> Starved? {
     panic("the rates agreed in the whole graph")
   }
 
-  passes = affordable_runs(loops, groups, counts, limit)
-  quotas = List<Size>.filled_by(inputs.size, node => if inputs[node].is_empty() {
-    0
-  } else {
-    max(passes[node], quota)
-  })
+  passes = affordable_runs(loops, groups, counts, limit, min(limit, whole_pass_effort))
+  quotas = raised_to(quota, passes, inputs)
 
   prove every suspects: Suspects {
     if is_starved_loop(graph, suspects.shortages)
@@ -67,10 +66,31 @@ pub fn find_starved_loop(graph: Graph, limit: Size, quota: Size) -> Starved? {
   none
 }
 
+// Gives each node that's on a loop at least `quota` runs, and the others none.
+fn raised_to(quota: Size, passes: [Size], inputs: [List<Size>]) -> List<Size> {
+  proved require passes.size == inputs.size
+  claim result.size == inputs.size
+    and every node, runs in result { inputs[node].is_empty() or runs >= quota }
+  claim result.sum() <= passes.sum() + quota * inputs.sum(numbers => numbers.size)
+  claim never panics
+  claim terminates
+
+  var quotas = List<Size>()
+  for node, edges in inputs {
+    invariant quotas.size == node
+    invariant quotas.sum()
+      <= passes[..node].sum() + quota * inputs[..node].sum(numbers => numbers.size)
+
+    quotas.push(if edges.is_empty() { 0 } else { max(passes[node], quota) })
+  }
+
+  quotas
+}
+
 // Returns, for each node, the edges that lead to it from its own group.
 fn inputs_within(graph: Graph, groups: [Size]) -> List<List<Size>> {
   proved require groups.size == graph.names.size
-  claim are_inputs(graph, result)
+  claim are_inputs(graph, result) and result.sum(numbers => numbers.size) <= graph.edges.size
   claim every number, edge in graph.edges {
     if groups[edge.from] == groups[edge.to] { result[edge.to].has(number) }
   }
@@ -80,6 +100,8 @@ fn inputs_within(graph: Graph, groups: [Size]) -> List<List<Size>> {
 
   var inputs = List.filled(graph.names.size, List<Size>())
   for number, edge in graph.edges {
+    invariant inputs.sum(numbers => numbers.size) <= number
+
     if groups[edge.from] == groups[edge.to] { inputs[edge.to].push(number) }
   }
 
@@ -107,10 +129,17 @@ fn edges_within(graph: Graph, groups: [Size]) -> Graph {
   loops
 }
 
-// Returns the counts for the shortest groups that fit in `limit` runs, and 0 for all other nodes.
-fn affordable_runs(loops: Graph, groups: [Size], counts: [Nat], limit: Size) -> List<Size> {
+// Spends `effort` runs on the groups whose own passes fit in `limit`. The shortest get whole
+// passes, and the others' nodes share what's left.
+fn affordable_runs(
+  loops: Graph,
+  groups: [Size],
+  counts: [Nat],
+  limit: Size,
+  effort: Size,
+) -> List<Size> {
   proved require groups.size == loops.names.size, counts.size == groups.size
-  claim result.size == groups.size
+  claim result.size == groups.size and result.sum() <= effort
   claim never panics
   claim terminates
 
@@ -135,14 +164,36 @@ fn affordable_runs(loops: Graph, groups: [Size], counts: [Nat], limit: Size) -> 
 
   passes.sort_by(pass => pass.length)
 
-  var chosen = List<Size>.filled(groups.size, 0), left = limit
+  var chosen = List<Size>.filled(groups.size, 0), left = effort, sharers = List<Size>()
   for pass in passes {
-    if pass.length > left { break }
-    left -= pass.length
-    for at, node in pass.nodes { chosen[node] = pass.runs[at] }
+    invariant chosen.size == groups.size and chosen.sum() + left <= effort
+    invariant every node in sharers { node < groups.size }
+
+    is_whole = pass.length <= left
+    for at, node in pass.nodes {
+      invariant chosen.size == groups.size and chosen.sum() + left <= effort
+      invariant every other in sharers { other < groups.size }
+      invariant if is_whole { pass.runs[at..].sum() <= left }
+
+      if is_whole {
+        chosen[node] = pass.runs[at]
+        left -= pass.runs[at]
+      } else {
+        sharers.push(node)
+      }
+    }
+  }
+
+  for done, node in sharers {
+    invariant chosen.size == groups.size and chosen.sum() + left <= effort
+
+    share = left / (sharers.size - done)
+    chosen[node] = share
+    left -= share
   }
 
   chosen
 }
 
 type GroupPass { nodes: List<Size>, runs: List<Size>, length: Size } where runs.size == nodes.size
+  claim @length == @runs.sum()
