@@ -120,6 +120,15 @@ fn expect_pass(graph: Graph, found: Schedule) {
   expect found.order.map(node => parts[node]).is_sorted()
 }
 
+fn plain_route(nodes: [Int], are_forward: [Bool]) -> Text {
+  var route = ""
+  for at, node in nodes {
+    route.add("n{node} {if are_forward[at] { "->" } else { "<-" }} ")
+  }
+
+  route + "n{nodes[0]}"
+}
+
 fn expect_disagreement(graph: Graph, conflict: Inconsistent) {
   var starts = List<Int>(), ends = List<Int>(), above = 1, below = 1
   for step in conflict.steps {
@@ -131,6 +140,7 @@ fn expect_disagreement(graph: Graph, conflict: Inconsistent) {
   }
 
   expect ends == starts[1..] + [starts[0]] and Set.of(starts).size == starts.size
+  expect conflict.route == plain_route(starts, conflict.steps.map(step => step.is_forward))
   expect above != below
   expect "{conflict.numerator}" == "{above / above.gcd(below)}"
   expect "{conflict.denominator}" == "{below / above.gcd(below)}"
@@ -141,6 +151,7 @@ fn expect_starvation(graph: Graph, starved: Starved) {
   starts = edges.map(edge => edge.from)
   expect edges.map(edge => edge.to) == starts[1..] + [starts[0]]
   expect Set.of(starts).size == starts.size
+  expect starved.route == plain_route(starts.map(node => Int(node)), List.filled(starts.size, true))
 
   // The loop stops at the same place by itself, with no other edge to hold it up.
   fired = fire_eagerly(edges, List.filled(graph.names.size, 101))
@@ -213,6 +224,33 @@ test "tangled graphs whose rates agree get the model's answer" {
 
   expect verdicts.count(verdict => verdict == :scheduled) > 400
   expect verdicts.count(verdict => verdict == :starved) > 400
+}
+
+test "one wrong rate in a larger graph is shown on a loop through it" (seed: u64) {
+  var rng = random.new(seed)
+  var graph = balanced_graph(edit rng, 2 + rng.below(11), rng.below(8), 8)
+  twin = graph.edges[rng.below(graph.edges.size)]
+
+  // No other rate has 37 as a factor.
+  graph.connect(twin.from, twin.to, twin.produces * 37, twin.consumes)
+  mixed = shuffled(edit rng, graph)
+  expect examine(mixed) == :inconsistent
+  expect dataflow.run_counts(mixed) fails Inconsistent { .. }
+}
+
+test "a node that makes the pass too long hides no starved loop whose group fits" (seed: u64) {
+  var rng = random.new(seed)
+  var graph = balanced_graph(edit rng, 2 + rng.below(9), rng.below(7), 12)
+  needed = (try plain_runs(graph.names.size, graph.edges)).sum()
+  verdict = plain_verdict(graph)
+  expect examine(shuffled(edit rng, graph)) == verdict
+
+  graph.connect(0, graph.add_node("flooded"), 1 << 60, 1)
+  if verdict == :starved {
+    expect dataflow.schedule(graph, needed) fails Starved { .. }
+  } else {
+    expect dataflow.schedule(graph, needed) fails TooLong { .. }
+  }
 }
 
 // Tries every feedback loop that continues `path` by itself. Returns the fewest runs that's more
