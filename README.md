@@ -38,7 +38,7 @@ Nodes run one at a time, and a run takes all its input before it adds its output
 |-|-|-|
 | `Inconsistent` | The rates disagree, so some queue would grow or run dry however many items you added. | The loop's `steps` and `route`, and the fraction that its rates multiply to. The loop may follow edges backward, as when two paths meet again. |
 | `Starved` | The rates agree, but a feedback loop has too few initial items. | The loop's `route`, and `shortages`, which say where each of its edges gets stuck. |
-| `TooLong` | The rates agree, but a pass has more than `max_runs` runs (or 2^48, the most that a list holds). | How many runs are `needed`. |
+| `TooLong` | The rates agree, but a pass has more than `max_runs` runs (or 2^48, the most that a list holds). | How many runs are `needed`, and the `limit`. |
 | `BufferTooLarge` | In every schedule, some queue would hold more items than an Int can count. | An `edge` that overflows. |
 
 A *short* loop that starves is reported as `Starved` even when the pass is too long, whatever other loops share its nodes. A loop is short if it can't run at all, or if each of its nodes gets stuck at fewer runs than both `max_runs` and a million divided by the graph's number of edges (rounded down). A loop that starves later than that may hide behind `TooLong`. The search for one stops after about 100 million runs, however large `max_runs` is.
@@ -62,7 +62,7 @@ rules.stet defines the terms that the claims use.
 - The failure is `Inconsistent` exactly when no numbers of runs balance the graph, however large the numbers get. Its steps are a loop of the graph, whose edges alone can't be balanced. Its fraction is what their rates multiply to, in lowest terms, and isn't 1.
 - `Starved` is only reported if the rates agree and the graph has no repeating schedule. Its edges are a feedback loop. With just those edges to wait on, no order gives their nodes more `runs` than it states, and some order gives them exactly those. That leaves each edge with its `waiting` count, which is too few for a run.
 - If the rates agree and a short loop starves, the failure is `Starved`, however long the whole pass is.
-- `TooLong` gives the pass's true length, and is only reported if that's over the limit.
+- `TooLong` gives the pass's true length and the limit, and is only reported if the length is over it.
 - `BufferTooLarge` is only reported if every schedule overflows some edge. A working schedule overflows the edge that it names, and if that edge is on no loop, every schedule does.
 
 **Where the proofs stop:**

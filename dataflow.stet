@@ -111,6 +111,7 @@ pub fn schedule(graph: Graph, max_runs: Size) -> Schedule
     succeeds or fails BufferTooLarge(_)
   }
 
+  claim if fails TooLong(refusal) { refusal.limit == min(max_runs, Size.max_items()) }
   claim if fails TooLong(refusal) {
     refusal.needed.value() > min(max_runs, Size.max_items()) and any least: Counts {
       balances(graph, least.runs)
