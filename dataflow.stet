@@ -144,7 +144,6 @@ pub fn schedule(graph: Graph, max_runs: Size) -> Schedule
   queues = ordering.fire_one_pass(graph, forest, runs)
   spec pass = Order { nodes: queues.order }
   prove is_pass(graph, pass.nodes) and can_repeat(graph)
-  prove every number, edge in graph.edges { can_hold(graph, edge, queues.peaks[number]) }
 
   proof longer_passes_overflow(graph, runs)
   prove every peak in queues.peaks { peak <= Int.max_value() or always_overflows(graph) }

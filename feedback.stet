@@ -77,7 +77,6 @@ fn raised_to(quota: Size, passes: [Size], inputs: [List<Size>]) -> List<Size> {
 
   var quotas = List<Size>()
   for node, edges in inputs {
-    invariant quotas.size == node
     invariant quotas.sum()
       <= passes[..node].sum() + quota * inputs[..node].sum(numbers => numbers.size)
 

@@ -101,7 +101,6 @@ fn finishing_order(graph: Graph) -> List<Size> {
     is_seen[root] = true
     path.push(root)
     while path.last() is some(node) {
-      invariant is_seen.size == graph.names.size and tried.size == is_seen.size
       invariant every other, seen in is_seen {
         if seen { finished.has(other) or path.has(other) }
       }

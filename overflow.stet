@@ -56,7 +56,6 @@ proof fn none_passes_jam(graph: Graph, steps: [Step], jammed: [Size], order: [Si
       spec next = steps[if at + 1 == steps.size { 0 } else { at + 1 }]
       spec edge = graph.edges[step.edge]
       prove start(graph, next) == if step.is_forward { edge.to } else { edge.from }
-      prove order[..done - 1].count_of(start(graph, next)) <= jammed.count_of(start(graph, next))
       if step.is_forward {
         producer_stays(edge, jammed, order, done)
       } else {

@@ -1,4 +1,4 @@
-// Why no schedule is shorter than the one with the smallest counts.
+// Why no schedule is shorter than the one with the smallest counts, or escapes its overflow.
 
 part of dataflow
 
