@@ -1,9 +1,9 @@
 # Notes
 
 ## Open questions about the spec
-- **How short must the queues be?** The spec says "keep queues short". Finding the least total of buffers is NP-hard, so the package gives the least possible buffers to the edges that are on no loop (in either direction), and only tries for them on the others.
-- **What if a pass is too long to list?** A few edges can call for trillions of runs, and the spec gives no limit. The package sets none of its own, so the caller says how many runs it's willing to hold.
-- **Which starved loops must be found when a pass is too long?** Trying every loop for `max_runs` runs could take that long for each edge, just to refuse. So the package only promises to find a *short* loop. That's one that can't run at all, or in which each node gets stuck at fewer runs than both `max_runs` and a million divided by the graph's number of edges. The million is my choice, and keeps the search to some milliseconds.
+- **How short must the queues be?** The spec says "keep queues short". Finding the least total of buffers is NP-hard, so the package gives the least possible buffers to the edges that are on no loop (in either direction), and only tries for them on the others, with no bound on how far off it can be.
+- **What if a pass is too long to list?** A few edges can call for trillions of runs, and the spec gives no limit. The package sets none of its own, so the caller says how many runs it's willing to hold. A caller who allows more than its memory holds can run out of it, even on a graph that starves.
+- **Which starved loops must be found when a pass is too long?** Trying every loop for `max_runs` runs could take that long for each edge, just to refuse. So the package only promises to find a *short* loop. That's one that can't run at all, or in which each node gets stuck at fewer runs than both `max_runs` and a million divided by the graph's number of edges. The million is my choice, and keeps that search to some milliseconds. Longer loops are tried for at most 100 million runs in all, which is also my choice, and takes about a second. Without it more would be found, but a refusal could take days.
 - **When does a run's input leave its queue?** The package takes it that a run removes all its input and then adds all its output. That only matters for the buffer of an edge from a node to itself.
 
 ## Rules that must always hold

@@ -27,10 +27,11 @@ demo/main.stet plans a pipeline with feedback, and handles the failures. To star
 |-|-|
 | `graph.add_node(name)` | Adds a node and returns its number, counting from 0. |
 | `graph.connect(from, to, produces, consumes, initial = 0)` | Adds an edge and returns its number. It fails with `InvalidEdge` for a missing node, a rate below 1 or a negative count. |
+| `graph.start(step)`, `graph.end(step)`, `graph.route(steps)` | Give the nodes that a failure's steps pass through. They panic on a step whose edge isn't in the graph. |
 | `schedule(graph, max_runs)` | Returns each node's `runs`, the `order` to fire them in, and each edge's size in `buffers`. |
 | `run_counts(graph)` | Returns just the runs, as big integers, however long a pass would be. It can only fail with `Inconsistent`. |
 
-Nodes run one at a time, and a run takes all its input before it adds its output. A few edges can call for trillions of runs, so `max_runs` says how long an order you're willing to hold, at 8 bytes a run.
+Nodes run one at a time, and a run takes all its input before it adds its output. A few edges can call for trillions of runs, so `max_runs` says how long an order you're willing to hold, at 8 bytes a run, and at times twice that while it's being found. Choose one that your memory can hold, since a pass that fits is built even if it later starves.
 
 `schedule` fails in one of four ways, and each prints as a sentence.
 
@@ -46,15 +47,16 @@ A *short* loop that starves is reported as `Starved` even when the pass is too l
 ## Buffer sizes and speed
 An edge that's on no loop, in either direction, gets the smallest buffer that any schedule allows. So in a chain or a tree, every edge does. With loops, the least total is NP-hard to find, and the package only aims for it. On 500 small random graphs, at least 95% get the least total, and none is more than 25% over. Other graphs can be further off. If parallel branches each hold a backlog that an edge they share could hold more cheaply, the package searches twice more and keeps the smaller total. That takes three times as long, and holds two orders at once.
 
-A chain, ring or join of a million nodes, or a pass of 20 million runs, takes under half a second, and trying a ring that large for starvation when its pass is too long takes about a second (test/large.stet). Two shapes take time that grows with the square of their size:
+A chain, ring or join of a million nodes, or a pass of 20 million runs, takes under half a second, and trying a ring that large for starvation when its pass is too long takes about a second (test/large.stet). Three shapes are known to take time that grows with the square of their size:
+- **A busy node with many edges,** since each run visits all its node's edges. A million runs of a node with 1,000 edges take 4 seconds.
 - **Many long bypasses,** since a buffer grows by a walk around its loop. With a bypass into every node, 10,000 nodes take half a second, and 100,000 take a minute and a half.
-- **Rates that compound along a chain,** since the counts get long, whatever `max_runs` is. With unrelated 60-bit rates, 10,000 nodes take 2 seconds and 700 MB.
+- **Rates that compound along a chain or across a tree,** since the counts get long, whatever `max_runs` is. With unrelated 60-bit rates, 10,000 nodes take 2 seconds and 700 MB.
 
 ## How it's checked
 rules.stet defines the terms that the claims use.
 
 **Proved,** for every graph and every `max_runs`. The claims are on `schedule` and `run_counts`, in dataflow.stet.
-- Every call ends, and without a panic. If any schedule fits in `max_runs` and has queues that an Int can count, you get one.
+- Every call of those two ends, and without a panic. If any schedule fits in `max_runs` and has queues that an Int can count, you get one.
 - The order has at most `max_runs` runs, and fires each node as often as `runs` says. No node fires without enough input, and one pass returns every edge to exactly its starting count.
 - Every node runs at least once, the runs balance every edge, and no other balancing numbers give any node fewer.
 - Parts that aren't connected run one after another.
@@ -66,7 +68,7 @@ rules.stet defines the terms that the claims use.
 - `BufferTooLarge` is only reported if every schedule overflows some edge. A working schedule overflows the edge that it names, and if that edge is on no loop, every schedule does.
 
 **Where the proofs stop:**
-- They don't cover running out of memory, or say how long a call takes.
+- They don't cover running out of memory, or say how long a call takes. They do limit the runs that are tried before `TooLong`, to 101 million plus one for each edge (trial.stet).
 - They don't cover running out of stack in Stet's `big` package, which recurses on halves of very long numbers. This package has no recursion of its own.
 - They rely on the claims of `big` and of Stet's standard library, some of which Stet only assumes.
 
