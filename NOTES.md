@@ -1,10 +1,7 @@
 # Notes
 
 ## Open questions about the spec
-- **How short must the queues be?** The spec says "keep queues short". Finding the least total of buffers is NP-hard, so the package gives the least possible buffers to the edges that are on no loop (in either direction), and only tries for them on the others, with no bound on how far off it can be.
-- **What if a pass is too long to list?** A few edges can call for trillions of runs, and the spec gives no limit. The package sets none of its own, so the caller says how many runs it's willing to hold. A caller who allows more than its memory holds can run out of it, even on a graph that starves.
-- **Which starved loops must be found when a pass is too long?** Trying every loop for `max_runs` runs could take that long for each edge, just to refuse. So the package only promises to find a *short* loop. That's one that can't run at all, or in which each node gets stuck at fewer runs than both `max_runs` and a million divided by the graph's number of edges. The million is my choice, and keeps that search to some milliseconds. Longer loops are tried for at most 100 million runs in all, which is also my choice, and takes about a second. Without it more would be found, but a refusal could take days.
-- **When does a run's input leave its queue?** The package takes it that a run removes all its input and then adds all its output. That only matters for the buffer of an edge from a node to itself.
+- **What if no limit that I can pass is enough for a nested form?** `max_mentions` is a Size, as `max_runs` is, but a group that can't name its nodes once may have a pass of any length. The limit that a refusal offers is a big integer, so it stays exact even when it's more than a Size can hold.
 
 ## Rules that must always hold
 1. One pass of the schedule brings every edge back to exactly its starting count.
@@ -13,14 +10,27 @@
 4. Every node runs at least once, and no smaller numbers of runs would balance the queues.
 5. I'm only told that my rates disagree if they do, and I'm shown a loop on which they do.
 6. I'm only told that a loop starves if my rates agree and no order of runs could keep that loop going.
-7. Every call ends with a schedule or one of the four failures. No order is longer than my `max_runs`, and I'm not told `TooLong` if a schedule fits in it, or `BufferTooLarge` if an Int can count some schedule's queues.
-8. An edge that's on no loop gets the least buffer that any schedule allows.
+7. Every call of `schedule` ends with a schedule or one of the four failures. No order is longer than my `max_runs`, and I'm not told `TooLong` if a schedule fits in it, or `BufferTooLarge` if an Int can count some schedule's queues.
+8. In a flat order, an edge that's on no loop gets the least buffer that any schedule allows.
 9. If my rates agree and a short loop starves, I'm told of a starved loop, however long the pass is.
 10. The fraction and the counts in a failure are exactly those of the loop that it shows.
 
+Rules 1 to 6, 9 and 10 hold for `nested_schedule` too, with its form unrolled. So do these, in which a *group* is some feedback loops that share nodes:
+
+11. No node is named twice if some working form names every node once. Otherwise only nodes on feedback loops are.
+12. A loop in a form has a count of at least 2, isn't empty, and doesn't hold only another loop.
+13. Each buffer is exactly the most that its queue holds, however large. With no feedback or initial items, if some form that names each node once gives every edge the least common multiple of its rates, I get those buffers.
+14. No form has more mentions than my `max_mentions`. I'm not refused for length if that covers the smallest pass of each group that can't name its nodes once, plus one for every other node. A refusal gives my limit, and one at which I wouldn't be refused for length.
+15. If my rates agree, I'm told of starvation whenever a loop that shares no node with another has a node that it never lets run.
+16. Where each node is named once, time and memory don't follow the length of the pass.
+
 ## Other rules
+- Finding the least total of buffers is NP-hard. Beyond rules 8 and 13 the package only aims for it, with no bound on how far off it can be.
+- The package sets no limit of its own on an answer's length. A caller who allows more than its memory holds can run out of it, even on a graph that starves.
+- A loop is *short* if it can't run at all, or if each of its nodes gets stuck at fewer runs than both the caller's limit (`max_runs` or `max_mentions`) and a million divided by the graph's number of edges.
+- A run removes all its input and then adds all its output. That only matters for the buffer of an edge from a node to itself.
 - Parts of a graph that aren't connected are balanced separately, and run one after another, in the order of their first nodes. A node with no edges runs once, and an empty graph has an empty schedule.
 - Two nodes may share several edges, and a node may feed itself. Names needn't be unique.
-- A graph with several faults gets one failure, which shows one loop. Rates that disagree come first, then starvation, then size.
-- When a pass is too long, the feedback loops are still tried for starvation. Each group of loops that share nodes gets a whole pass of its own, shortest first, for up to `max_runs` runs in all, and never over 100 million. What's left is shared by the other groups whose passes fit in `max_runs`. In those and all longer groups only short loops are sure to be found. So `TooLong` doesn't promise that nothing starves.
+- A graph with several faults gets one failure, which shows one loop. Rates that disagree come first, then starvation, then length or size.
+- When a pass is too long, the feedback loops are still tried for starvation. Each group of loops that share nodes gets a whole pass of its own, shortest first, for up to `max_runs` runs in all, and never over 100 million. What's left is shared by the other groups whose passes fit in `max_runs`. In those and all longer groups only short loops are sure to be found. So a refusal for length doesn't promise that nothing starves.
 - The same graph, built in the same order, always gets the same answer.
