@@ -1,6 +1,8 @@
-// Graphs for the other tests.
+// Graphs and forms for the other tests.
 
+import ./factors { nat }
 import ./flow_graph { Graph }
+import ./forms { Term, add_repeated }
 
 // Builds a graph from rows of (from, to, produces, consumes, initial). Its first nodes are named a
 // to z.
@@ -15,4 +17,10 @@ pub fn graph_of(node_count: Int, rows: [(Int, Int, Int, Int, Int)]) -> Graph {
   }
 
   graph
+}
+
+pub fn repeated(count: Int, terms: [Term]) -> List<Term> {
+  var form = List<Term>()
+  add_repeated(edit form, nat(count), terms)
+  form
 }
