@@ -82,7 +82,7 @@ spec fn only_gains(before: [Size?], after: [Size?], group: Size) -> Bool {
 }
 
 // Returns the nodes in the order that a depth-first search along the edges finishes with them.
-fn finishing_order(graph: Graph) -> List<Size> {
+pub fn finishing_order(graph: Graph) -> List<Size> {
   claim (every node in result { node < graph.names.size })
     and every node in 0..graph.names.size { result.has(node) }
   claim never panics

@@ -2,6 +2,7 @@
 
 part proofs/starvation
 
+import big { Nat }
 import ./flow_graph { Edge, Graph, Step, is_loop }
 import ./rules {
   Order, Suspects, can_repeat, is_dead_end, is_fed, is_pass, is_starved_loop, level, never_negative,
@@ -21,6 +22,14 @@ pub data Starved {
 pub data Shortage { edge: Size, runs: Size, waiting: Int }
 
 Starved is Shown {
+  fn text(self) -> Text { "the loop {@route} starves for lack of initial items" }
+}
+
+// The same as Starved and Shortage, for a loop that may get stuck after any number of runs.
+pub data BigStarved { shortages: List<BigShortage>, route: Text }
+pub data BigShortage { edge: Size, runs: Nat, waiting: Int }
+
+BigStarved is Shown {
   fn text(self) -> Text { "the loop {@route} starves for lack of initial items" }
 }
 

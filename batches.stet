@@ -1,0 +1,102 @@
+// Goes around a graph, firing each node as often as it can at once. The time that this takes
+// depends on the number of rounds, and not of runs.
+
+import big { Nat, NatDivision }
+import ./chain { Chain }
+import ./factors { nat }
+import ./flow_graph { Edge, Graph, Step }
+import ./groups { finishing_order }
+import ./starvation { BigShortage, BigStarved }
+
+// How many times edges may be looked at. It takes some tens of milliseconds.
+const effort = 100_000
+
+pub data Batch { node: Size, count: Nat }
+
+// Returns batches that give each node its `runs`, which have to balance the graph. It returns none
+// if that takes too many rounds, and no loop is seen to have starved by then.
+pub fn fire_in_batches(graph: Graph, runs: [Nat]) -> List<Batch>? fails BigStarved {
+  var fired = List.filled(runs.size, Nat.zero()), batches = List<Batch>()
+
+  // This follows a lone loop the way that its items flow. So if one of its nodes can never run, the
+  // first round takes the nodes after that one as far as they can go, and the second the rest.
+  var unfinished = finishing_order(graph).reversed()
+  for _ in 0..max(2, effort / max(graph.edges.size, 1)) {
+    before = batches.size
+    for node in unfinished {
+      total = runs_allowed(graph, fired, node, runs[node])
+      count = total.checked_sub(fired[node]) else continue
+      if count.is_zero() { continue }
+      batches.push(Batch { node, count })
+      fired[node] = total
+    }
+
+    unfinished.retain(node => fired[node] != runs[node])
+    if unfinished.is_empty() { return batches }
+    if batches.size == before { break }
+  }
+
+  check_for_starved_loop(graph, fired)
+  none
+}
+
+// Returns how many runs in all the node has had the input for, up to `most`.
+fn runs_allowed(graph: Graph, fired: [Nat], node: Size, most: Nat) -> Nat {
+  var allowed = copy most
+  for step in graph.steps_from(node) {
+    edge = graph.edges[step.edge]
+
+    // A node that feeds itself puts back what it takes.
+    if step.is_forward or (edge.from == node and edge.initial >= edge.consumes) { continue }
+    covered = supply(edge, fired).quotient
+    if covered.compare(allowed) < 0 { allowed = covered }
+  }
+
+  allowed
+}
+
+// Divides all the items that have come to an edge into runs of its consumer, and the rest.
+fn supply(edge: Edge, fired: [Nat]) -> NatDivision {
+  items = fired[edge.from].mul(nat(edge.produces)).add(nat(edge.initial))
+  items.div_rem(nat(edge.consumes)) else panic("a rate is at least 1")
+}
+
+// Follows each node back along an edge that's short of items, and fails if that leads in a circle.
+fn check_for_starved_loop(graph: Graph, fired: [Nat]) fails BigStarved {
+  var chain = Chain(graph), is_seen = List.filled(fired.size, false)
+  for start in 0..fired.size {
+    var node: Size = start
+    while not is_seen[node] and short_input(graph, fired, node) is some(step) {
+      is_seen[node] = true
+      node = chain.wait(step)
+      if chain.positions[node] is some(first) {
+        fail starved_loop(graph, chain.loop_from(first), fired)
+      }
+    }
+
+    if not chain.waits.is_empty() { _ = chain.resume_from(0) }
+  }
+}
+
+fn short_input(graph: Graph, fired: [Nat], node: Size) -> Step? {
+  for step in graph.steps_from(node) {
+    if step.is_forward { continue }
+    if supply(graph.edges[step.edge], fired).quotient.compare(fired[node]) <= 0 { return step }
+  }
+
+  none
+}
+
+// `waits` is a loop of backward steps, each along an edge that's short of items.
+fn starved_loop(graph: Graph, waits: [Step], fired: [Nat]) -> BigStarved {
+  shortages = waits.reversed().map(step => BigShortage {
+    edge: step.edge,
+    runs: fired[graph.start(step)],
+    waiting: Int(
+      supply(graph.edges[step.edge], fired).remainder.to_u64() else panic("it's less than a rate")
+    ),
+  })
+
+  steps = shortages.map(shortage => Step { edge: shortage.edge, is_forward: true })
+  BigStarved { shortages, route: graph.route(steps) }
+}
