@@ -108,7 +108,7 @@ fn inputs_within(graph: Graph, groups: [Size]) -> List<List<Size>> {
 }
 
 // Returns the graph without the edges that lead from one group to another.
-fn edges_within(graph: Graph, groups: [Size]) -> Graph {
+pub fn edges_within(graph: Graph, groups: [Size]) -> Graph {
   proved require groups.size == graph.names.size
   claim result.names.size == graph.names.size
     and every edge in result.edges { graph.edges.has(edge) }

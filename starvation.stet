@@ -3,6 +3,7 @@
 part proofs/starvation
 
 import big { Nat }
+import ./factors { nat }
 import ./flow_graph { Edge, Graph, Step, is_loop }
 import ./rules {
   Order, Suspects, can_repeat, is_dead_end, is_fed, is_pass, is_starved_loop, level, never_negative,
@@ -31,6 +32,16 @@ pub data BigShortage { edge: Size, runs: Nat, waiting: Int }
 
 BigStarved is Shown {
   fn text(self) -> Text { "the loop {@route} starves for lack of initial items" }
+}
+
+pub fn widened(starved: Starved) -> BigStarved {
+  shortages = starved.shortages.map(shortage => BigShortage {
+    edge: shortage.edge,
+    runs: nat(shortage.runs),
+    waiting: shortage.waiting,
+  })
+
+  BigStarved { shortages, route: starved.route }
 }
 
 // Everything that a Starved says about the graph is so.

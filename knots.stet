@@ -1,0 +1,105 @@
+// Writes a pass of each knot, which is some feedback loops whose nodes can't each be named once.
+//
+// The search for a flat order keeps queues shortest, but visits every run. Batches can be far
+// quicker, and far shorter than the pass, so they're used where that search would cost too much.
+
+import big { Nat }
+import ./batches { Batch, fire_in_batches }
+import ./factors { nat }
+import ./feedback { edges_within, find_starved_loop, short_quota }
+import ./flow_graph { Edge, Graph }
+import ./forest { Forest }
+import ./forms { Term, add_folded, add_repeated }
+import ./ordering { fire_one_pass }
+import ./rates
+import ./starvation { BigShortage, BigStarved, widened }
+
+// Beyond this many runs, batches are preferred to a flat order. That many take about a second.
+const flat_effort = 10_000_000
+
+// The rates agree, but no form was found within the caller's `limit` on mentions. A call with a
+// limit of `enough` isn't refused for length, though it may find that a loop starves.
+pub data TooManyMentions { enough: Nat, limit: Size }
+
+TooManyMentions is Shown {
+  fn text(self) -> Text {
+    "the form may need {@enough} mentions, but max_mentions allows only {@limit}"
+  }
+}
+
+// Returns, for each leader, a pass of its knot alone. A node that's in no knot gets one run. The
+// passes fit in `limit` if their runs do. The graph's rates have to agree.
+pub fn knot_passes(graph: Graph, leaders: [Size], limit: Size) -> List<List<Term>>
+    fails BigStarved | TooManyMentions {
+  knots = edges_within(graph, leaders)
+  forest = Forest(knots)
+  counts = rates.run_counts(knots, forest) catch _ { panic("the rates agreed in the whole graph") }
+
+  batches = fire_in_batches(knots, counts) catch starved { fail renumbered(starved, knots, graph) }
+  if batches is some(found) {
+    if rates.within_limit(counts, min(limit, flat_effort)) is none {
+      return passes_of_batches(found, leaders)
+    }
+  } else if find_starved_loop(graph, limit, short_quota(graph, limit)) is some(starved) {
+    fail widened(starved)
+  }
+
+  runs = rates.within_limit(counts, limit)
+    else fail TooManyMentions { enough: rates.total(counts), limit }
+
+  queues = fire_one_pass(knots, forest, runs) catch starved {
+    fail renumbered(widened(starved), knots, graph)
+  }
+
+  passes_of_order(queues.order, leaders)
+}
+
+// Returns the form with each leader's pass in the place of its run.
+pub fn expanded(form: [Term], passes: [List<Term>]) -> List<Term> {
+  var terms = List<Term>()
+  for term in form {
+    match term {
+      :run(leader) => terms.extend(passes[leader])
+      :repeat(inner) => add_repeated(edit terms, inner.count, expanded(inner.terms, passes))
+    }
+  }
+
+  terms
+}
+
+fn passes_of_batches(batches: [Batch], leaders: [Size]) -> List<List<Term>> {
+  var passes = List.filled(leaders.size, List<Term>())
+  for batch in batches {
+    add_folded(edit passes[leaders[batch.node]], batch.node, batch.count)
+  }
+
+  passes
+}
+
+fn passes_of_order(order: [Size], leaders: [Size]) -> List<List<Term>> {
+  var passes = List.filled(leaders.size, List<Term>()), start = 0
+  for at, node in order {
+    if order.get(at + 1) == node { continue }
+    add_folded(edit passes[leaders[node]], node, nat(at + 1 - start))
+    start = at + 1
+  }
+
+  passes
+}
+
+// Gives a starved loop of `knots` the numbers that its edges have in the whole graph.
+fn renumbered(starved: BigStarved, knots: Graph, graph: Graph) -> BigStarved {
+  shortages = starved.shortages.map(shortage => BigShortage {
+    ..shortage,
+    edge: number_of(graph, knots.edges[shortage.edge]),
+  })
+
+  BigStarved { shortages, route: starved.route }
+}
+
+// Two edges that are alike in every way starve alike, so the first will do.
+fn number_of(graph: Graph, edge: Edge) -> Size {
+  step = graph.steps_from(edge.to).first_where(step => graph.edges[step.edge] == edge)
+    else panic("a knot's edges are the graph's")
+  step.edge
+}
