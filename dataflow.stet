@@ -6,9 +6,13 @@ pub module
 part proofs/dataflow
 
 import big { Nat }
+import ./factors { nat }
 import ./feedback
 import ./flow_graph
 import ./forest { Forest }
+import ./forms
+import ./knots
+import ./nesting
 import ./ordering
 import ./overflow { overflows_within }
 import ./rates
@@ -18,6 +22,7 @@ import ./rules {
   is_starved_loop, keeps_parts_together, needs_room_for, starves_before,
 }
 import ./starvation
+import ./swings
 
 pub type Graph = flow_graph.Graph
 pub type Edge = flow_graph.Edge
@@ -29,6 +34,12 @@ pub type InvalidEdge = flow_graph.InvalidEdge
 pub type Inconsistent = rates.Inconsistent
 pub type Starved = starvation.Starved
 pub type Shortage = starvation.Shortage
+
+pub type Term = forms.Term
+pub type Loop = forms.Loop
+pub type BigStarved = starvation.BigStarved
+pub type BigShortage = starvation.BigShortage
+pub type TooManyMentions = knots.TooManyMentions
 
 // One pass through a graph, which can be repeated forever.
 pub data Schedule {
@@ -175,3 +186,37 @@ pub fn run_counts(graph: Graph) -> List<Nat> fails Inconsistent uses nothing {
 
   rates.run_counts(graph, Forest(graph))
 }
+
+// One pass through a graph, written as nested loops.
+pub data NestedSchedule {
+  // For each node, how many times it fires.
+  runs: List<Nat>,
+  // The runs and loops, in order.
+  form: List<Term>,
+  // For each edge, the most items that it ever holds.
+  buffers: List<Nat>,
+}
+
+// Returns the shortest repeating schedule as nested loops, which name each node just once if any
+// can. `max_mentions` says how many times in all they may name a node.
+pub fn nested_schedule(graph: Graph, max_mentions: Size) -> NestedSchedule
+    fails Inconsistent | BigStarved | TooManyMentions uses nothing {
+  forest = Forest(graph)
+  runs = rates.run_counts(graph, forest)
+  outline = nesting.nest(graph, forest, runs)
+  form = knots.expanded(outline.form, knots.knot_passes(graph, outline.leaders, max_mentions))
+
+  // Nothing is proved of the searches above, so the form is checked as its buffers are worked out.
+  buffers = swings.buffers_for(graph, form) else panic("the form is a pass")
+  if swings.runs_in(form, runs.size) != runs { panic("the form has the smallest runs") }
+
+  mentions = forms.mention_count(form)
+  if mentions > max_mentions {
+    fail TooManyMentions { enough: nat(mentions), limit: max_mentions }
+  }
+
+  NestedSchedule { runs, form, buffers }
+}
+
+// Writes a form with its nodes' names, as in "camera 2073600(gain gamma) encoder".
+pub fn form_text(graph: Graph, form: [Term]) -> Text { forms.text_of(graph, form) }

@@ -1,0 +1,166 @@
+// Cases of the nested form, as a user of the package meets them.
+
+import big { Nat }
+import dataflow { BigStarved, Graph, Inconsistent, TooManyMentions, form_text, nested_schedule }
+
+// Builds a graph from rows of (from, to, produces, consumes, initial). Nodes are added in the order
+// of their first mention.
+fn graph_of(rows: [(Str, Str, Int, Int, Int)]) -> Graph {
+  var graph = Graph()
+  for (from, to, produces, consumes, initial) in rows {
+    ends = [from, to].map(
+      name => graph.names.find_where(known => known == name) else graph.add_node(name)
+    )
+    graph.connect(ends[0], ends[1], produces, consumes, initial) catch _ { panic("it's valid") }
+  }
+
+  graph
+}
+
+fn answer(graph: Graph, limit: Size = 100) -> Text {
+  plan = nested_schedule(graph, limit) catch problem { return "{problem}" }
+  "{form_text(graph, plan.form)}; runs {plan.runs}; buffers {plan.buffers}"
+}
+
+fn offered_limit(graph: Graph, limit: Size) -> Nat {
+  _ = nested_schedule(graph, limit) catch TooManyMentions(refusal) {
+    expect refusal.limit == limit
+    return refusal.enough
+  }
+
+  panic("it wasn't refused")
+}
+
+// Returns each edge of the starved loop, with its consumer's runs and the items that it's left
+// with.
+fn shortages(graph: Graph, limit: Size) -> List<Text> {
+  _ = nested_schedule(graph, limit) catch BigStarved(starved) {
+    return starved.shortages.map(it => "edge {it.edge}: {it.runs} runs, {it.waiting} waiting")
+  }
+
+  panic("nothing starved")
+}
+
+test "each node is named once, though the flat order needs less room" {
+  graph = graph_of([("reader", "packer", 3, 2, 0)])
+  expect answer(graph, each(100, 2)) == "2(reader) 3(packer); runs [2, 3]; buffers [6]"
+  expect dataflow.schedule(graph, 100).buffers == [4]
+  expect answer(graph, 1) == "the form may need 2 mentions, but max_mentions allows only 1"
+  expect offered_limit(graph, 1) == Nat.from_u64(2)
+}
+
+test "a video frame with feedback takes four mentions" {
+  graph = graph_of([
+    ("camera", "gain", 2_073_600, 1, 0),
+    ("gain", "gamma", 1, 1, 0),
+    ("gamma", "encoder", 1, 2_073_600, 0),
+    ("encoder", "camera", 1, 1, 1),
+  ])
+
+  expect answer(graph, 4)
+    == "camera 2073600(gain gamma) encoder; runs [1, 2073600, 2073600, 1]; "
+      + "buffers [2073600, 1, 2073600, 1]"
+}
+
+test "the converter from CD to DAT gets its least total of 264" {
+  graph = graph_of([
+    ("a", "b", 1, 1, 0),
+    ("b", "c", 2, 3, 0),
+    ("c", "d", 2, 7, 0),
+    ("d", "e", 8, 7, 0),
+    ("e", "f", 5, 1, 0),
+  ])
+
+  expect answer(graph)
+    == "49(3(a b) 2(c)) 4(7(d) 8(e 5(f))); runs [147, 147, 98, 28, 32, 160]; "
+      + "buffers [1, 6, 196, 56, 5]"
+}
+
+test "a feedback loop with a whole pass of items names each node once" {
+  expect answer(graph_of([("a", "b", 3, 2, 0), ("b", "a", 2, 3, 6)]))
+    == "2(a) 3(b); runs [2, 3]; buffers [6, 6]"
+}
+
+test "with fewer items, only the loop's own nodes are named again" {
+  graph = graph_of([("a", "b", 3, 2, 0), ("b", "a", 2, 3, 4), ("b", "c", 1_000_000, 1, 0)])
+  expect answer(graph, each(5, 6, 100))
+    == "a b a 2(b) 3000000(c); runs [2, 3, 3000000]; buffers [4, 4, 3000000]"
+
+  expect offered_limit(graph, 3) == Nat.from_u64(5)
+}
+
+fn frame_loop(initial: Int) -> Graph {
+  graph_of([("pixel", "store", 1, 2_073_600, 0), ("store", "pixel", 2_073_600, 1, initial)])
+}
+
+test "half a frame of items starves a frame loop, under any limit" {
+  expect shortages(frame_loop(1_036_800), each(0, 100, 1 << 56))
+    == ["edge 0: 0 runs, 1036800 waiting", "edge 1: 1036800 runs, 0 waiting"]
+
+  expect answer(frame_loop(1_036_800))
+    == "the loop pixel -> store -> pixel starves for lack of initial items"
+
+  expect answer(frame_loop(2_073_600))
+    == "2073600(pixel) store; runs [2073600, 1]; buffers [2073600, 2073600]"
+}
+
+const billions = 10_000_000_000
+
+test "runs, counts and buffers may be more than an Int can count" {
+  rows = [("a", "b", billions, 1, 0), ("b", "c", billions, 1, 0)]
+  expect answer(graph_of(rows))
+    == "a 10000000000(b 10000000000(c)); runs [1, 10000000000, 100000000000000000000]; "
+      + "buffers [10000000000, 10000000000]"
+
+  most = Int.max_value()
+  expect answer(graph_of([("a", "b", most, 4, 9)]))
+    == "4(a) {most}(b); runs [4, {most}]; buffers [36893488147419103237]"
+}
+
+test "rates that disagree come before starvation and length" {
+  graph = graph_of([("a", "b", 2, 1, 0), ("b", "a", 1, 1, 0)])
+  expect nested_schedule(graph, 0) fails Inconsistent { .. }
+}
+
+test "a node that can't feed itself is reported before length" {
+  graph = graph_of([("a", "b", 2, 1, 0), ("b", "b", 2, 2, 1)])
+  expect shortages(graph, each(0, 100)) == ["edge 1: 0 runs, 1 waiting"]
+}
+
+test "a starved loop's runs may be more than an Int can count" {
+  graph = graph_of([
+    ("a", "b", billions, 1, billions - 1),
+    ("b", "c", billions, 1, 0),
+    ("c", "d", 1, billions, 0),
+    ("d", "a", 1, billions, 0),
+  ])
+
+  expect shortages(graph, 0) == [
+    "edge 0: 9999999999 runs, 0 waiting",
+    "edge 1: 99999999990000000000 runs, 0 waiting",
+    "edge 2: 9999999999 runs, 0 waiting",
+    "edge 3: 0 runs, 9999999999 waiting",
+  ]
+}
+
+test "a short loop that starves is reported, though its group is too long to try" {
+  (up, down) = ((1 << 44) + 1, 1 << 44)
+  graph = graph_of([
+    ("a", "b", up, down, 0),
+    ("b", "a", down, up, up + down),
+    ("b", "c", 1, 1, 0),
+    ("c", "d", 1, 1, 0),
+    ("d", "c", 1, 1, 0),
+    ("d", "a", down, up, 1 << 62),
+  ])
+
+  expect shortages(graph, each(0, 1 << 56))
+    == ["edge 3: 0 runs, 0 waiting", "edge 4: 0 runs, 0 waiting"]
+}
+
+test "an empty graph has an empty form, and a node with no edges runs once" {
+  var graph = Graph()
+  expect answer(graph, 0) == "; runs []; buffers []"
+  for name in ["x", "y"] { graph.add_node(name) }
+  expect answer(graph, 2) == "x y; runs [1, 1]; buffers []"
+}
