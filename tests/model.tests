@@ -5,7 +5,7 @@ import random
 
 // Counts up from 1, always on the side of an edge that's behind. No graph here that can be balanced
 // needs a count above 100.
-fn plain_runs(node_count: Int, edges: [Edge]) -> List<Int>? {
+pub fn plain_runs(node_count: Int, edges: [Edge]) -> List<Int>? {
   var runs = List.filled(node_count, 1)
   while runs.all(count => count <= 100) {
     edge = edges.first_where(edge => surplus(edge, runs) != 0) else return runs
@@ -20,16 +20,16 @@ fn surplus(edge: Edge, fired: [Int]) -> Int {
   fired[edge.from] * edge.produces - fired[edge.to] * edge.consumes
 }
 
-fn levels(edges: [Edge], fired: [Int]) -> List<Int> {
+pub fn levels(edges: [Edge], fired: [Int]) -> List<Int> {
   edges.map(edge => edge.initial + surplus(edge, fired))
 }
 
-fn can_fire(edges: [Edge], fired: [Int], node: Int) -> Bool {
+pub fn can_fire(edges: [Edge], fired: [Int], node: Int) -> Bool {
   edges.all(edge => edge.to != node or edge.initial + surplus(edge, fired) >= edge.consumes)
 }
 
 // Fires whatever can fire, up to `runs`, and returns how far each node got.
-fn fire_eagerly(edges: [Edge], runs: [Int]) -> List<Int> {
+pub fn fire_eagerly(edges: [Edge], runs: [Int]) -> List<Int> {
   var fired = List.filled(runs.size, 0)
   loop {
     before = fired.sum()
@@ -62,10 +62,10 @@ fn least_total(edges: [Edge], runs: [Int]) -> Int {
   states.map(((_, peaks)) => peaks.sum()).min() else panic("the graph has a schedule")
 }
 
-fn higher(a: [Int], b: [Int]) -> List<Int> { List.filled_by(a.size, at => max(a[at], b[at])) }
+pub fn higher(a: [Int], b: [Int]) -> List<Int> { List.filled_by(a.size, at => max(a[at], b[at])) }
 
 // Labels each node with the lowest node that it's connected to.
-fn plain_parts(node_count: Int, edges: [Edge]) -> List<Int> {
+pub fn plain_parts(node_count: Int, edges: [Edge]) -> List<Int> {
   var parts = List.filled_by(node_count, node => node)
   while edges.first_where(edge => parts[edge.from] != parts[edge.to]) is some(edge) {
     lowest = min(parts[edge.from], parts[edge.to])
@@ -76,9 +76,9 @@ fn plain_parts(node_count: Int, edges: [Edge]) -> List<Int> {
   parts
 }
 
-type Verdict = scheduled | inconsistent | starved
+pub type Verdict = scheduled | inconsistent | starved
 
-fn plain_verdict(graph: Graph) -> Verdict {
+pub fn plain_verdict(graph: Graph) -> Verdict {
   runs = plain_runs(graph.names.size, graph.edges) else return :inconsistent
   if fire_eagerly(graph.edges, runs) == runs { :scheduled } else { :starved }
 }
@@ -129,7 +129,7 @@ fn plain_route(nodes: [Int], are_forward: [Bool]) -> Text {
   route + "n{nodes[0]}"
 }
 
-fn expect_disagreement(graph: Graph, conflict: Inconsistent) {
+pub fn expect_disagreement(graph: Graph, conflict: Inconsistent) {
   var starts = List<Int>(), ends = List<Int>(), above = 1, below = 1
   for step in conflict.steps {
     edge = graph.edges[step.edge]
@@ -146,7 +146,7 @@ fn expect_disagreement(graph: Graph, conflict: Inconsistent) {
   expect "{conflict.denominator}" == "{below / above.gcd(below)}"
 }
 
-fn expect_starvation(graph: Graph, starved: Starved) {
+pub fn expect_starvation(graph: Graph, starved: Starved) {
   edges = starved.shortages.map(shortage => graph.edges[shortage.edge])
   starts = edges.map(edge => edge.from)
   expect edges.map(edge => edge.to) == starts[1..] + [starts[0]]
@@ -160,14 +160,14 @@ fn expect_starvation(graph: Graph, starved: Starved) {
   }
 }
 
-fn unconnected(node_count: Int) -> Graph {
+pub fn unconnected(node_count: Int) -> Graph {
   var graph = Graph()
   for node in 0..node_count { graph.add_node("n{node}") }
   graph
 }
 
 // Connects two nodes with rates that suit these counts.
-fn connect_in_step(edit graph: Graph, edit rng: random.Rng, counts: [Int], from: Int, to: Int) {
+pub fn connect_in_step(edit graph: Graph, edit rng: random.Rng, counts: [Int], from: Int, to: Int) {
   scale = 1 + rng.below(3)
   common = counts[from].gcd(counts[to])
   (produces, consumes) = (counts[to] / common * scale, counts[from] / common * scale)
@@ -176,7 +176,7 @@ fn connect_in_step(edit graph: Graph, edit rng: random.Rng, counts: [Int], from:
 }
 
 // Returns a connected graph whose rates agree, with this many edges more than a tree has.
-fn balanced_graph(edit rng: random.Rng, node_count: Int, extra_edges: Int, most: Int) -> Graph {
+pub fn balanced_graph(edit rng: random.Rng, node_count: Int, extra_edges: Int, most: Int) -> Graph {
   var graph = unconnected(node_count)
   counts = List.filled_by(node_count, _ => 1 + rng.below(most))
   for node in 1..node_count {
@@ -255,7 +255,7 @@ test "a node that makes the pass too long hides no starved loop whose group fits
 
 // Tries every feedback loop that continues `path` by itself. Returns the fewest runs that's more
 // than any node of some starved loop gets.
-fn soonest_stuck(graph: Graph, path: [Edge]) -> Int? {
+pub fn soonest_stuck(graph: Graph, path: [Edge]) -> Int? {
   (start, at) = (path[0].from, path[path.size - 1].to)
   if at == start {
     fired = fire_eagerly(path, List.filled(graph.names.size, 13))
@@ -346,7 +346,7 @@ test "with loops, the buffers' total is nearly always the least possible" {
 }
 
 // Returns the same graph, with its nodes and its edges each in a random order.
-fn shuffled(edit rng: random.Rng, graph: Graph) -> Graph {
+pub fn shuffled(edit rng: random.Rng, graph: Graph) -> Graph {
   var mixed = unconnected(graph.names.size), edges = copy graph.edges
   var places = List.filled_by(graph.names.size, node => node)
   rng.shuffle(edit places)

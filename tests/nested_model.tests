@@ -1,0 +1,344 @@
+// Compares the nested form with a slow, plain model, which shares no code with the package.
+
+import big { Nat }
+import dataflow {
+  BigStarved, Edge, Graph, Inconsistent, NestedSchedule, Shortage, Starved, Term, TooManyMentions,
+  nested_schedule,
+}
+import random
+import ./model {
+  Verdict, balanced_graph, can_fire, connect_in_step, expect_disagreement, expect_starvation,
+  fire_eagerly, higher, levels, plain_parts, plain_runs, plain_verdict, shuffled, soonest_stuck,
+  unconnected,
+}
+
+fn small(number: Nat) -> Int { Int(number.to_u64() else panic("the graph is small")) }
+
+// Lists the form's runs, or just its mentions, and tests the shape of each loop on the way.
+fn nodes_in(form: [Term], unrolls: Bool) -> List<Int> {
+  var nodes = List<Int>()
+  for term in form {
+    match term {
+      :run(node) => nodes.push(node)
+      :repeat(inner) => {
+        expect small(inner.count) >= 2 and not inner.terms.is_empty()
+        expect inner.terms is not [:repeat(_)]
+        body = nodes_in(inner.terms, unrolls)
+        for _ in 0..if unrolls { small(inner.count) } else { 1 } { nodes.extend(body) }
+      }
+    }
+  }
+
+  nodes
+}
+
+// Returns the most that each edge holds, or none if a node lacks its input.
+fn peaks_in(edges: [Edge], node_count: Int, order: [Int]) -> List<Int>? {
+  var fired = List.filled(node_count, 0), peaks = levels(edges, fired)
+  for node in order {
+    if not can_fire(edges, fired, node) { return none }
+    fired[node] += 1
+    peaks = higher(peaks, levels(edges, fired))
+  }
+
+  peaks
+}
+
+// A set of nodes has a bit for each.
+fn has(set: Int, node: Int) -> Bool { ((set >> node) & 1) == 1 }
+
+// Returns the least total of buffers among the forms that name each node once, if any works. A set
+// of nodes takes as many rounds as it can, and a round is some of them and then the rest.
+fn least_naming_once(edges: [Edge], runs: [Int]) -> Int? {
+  if edges.any(edge => edge.from == edge.to and edge.initial < edge.consumes) { return none }
+
+  var least = List<Int?>.filled(1 << runs.size, none)
+  for set in 1..1 << runs.size {
+    var rounds = 0
+    for node, count in runs {
+      if has(set, node) { rounds = rounds.gcd(count) }
+    }
+
+    if (set & (set - 1)) == 0 { least[set] = 0 }
+    var first = (set - 1) & set
+    while first > 0 {
+      if least[first] is some(a)
+          and least[set - first] is some(b)
+          and rise_across(edges, runs, first, set - first, rounds) is some(rise) {
+        least[set] = min(least[set] else Int.max_value(), a + b + rise)
+      }
+
+      first = (first - 1) & set
+    }
+  }
+
+  (try least[least.size - 1]) + edges.sum(edge => Int(edge.initial))
+}
+
+fn rise_across(edges: [Edge], runs: [Int], first: Int, rest: Int, rounds: Int) -> Int? {
+  var rise = 0
+  for edge in edges {
+    items = runs[edge.from] / rounds * edge.produces
+    if has(first, edge.from) and has(rest, edge.to) { rise += items }
+    if has(rest, edge.from) and has(first, edge.to) and edge.initial < items { return none }
+  }
+
+  rise
+}
+
+// Returns every form that names each of the set's nodes once and gives them these runs, unrolled.
+fn all_naming_once(set: Int, runs: [Int]) -> Set<List<Int>> {
+  nodes = List.filled_by(runs.size, node => node).filter(node => has(set, node))
+  if nodes is [node] { return Set.of([List.filled(runs[node], node)]) }
+
+  var orders = Set<List<Int>>()
+  for count in 1..=runs[nodes[0]] {
+    if nodes.any(node => runs[node] % count != 0) { continue }
+    each_round = runs.map(total => total / count)
+    for first in 1..set {
+      if (first & set) != first { continue }
+      for a in all_naming_once(first, each_round) {
+        for b in all_naming_once(set - first, each_round) {
+          orders.add(List.filled(count, a + b).flat_map(round => round))
+        }
+      }
+    }
+  }
+
+  orders
+}
+
+test "the model's least total is that of all the forms, tried one by one" {
+  var rng = random.new(1), workable = 0
+  for round in 0..200 {
+    graph = balanced_graph(edit rng, 2 + round % 3, round % 4, 6)
+    runs = try plain_runs(graph.names.size, graph.edges)
+    least = all_naming_once((1 << runs.size) - 1, runs)
+      .filter_map(order => peaks_in(graph.edges, runs.size, order)?.sum())
+      .min()
+
+    expect least_naming_once(graph.edges, runs) == least
+    if least is not none { workable += 1 }
+  }
+
+  expect 50 < workable < 150
+}
+
+// Returns the nodes that items flow to from this one, and back again.
+fn group_of(graph: Graph, node: Int) -> List<Int> {
+  List
+    .filled_by(graph.names.size, other => other)
+    .filter(other => flows(graph, node, other) and flows(graph, other, node))
+}
+
+fn flows(graph: Graph, from: Int, to: Int) -> Bool {
+  var reached: List<Int> = [from]
+  while graph.edges.first_where(edge => reached.has(edge.from) and not reached.has(edge.to))
+      is some(edge) {
+    reached.push(edge.to)
+  }
+
+  reached.has(to)
+}
+
+// Returns the most mentions that the node may have: its runs in its group's own pass, if that group
+// can't name its nodes once.
+fn mentions_allowed(graph: Graph, node: Int) -> Int? {
+  group = group_of(graph, node)
+  edges = graph.edges.filter_map(edge => Edge {
+    ..edge,
+    from: Size(try group.find(edge.from)),
+    to: Size(try group.find(edge.to)),
+  })
+
+  runs = try plain_runs(group.size, edges)
+  if least_naming_once(edges, runs) is none { runs[try group.find(node)] } else { 1 }
+}
+
+fn expect_form(graph: Graph, plan: NestedSchedule, limit: Size) {
+  runs = plain_runs(graph.names.size, graph.edges) else panic("the rates agree")
+  (order, mentions) = (nodes_in(plan.form, unrolls: true), nodes_in(plan.form, unrolls: false))
+  expect plan.runs.map(small) == runs and mentions.size <= limit
+  expect peaks_in(graph.edges, runs.size, order) == plan.buffers.map(small)
+
+  parts = plain_parts(runs.size, graph.edges)
+  expect order.map(node => parts[node]).is_sorted()
+
+  can_name_once = least_naming_once(graph.edges, runs) is not none
+  for node, count in runs {
+    expect order.count(other => other == node) == count
+    most = if can_name_once { 1 } else { mentions_allowed(graph, node) else 0 }
+    expect mentions.count(other => other == node) <= most
+  }
+}
+
+// Tests everything that the call says about a graph. It returns none for a refusal for length.
+fn examine(graph: Graph, limit: Size) -> Verdict? {
+  plan = nested_schedule(graph, limit) catch problem {
+    match problem {
+      Inconsistent(conflict) => {
+        expect_disagreement(graph, conflict)
+        return :inconsistent
+      }
+      BigStarved(starved) => {
+        expect_starvation(graph, narrowed(starved))
+        return :starved
+      }
+      TooManyMentions(refusal) => {
+        expect refusal.limit == limit and small(refusal.enough) > limit
+        expect examine(graph, Size(small(refusal.enough))) == plain_verdict(graph)
+        return none
+      }
+    }
+  }
+
+  expect_form(graph, plan, limit)
+  :scheduled
+}
+
+fn narrowed(starved: BigStarved) -> Starved {
+  shortages = starved.shortages.map(shortage => Shortage {
+    edge: shortage.edge,
+    runs: Size(small(shortage.runs)),
+    waiting: shortage.waiting,
+  })
+
+  Starved { shortages, route: starved.route }
+}
+
+// Tries the limit that's promised to be enough, and another.
+fn expect_models_answer(graph: Graph, limit: Size) {
+  verdict = plain_verdict(graph)
+  if verdict == :inconsistent { return expect_verdict(graph, limit, verdict) }
+
+  enough = List.filled_by(graph.names.size, node => mentions_allowed(graph, node) else 0).sum()
+  expect_verdict(graph, Size(enough), verdict)
+  if examine(graph, limit) is some(found) {
+    expect found == verdict
+  } else {
+    expect limit < enough
+    soonest = graph.edges.filter_map(edge => soonest_stuck(graph, [edge])).min()
+    if soonest is some(runs) { expect runs > max(limit, 1) }
+  }
+}
+
+fn expect_verdict(graph: Graph, limit: Size, verdict: Verdict) {
+  expect examine(graph, limit) == verdict
+}
+
+type Node = Int where 0 <= it <= 3
+type SmallRate = Int where 1 <= it <= 4
+type Initial = Int where 0 <= it <= 9
+type Limit = Int where 0 <= it <= 12
+
+test "any small graph gets the model's answer" (
+  rows: [(Node, Node, SmallRate, SmallRate, Initial)],
+  limit: Limit,
+) {
+  var graph = unconnected(4)
+  for (from, to, produces, consumes, initial) in rows {
+    graph.connect(from, to, produces, consumes, initial)
+    expect_models_answer(graph, limit)
+  }
+}
+
+// Returns a graph whose rates agree, and whose feedback edges often have just enough items, or just
+// too few, for some number of rounds. A quarter of such graphs have several parts.
+fn feedback_graph(edit rng: random.Rng, node_count: Int) -> Graph {
+  var graph = unconnected(node_count)
+  drawn = balanced_graph(edit rng, node_count, rng.below(6), 12)
+  runs = plain_runs(node_count, drawn.edges) else panic("the rates agree")
+  cut = if rng.below(4) == 0 { rng.below(node_count) } else { 0 }
+  for edge in drawn.edges {
+    if (edge.from < cut) != (edge.to < cut) { continue }
+    round = edge.consumes * runs[edge.to] / (1 + rng.below(3))
+    initial = if edge.initial == 0 { 0 } else { max(round - rng.below(2), edge.consumes) }
+    graph.connect(edge.from, edge.to, edge.produces, edge.consumes, initial) catch _ {
+      panic("the edge is valid")
+    }
+  }
+
+  shuffled(edit rng, graph)
+}
+
+test "tangled graphs whose rates agree get the model's answer" (seed: u64) {
+  var rng = random.new(seed)
+  expect_models_answer(feedback_graph(edit rng, 2 + rng.below(6)), Size(rng.below(20)))
+}
+
+test "the tangled graphs include many that name nodes again, and many that starve" {
+  var rng = random.new(2), repeating = 0, starving = 0
+  for round in 0..600 {
+    graph = feedback_graph(edit rng, 2 + round % 5)
+    expect_models_answer(graph, Size(rng.below(12)))
+    plan = nested_schedule(graph, 1_000) catch BigStarved(_) {
+      starving += 1
+      continue
+    }
+
+    if nodes_in(plan.form, unrolls: false).size > graph.names.size { repeating += 1 }
+  }
+
+  expect repeating > 50 and starving > 50 and repeating + starving < 400
+}
+
+test "a lone loop with a node that can never run starves under a limit of 0" (seed: u64) {
+  var rng = random.new(seed)
+  size = 2 + rng.below(7)
+  counts = List.filled_by(size, _ => 1 + rng.below(12))
+  var ring = unconnected(size)
+  for node in 0..size {
+    connect_in_step(edit ring, edit rng, counts, node, (node + 1) % size)
+  }
+
+  graph = shuffled(edit rng, ring)
+  if fire_eagerly(ring.edges, counts).has(0) { expect_verdict(graph, 0, :starved) }
+}
+
+fn connect_forward(edit graph: Graph, edit rng: random.Rng, counts: [Int], from: Int, to: Int) {
+  scale = 1 + rng.below(3)
+  common = counts[from].gcd(counts[to])
+  graph.connect(from, to, counts[to] / common * scale, counts[from] / common * scale) catch _ {
+    panic("the edge is valid")
+  }
+}
+
+// Returns a connected graph with no feedback or initial items.
+fn forward_graph(edit rng: random.Rng, node_count: Int, extra_edges: Int) -> Graph {
+  var graph = unconnected(node_count), ranks = List.filled_by(node_count, node => node)
+  rng.shuffle(edit ranks)
+  counts = List.filled_by(
+    node_count,
+    _ => (1 << rng.below(3)) * [1, 3][rng.below(2)] * [1, 1, 5][rng.below(3)],
+  )
+  for done in 1..node_count + extra_edges {
+    node = if done < node_count { done } else { 1 + rng.below(node_count - 1) }
+    other = rng.below(node)
+    (from, to) = if ranks[node] < ranks[other] { (node, other) } else { (other, node) }
+    connect_forward(edit graph, edit rng, counts, from, to)
+  }
+
+  graph
+}
+
+// Returns the total of the form's buffers, and the least for any form that names each node once.
+fn totals(graph: Graph) -> (Int, Int)? {
+  least = try least_naming_once(graph.edges, try plain_runs(graph.names.size, graph.edges))
+  plan = nested_schedule(graph, graph.names.size) catch _ { panic("a form names each node once") }
+  (plan.buffers.sum(small), least)
+}
+
+test "if every edge can have the least common multiple of its rates, it does" {
+  var rng = random.new(3), possible = 0
+  for round in 0..1_000 {
+    graph = forward_graph(edit rng, 3 + round % 5, round % 4)
+    multiples =
+      graph.edges.sum(edge => edge.produces * edge.consumes / edge.produces.gcd(edge.consumes))
+    (total, least) = try totals(graph)
+    if least != multiples { continue }
+    expect total == least
+    possible += 1
+  }
+
+  expect possible > 200
+}
