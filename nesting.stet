@@ -3,7 +3,7 @@
 // In one round of a loop, an edge *binds* if it starts with fewer items than the round takes from
 // it, since its producer then has to be named first. The nodes are put in blocks, in an order that
 // keeps to those edges, and each block becomes a loop of its own. An edge between two blocks holds
-// a whole round's items, so the busiest edges get the first chance to have their ends in one block.
+// a whole round's items, so the edges with most to save get the first chance to share a block.
 //
 // A cycle of binding edges has to stay in one block. If that block has no shorter round, it's a
 // *knot*: whichever of its nodes came first would lack input, so no form can name them each once.
@@ -81,9 +81,10 @@ fn Scope.places(self) -> List<Size> {
   var blocks = Blocks(counts)
   for edge in binding.edges { blocks.link(groups[edge.from], groups[edge.to]) }
 
-  var busiest_first = List.filled_by(@edges.size, number => number)
-  busiest_first.sort_with((a, b) => traffic[a].compare(traffic[b]) > 0)
-  for number in busiest_first {
+  savings = List.filled_by(@edges.size, at => @most_saved(@edges[at], traffic[at], binds[at]))
+  var by_saving = List.filled_by(@edges.size, number => number)
+  by_saving.sort_with((a, b) => savings[a].compare(savings[b]) > 0)
+  for number in by_saving {
     (producer, consumer) = (groups[@edges[number].from], groups[@edges[number].to])
 
     // If the consumer can go first, the queue never rises above its initial items.
@@ -94,6 +95,13 @@ fn Scope.places(self) -> List<Size> {
 
   places = blocks.places()
   groups.map(group => places[group])
+}
+
+// Returns how much less room an edge could need than if all its traffic in a round were waiting.
+fn Scope.most_saved(self, edge: Edge, traffic: Nat, binds: Bool) -> Nat {
+  if not binds { return traffic }
+  least = divide_exactly(traffic, @runs[edge.from].gcd(@runs[edge.to]))
+  traffic.checked_sub(least) else panic("a share is no more than the whole")
 }
 
 // Returns a scope for each place that's used, in order. The edges between them are dropped.

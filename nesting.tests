@@ -13,9 +13,12 @@ test "neighbors share as deep a loop as they can" {
   expect nested(4, [(0, 1, 4, 1, 0), (1, 2, 3, 1, 0), (2, 3, 1, 6, 0)]).0 == "a 2(2(b 3(c)) d)"
 }
 
-test "the busier edge gets its ends in one loop" {
+test "the edge with more to save gets its ends in one loop" {
   expect nested(3, [(0, 1, 30, 10, 0), (1, 2, 1, 2, 0)]).0 == "2(a 3(b)) 3(c)"
   expect nested(3, [(0, 1, 3, 1, 0), (1, 2, 10, 20, 0)]).0 == "2(a) 3(2(b) c)"
+
+  // The first edge is busier, with 220 items to 200, but a loop would only halve its queue.
+  expect nested(3, [(0, 1, 110, 22, 0), (1, 2, 20, 40, 0)]).0 == "2(a) 5(2(b) c)"
 }
 
 test "a consumer with all its input waiting goes first" {

@@ -71,9 +71,13 @@ test "the converter from CD to DAT gets its least total of 264" {
     ("e", "f", 5, 1, 0),
   ])
 
-  expect answer(graph)
-    == "49(3(a b) 2(c)) 4(7(d) 8(e 5(f))); runs [147, 147, 98, 28, 32, 160]; "
-      + "buffers [1, 6, 196, 56, 5]"
+  runs = "runs [147, 147, 98, 28, 32, 160]"
+  best = [
+    "7(7(3(a b) 2(c)) 4(d)) 32(e 5(f)); {runs}; buffers [1, 6, 28, 224, 5]",
+    "49(3(a b) 2(c)) 4(7(d) 8(e 5(f))); {runs}; buffers [1, 6, 196, 56, 5]",
+  ]
+
+  expect best.has(answer(graph))
 }
 
 test "a feedback loop with a whole pass of items names each node once" {

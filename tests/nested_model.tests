@@ -342,3 +342,23 @@ test "if every edge can have the least common multiple of its rates, it does" {
 
   expect possible > 200
 }
+
+test "the buffers' total is nearly always the least for a form that names each node once" {
+  var rng = random.new(4), tried = 0, best = 0
+  shape = each("tree", "bypasses", "feedback")
+  while tried < 1_000 {
+    size = 3 + tried % 6
+    graph = match shape {
+      "tree" => forward_graph(edit rng, size, 0)
+      "bypasses" => forward_graph(edit rng, size, 1 + rng.below(4))
+      else => feedback_graph(edit rng, size)
+    }
+
+    (total, least) = totals(graph) else continue
+    tried += 1
+    if total == least { best += 1 }
+    expect total * 100 <= least * 155
+  }
+
+  expect best * 100 >= tried * 95
+}
