@@ -9,13 +9,14 @@ import ./groups { finishing_order }
 import ./starvation { BigShortage, BigStarved }
 
 // How many times edges may be looked at. It takes some tens of milliseconds.
-const effort = 100_000
+const usual_effort = 100_000
 
 pub data Batch { node: Size, count: Nat }
 
 // Returns batches that give each node its `runs`, which have to balance the graph. It returns none
 // if that takes too many rounds, and no loop is seen to have starved by then.
-pub fn fire_in_batches(graph: Graph, runs: [Nat]) -> List<Batch>? fails BigStarved {
+pub fn fire_in_batches(graph: Graph, runs: [Nat], effort: Size = usual_effort) -> List<Batch>?
+    fails BigStarved {
   var fired = List.filled(runs.size, Nat.zero()), batches = List<Batch>()
 
   // This follows a lone loop the way that its items flow. So if one of its nodes can never run, the

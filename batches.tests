@@ -50,3 +50,20 @@ test "a lone loop's starvation is found after any number of runs, while another 
     BigShortage { edge: 2, runs: nat(1 << 39), waiting: 7 },
   ]
 }
+
+test "with no effort to spare, a lone loop's starvation is found however its nodes are numbered" {
+  nodes = [each(0..5), each(0..5), each(0..5), each(0..5), each(0..5)]
+  if Set.of(nodes).size < 5 { return }
+
+  // Every node but the first can run, and each needs the runs of all those before it.
+  graph = graph_of(5, [
+    (nodes[0], nodes[1], 9, 1, 8),
+    (nodes[1], nodes[2], 1, 1, 0),
+    (nodes[2], nodes[3], 1, 1, 0),
+    (nodes[3], nodes[4], 1, 1, 0),
+    (nodes[4], nodes[0], 1, 9, 0),
+  ])
+
+  runs = rates.run_counts(graph, Forest(graph))
+  expect fire_in_batches(graph, runs, effort: 0) fails BigStarved { .. }
+}
