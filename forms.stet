@@ -41,8 +41,9 @@ fn fold_end(edit form: List<Term>) -> Bool {
   for size in 1..min(form.size, longest_fold + 1) {
     start = form.size - size
     if form[start - 1] is :repeat(before) and before.terms == form[start..] {
-      form[start - 1] = :repeat(Loop { count: before.count.add(nat(1)), terms: before.terms })
-      form.truncate(start)
+      count = before.count.add(nat(1))
+      terms = form.split_off(start)
+      form[start - 1] = :repeat(Loop { count, terms })
       return true
     }
 
