@@ -14,7 +14,7 @@ import ./ordering { fire_one_pass }
 import ./rates
 import ./starvation { BigShortage, BigStarved, widened }
 
-// Beyond this many runs, batches are preferred to a flat order. That many take about a second.
+// Beyond this many runs, batches are preferred to a flat order. That many take a few seconds.
 const flat_effort = 10_000_000
 
 // The rates agree, but no form was found within the caller's `limit` on mentions. A call with a

@@ -56,6 +56,7 @@ fn add_loop(edit form: List<Term>, edit leaders: [Size], take scope: Scope) {
     for node in knot.nodes { leaders[node] = leader }
     terms.push(:run(leader))
   } else {
+    // allow(may-not-terminate): there are several blocks, so each has fewer nodes than the scope.
     for block in take blocks { add_loop(edit terms, edit leaders, block) }
   }
 

@@ -1,0 +1,192 @@
+// Writes large graphs as nested loops, in the shapes that strain each part of that call, and prints
+// the times.
+
+import dataflow { Graph }
+import random
+
+data WrongAnswer { shape: Text, answer: Text }
+
+// A graph in the making, with the runs that each node is meant to have.
+type Sketch { graph: Graph = Graph(), runs: List<Int> = [] }
+
+fn Sketch.node(edit self, runs: Int) -> Size {
+  @runs.push(runs)
+  @graph.add_node("n{@graph.names.size}")
+}
+
+// Adds an edge that starts with the items for this many runs of its consumer.
+fn Sketch.edge(edit self, from: Size, to: Size, ready: Int = 0) {
+  common = @runs[from].gcd(@runs[to])
+  consumes = @runs[from] / common
+  @graph.connect(from, to, @runs[to] / common, consumes, ready * consumes)
+}
+
+// Adds a node that's fed by another.
+fn Sketch.after(edit self, from: Size, runs: Int) -> Size {
+  to = @node(runs)
+  @edge(from, to)
+  to
+}
+
+fn drawn_runs(edit rng: random.Rng) -> Int {
+  (1 << rng.below(11)) * 3.pow(rng.below(5)) * 5.pow(rng.below(3)) * 7.pow(rng.below(3))
+}
+
+fn chain(node_count: Int) -> Graph {
+  var sketch = Sketch {}, rng = random.new(1)
+  var last = sketch.node(1)
+  for _ in 1..node_count { last = sketch.after(last, drawn_runs(edit rng)) }
+  sketch.graph
+}
+
+// Its edges point either way, and some start with all their items.
+fn tree(node_count: Int) -> Graph {
+  var sketch = Sketch {}, rng = random.new(2)
+  _ = sketch.node(1)
+  for size in 1..node_count {
+    (node, other) = (sketch.node(drawn_runs(edit rng)), Size(rng.below(size)))
+    (from, to) = if rng.below(2) == 0 { (node, other) } else { (other, node) }
+    sketch.edge(from, to, if rng.below(8) == 0 { sketch.runs[to] } else { 0 })
+  }
+
+  sketch.graph
+}
+
+// Splits a signal in two bands at half the rate, again and again, and returns the node that puts it
+// back together.
+fn Sketch.bands(edit self, input: Size, depth: Int) -> Size {
+  if depth == 0 { return input }
+  runs = @runs[input]
+  output = @node(runs)
+  for _ in 0..2 {
+    band = @after(@after(input, runs), runs / 2)
+
+    // allow(may-not-terminate): the depth counts down to 0.
+    @edge(@bands(band, depth - 1), output)
+  }
+
+  output
+}
+
+fn tree_of_filters(depth: Int) -> Graph {
+  var sketch = Sketch {}
+  _ = sketch.bands(sketch.node(1 << depth), depth)
+  sketch.graph
+}
+
+// Every channel but one runs as often as the source and the sum.
+fn wide_filter_bank(channels: Int) -> Graph {
+  var sketch = Sketch {}
+  (source, sum) = (sketch.node(48_000), sketch.node(48_000))
+  for channel in 0..channels {
+    sketch.edge(sketch.after(source, if channel == 0 { 1 } else { 48_000 }), sum)
+  }
+
+  sketch.graph
+}
+
+// Each stage has two nodes, which both feed both of the next. The edges are added in a random
+// order.
+fn lattice(stages: Int) -> Graph {
+  var sketch = Sketch {}, rng = random.new(3), pairs = List<(Size, Size)>()
+  for node in 0..2 * stages {
+    _ = sketch.node(if node == 0 { 1 } else { 1 << (10 + rng.below(10)) })
+    if node >= 2 {
+      pairs.extend([(node / 2 * 2 - 2, node), (node / 2 * 2 - 1, node)])
+    }
+  }
+
+  rng.shuffle(edit pairs)
+  for (from, to) in pairs { sketch.edge(from, to) }
+  sketch.graph
+}
+
+// Every stage also takes input from some earlier one.
+fn tangle(node_count: Int) -> Graph {
+  var sketch = Sketch {}, rng = random.new(4)
+  var last = sketch.node(1)
+  for size in 1..node_count {
+    last = sketch.after(last, drawn_runs(edit rng))
+    sketch.edge(Size(rng.below(size)), last)
+  }
+
+  sketch.graph
+}
+
+// A store sends a frame through a ring of stages, which starts with this much of a frame at each
+// end.
+fn frame_ring(stages: Int, frame: Int, at_start: Int, at_end: Int) -> Graph {
+  var sketch = Sketch {}
+  store = sketch.node(1)
+  var last = sketch.node(frame)
+  sketch.edge(store, last, at_start)
+  for _ in 1..stages { last = sketch.after(last, frame) }
+  sketch.graph.connect(last, store, 1, frame, at_end)
+  sketch.graph
+}
+
+// A loop with just enough items for these rates, which have no common factor.
+fn tight_pair(up: Int, down: Int) -> Graph {
+  var graph = Graph()
+  (a, b) = (graph.add_node("a"), graph.add_node("b"))
+  graph.connect(a, b, up, down)
+  graph.connect(b, a, down, up, up + down - 1)
+  graph
+}
+
+// Each node runs three times for every two runs of the one before it, so each has a loop of its
+// own.
+fn growing_chain(node_count: Int) -> Graph {
+  var graph = Graph()
+  for node in 0..node_count {
+    graph.add_node("n{node}")
+    if node > 0 { graph.connect(node - 1, node, 3, 2) }
+  }
+
+  graph
+}
+
+fn answer_for(graph: Graph, max_mentions: Size) -> Text {
+  plan = dataflow.nested_schedule(graph, max_mentions) catch problem {
+    return match problem {
+      dataflow.Inconsistent(conflict) => "{conflict.steps.size} edges disagree"
+      dataflow.BigStarved(starved) => "{starved.shortages.size} edges starve"
+      dataflow.TooManyMentions(refusal) => "{refusal.enough} mentions are enough"
+    }
+  }
+
+  "{dataflow.form_text(graph, plan.form).count(" ") + 1} mentions"
+}
+
+fn time(shape: Str, graph: Graph, expected: Str, max_mentions: Size = 1 << 56) {
+  started = Clock.monotonic()
+  answer = answer_for(graph, max_mentions)
+  Console.print("{shape}: {answer}, in {(Clock.monotonic() - started).ms()} ms")
+  if answer != expected { fail WrongAnswer { shape, answer } }
+}
+
+fn main() {
+  time("chain", chain(5_000), "5000 mentions")
+  time("long chain", chain(100_000), "100000 mentions")
+  time("tree", tree(5_000), "5000 mentions")
+  time("large tree", tree(100_000), "100000 mentions")
+  time("tree of filters", tree_of_filters(10), "5116 mentions")
+  time("large tree of filters", tree_of_filters(14), "81916 mentions")
+  time("wide filter bank", wide_filter_bank(5_000), "5002 mentions")
+  time("wider filter bank", wide_filter_bank(100_000), "100002 mentions")
+  time("lattice", lattice(2_500), "5000 mentions")
+  time("tangle", tangle(5_000), "5000 mentions")
+  time("growing chain", growing_chain(1_000), "1000 mentions")
+  time("frame ring", frame_ring(100_000, 1 << 40, 1 << 40, 0), "100001 mentions")
+  time("split frame ring", frame_ring(100_000, 1 << 40, 1 << 39, 1 << 39), "200001 mentions")
+  time("starved ring", frame_ring(100_000, 1 << 40, 1 << 39, 0), "100001 edges starve", 0)
+  time(
+    "endless pair",
+    tight_pair((1 << 60) + 1, 1 << 60),
+    "2305843009213693953 mentions are enough",
+  )
+
+  // These two lengths are what folding finds, and may not be the least.
+  time("regular pair", tight_pair(10_000_001, 10_000_000), "4 mentions")
+  time("irregular pair", tight_pair(1_346_269, 832_040), "25416 mentions")
+}
