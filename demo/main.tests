@@ -1,6 +1,6 @@
 import system { FakeLog, FakeStdout }
 
-test "the demo shows both mistakes, and then a plan" {
+test "the demo shows both mistakes, a plan, and then nested loops" {
   var stdout = FakeStdout.new()
   code = with Console = edit stdout, Log = FakeLog.new() { main() }
   expect code == 0
@@ -24,5 +24,16 @@ test "the demo shows both mistakes, and then a plan" {
     "  mixer -> echo needs room for 4",
     "  echo -> mixer needs room for 4",
     "  mixer -> speaker needs room for 6",
+    "A video frame, as nested loops:",
+    "  form: camera 2073600(gain gamma) encoder",
+    "  camera()",
+    "  repeat 2073600 times:",
+    "    gain()",
+    "    gamma()",
+    "  encoder()",
+    "  camera -> gain needs room for 2073600",
+    "  gain -> gamma needs room for 1",
+    "  gamma -> encoder needs room for 2073600",
+    "  encoder -> camera needs room for 1",
   ]
 }
