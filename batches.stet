@@ -4,7 +4,7 @@
 import big { Nat, NatDivision }
 import ./chain { Chain }
 import ./factors { nat }
-import ./flow_graph { Edge, Graph, Step }
+import ./flow_graph { Edge, Graph, Step, leaves }
 import ./groups { finishing_order }
 import ./starvation { BigShortage, BigStarved }
 
@@ -17,6 +17,8 @@ pub data Batch { node: Size, count: Nat }
 // if that takes too many rounds, and no loop is seen to have starved by then.
 pub fn fire_in_batches(graph: Graph, runs: [Nat], effort: Size = usual_effort) -> List<Batch>?
     fails BigStarved {
+  proved require runs.size == graph.names.size
+
   var fired = List.filled(runs.size, Nat.zero()), batches = List<Batch>()
 
   // This follows a lone loop the way that its items flow. So if one of its nodes can never run, the
@@ -64,10 +66,18 @@ fn supply(edge: Edge, fired: [Nat]) -> NatDivision {
 
 // Follows each node back along an edge that's short of items, and fails if that leads in a circle.
 fn check_for_starved_loop(graph: Graph, fired: [Nat]) fails BigStarved {
+  proved require fired.size == graph.names.size
+
   var chain = Chain(graph), is_seen = List.filled(fired.size, false)
   for start in 0..fired.size {
+    invariant identical(chain.graph, graph) and chain.waits.is_empty()
+
     var node: Size = start
     while not is_seen[node] and short_input(graph, fired, node) is some(step) {
+      invariant identical(chain.graph, graph)
+        and chain.leads_to(node)
+        and chain.positions[node] is none
+
       is_seen[node] = true
       node = chain.wait(step)
       if chain.positions[node] is some(first) {
@@ -80,6 +90,8 @@ fn check_for_starved_loop(graph: Graph, fired: [Nat]) fails BigStarved {
 }
 
 fn short_input(graph: Graph, fired: [Nat], node: Size) -> Step? {
+  claim if result is some(step) { leaves(graph.edges, step, node) }
+
   for step in graph.steps_from(node) {
     if step.is_forward { continue }
     if supply(graph.edges[step.edge], fired).quotient.compare(fired[node]) <= 0 { return step }

@@ -12,6 +12,7 @@ import ./forest { Forest }
 import ./forms { Term, add_folded, add_repeated }
 import ./ordering { fire_one_pass }
 import ./rates
+import ./rules { is_consistent }
 import ./starvation { BigShortage, BigStarved, widened }
 
 // Beyond this many runs, batches are preferred to a flat order. That many take a few seconds.
@@ -31,6 +32,8 @@ TooManyMentions is Shown {
 // passes fit in `limit` if their runs do. The graph's rates have to agree.
 pub fn knot_passes(graph: Graph, leaders: [Size], limit: Size) -> List<List<Term>>
     fails BigStarved | TooManyMentions {
+  proved require leaders.size == graph.names.size, is_consistent(graph)
+
   knots = edges_within(graph, leaders)
   forest = Forest(knots)
   counts = rates.run_counts(knots, forest) catch _ { panic("the rates agreed in the whole graph") }

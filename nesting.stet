@@ -10,7 +10,7 @@
 
 import big { Nat }
 import ./blocks { Blocks }
-import ./factors { divide_exactly, nat }
+import ./factors { nat }
 import ./flow_graph { Edge, Graph }
 import ./forest { Forest }
 import ./forms { Term, add_repeated }
@@ -29,6 +29,8 @@ type Scope { nodes: List<Size> = [], runs: List<Nat> = [], edges: List<Edge> = [
 // `runs` has to be the smallest numbers that balance the graph. An edge from a node to itself is
 // taken to have enough items.
 pub fn nest(graph: Graph, forest: Forest, runs: [Nat]) -> Nesting {
+  claim result.leaders.size == runs.size
+
   nodes = List<Size>.filled_by(runs.size, node => node)
   var form = List<Term>(), leaders = copy nodes
   for part in take Scope { nodes, runs, edges: graph.edges }.split(forest.roots) {
@@ -47,7 +49,7 @@ fn add_loop(edit form: List<Term>, edit leaders: [Size], take scope: Scope) {
 
   var rounds = Nat.zero()
   for count in scope.runs { rounds = count.gcd(rounds) }
-  for edit count in scope.runs { count = divide_exactly(count, rounds) }
+  for edit count in scope.runs { count = share(count, rounds) }
 
   places = scope.places()
   blocks = scope.split(places)
@@ -101,8 +103,12 @@ fn Scope.places(self) -> List<Size> {
 // Returns how much less room an edge could need than if all its traffic in a round were waiting.
 fn Scope.most_saved(self, edge: Edge, traffic: Nat, binds: Bool) -> Nat {
   if not binds { return traffic }
-  least = divide_exactly(traffic, @runs[edge.from].gcd(@runs[edge.to]))
+  least = share(traffic, @runs[edge.from].gcd(@runs[edge.to]))
   traffic.checked_sub(least) else panic("a share is no more than the whole")
+}
+
+fn share(total: Nat, rounds: Nat) -> Nat {
+  total.div_rem(rounds)?.quotient else panic("every node runs")
 }
 
 // Returns a scope for each place that's used, in order. The edges between them are dropped.
