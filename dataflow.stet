@@ -19,7 +19,7 @@ import ./rates
 import ./rules {
   Counts, Order, always_overflows, balances, can_hold, can_repeat, can_repeat_within, is_consistent,
   is_dead_end, is_disagreeing_loop, is_gain, is_on_loop, is_pass, is_peak, is_smallest,
-  is_starved_loop, keeps_parts_together, needs_room_for, starves_before,
+  is_starved_loop, keeps_parts_together, mentions, needs_room_for, starves_before, unrolled,
 }
 import ./starvation
 import ./swings
@@ -201,6 +201,32 @@ pub data NestedSchedule {
 // can. `max_mentions` says how many times in all they may name a node.
 pub fn nested_schedule(graph: Graph, max_mentions: Size) -> NestedSchedule
     fails Inconsistent | BigStarved | TooManyMentions uses nothing {
+  claim if succeeds {
+    is_pass(graph, unrolled(result.form)) and mentions(result.form).size <= max_mentions
+  }
+
+  claim if succeeds {
+    balances(graph, rates.values(result.runs))
+      and is_smallest(graph, rates.values(result.runs))
+      and every node, count in result.runs { unrolled(result.form).count_of(node) == count.value() }
+  }
+
+  claim if succeeds {
+    result.buffers.size == graph.edges.size and every number, edge in graph.edges {
+      is_peak(edge, unrolled(result.form), result.buffers[number].value())
+    }
+  }
+
+  claim (fails Inconsistent(_)) == not is_consistent(graph)
+  claim if fails Inconsistent(found) {
+    is_disagreeing_loop(graph, found.steps)
+      and is_gain(graph, found.steps, found.numerator.value(), found.denominator.value())
+  }
+
+  claim if fails TooManyMentions(refusal) {
+    refusal.limit == max_mentions and refusal.enough.value() > max_mentions
+  }
+
   forest = Forest(graph)
   runs = rates.run_counts(graph, forest)
   outline = nesting.nest(graph, forest, runs)
@@ -210,9 +236,9 @@ pub fn nested_schedule(graph: Graph, max_mentions: Size) -> NestedSchedule
   buffers = swings.buffers_for(graph, form) else panic("the form is a pass")
   if swings.runs_in(form, runs.size) != runs { panic("the form has the smallest runs") }
 
-  mentions = forms.mention_count(form)
-  if mentions > max_mentions {
-    fail TooManyMentions { enough: nat(mentions), limit: max_mentions }
+  length = forms.mention_count(form)
+  if length > max_mentions {
+    fail TooManyMentions { enough: nat(length), limit: max_mentions }
   }
 
   NestedSchedule { runs, form, buffers }

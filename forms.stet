@@ -3,6 +3,7 @@
 import big { Nat }
 import ./factors { nat }
 import ./flow_graph { Graph }
+import ./rules { mentions }
 
 // The most terms that `add_folded` looks for a repeat of. Each term that's added costs this much.
 const longest_fold = 16
@@ -60,8 +61,12 @@ fn fold_end(edit form: List<Term>) -> Bool {
 
 // Returns how many times the form names a node.
 pub fn mention_count(form: [Term]) -> Int {
+  claim result == mentions(form).size
+
   var total = 0
-  for term in form {
+  for done, term in form {
+    invariant total == mentions(form[..done]).size
+
     total += match term {
       :run(_) => 1
       :repeat(inner) => mention_count(inner.terms)

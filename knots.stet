@@ -33,6 +33,9 @@ TooManyMentions is Shown {
 pub fn knot_passes(graph: Graph, leaders: [Size], limit: Size) -> List<List<Term>>
     fails BigStarved | TooManyMentions {
   proved require leaders.size == graph.names.size, is_consistent(graph)
+  claim if fails TooManyMentions(refusal) {
+    refusal.limit == limit and refusal.enough.value() > limit
+  }
 
   knots = edges_within(graph, leaders)
   forest = Forest(knots)

@@ -1,6 +1,7 @@
 // What the package's claims mean. None of this runs, and none of it calls the code that it judges.
 
 import ./flow_graph { Edge, Graph, Step, is_loop }
+import ./forms { Term }
 import ./starvation { Shortage }
 
 // ## Numbers of runs
@@ -223,5 +224,34 @@ pub spec fn keeps_parts_together(graph: Graph, order: [Size]) -> Bool {
         every between in first..last { are_connected(graph, order[first], order[between]) }
       }
     }
+  }
+}
+
+// ## Nested forms
+
+// The runs that a form stands for, one by one.
+pub spec fn unrolled(form: [Term]) -> [Size] { form.flat_map(term => unrolled_term(term)) }
+
+pub spec fn unrolled_term(term: Term) -> [Size] {
+  match term {
+    :run(node) => [node]
+    :repeat(inner) =>
+      repeats(inner.terms.flat_map(part => unrolled_term(part)), inner.count.value())
+  }
+}
+
+pub spec fn repeats(order: [Size], count: Int) -> [Size] {
+  decreases max(count, 0)
+
+  if count <= 0 { [] } else { repeats(order, count - 1) + order }
+}
+
+// The nodes that a form names, in order.
+pub spec fn mentions(form: [Term]) -> [Size] { form.flat_map(term => mentions_in_term(term)) }
+
+pub spec fn mentions_in_term(term: Term) -> [Size] {
+  match term {
+    :run(node) => [node]
+    :repeat(inner) => inner.terms.flat_map(part => mentions_in_term(part))
   }
 }
