@@ -1,12 +1,16 @@
 // Goes around a graph, firing each node as often as it can at once. The time that this takes
 // depends on the number of rounds, and not of runs.
 
+part proofs/batches
+
 import big { Nat, NatDivision }
 import ./chain { Chain }
 import ./factors { nat }
-import ./flow_graph { Edge, Graph, Step, leaves }
+import ./flow_graph { Edge, Graph, Step, follows, is_loop, leaves }
 import ./groups { finishing_order }
-import ./starvation { BigShortage, BigStarved }
+import ./rates { values }
+import ./rules { Order, balances, ends_at, is_big_dead_end, is_fed, level, never_negative }
+import ./starvation { BigShortage, BigStarved, dead_end_starves }
 
 // How many times edges may be looked at. It takes some tens of milliseconds.
 const usual_effort = 100_000
@@ -17,21 +21,30 @@ pub data Batch { node: Size, count: Nat }
 // if that takes too many rounds, and no loop is seen to have starved by then.
 pub fn fire_in_batches(graph: Graph, runs: [Nat], effort: Size = usual_effort) -> List<Batch>?
     fails BigStarved {
-  proved require runs.size == graph.names.size
+  proved require balances(graph, values(runs))
+  claim if fails BigStarved(found) { found.is_true_of(graph) }
 
   var fired = List.filled(runs.size, Nat.zero()), batches = List<Batch>()
 
   // This follows a lone loop the way that its items flow. So if one of its nodes can never run, the
   // first round takes the nodes after that one as far as they can go, and the second the rest.
   var unfinished = finishing_order(graph).reversed()
+  proof nothing_is_reached(graph, values(fired))
   for _ in 0..max(2, effort / max(graph.edges.size, 1)) {
+    invariant can_reach(graph, values(fired))
+
     before = batches.size
     for node in unfinished {
+      invariant can_reach(graph, values(fired))
+
       total = runs_allowed(graph, fired, node, runs[node])
       count = total.checked_sub(fired[node]) else continue
       if count.is_zero() { continue }
       batches.push(Batch { node, count })
+      proof batch_is_reached(graph, values(runs), values(fired), node, total.value())
+      spec after = values(fired).with_item_at(node, total.value())
       fired[node] = total
+      prove values(fired) == after
     }
 
     unfinished.retain(node => fired[node] != runs[node])
@@ -45,8 +58,18 @@ pub fn fire_in_batches(graph: Graph, runs: [Nat], effort: Size = usual_effort) -
 
 // Returns how many runs in all the node has had the input for, up to `most`.
 fn runs_allowed(graph: Graph, fired: [Nat], node: Size, most: Nat) -> Nat {
+  proved require fired.size == graph.names.size
+  claim every edge in graph.edges {
+    edge.to != node or covers(edge, values(fired), result.value())
+  }
+
   var allowed = copy most
-  for step in graph.steps_from(node) {
+  steps = graph.steps_from(node)
+  for done, step in steps {
+    invariant every seen in steps[..done] {
+      seen.is_forward or covers(graph.edges[seen.edge], values(fired), allowed.value())
+    }
+
     edge = graph.edges[step.edge]
 
     // A node that feeds itself puts back what it takes.
@@ -55,18 +78,27 @@ fn runs_allowed(graph: Graph, fired: [Nat], node: Size, most: Nat) -> Nat {
     if covered.compare(allowed) < 0 { allowed = covered }
   }
 
+  prove every number, edge in graph.edges {
+    if edge.to == node { steps.has(Step { edge: number, is_forward: false }) }
+  }
+
   allowed
 }
 
 // Divides all the items that have come to an edge into runs of its consumer, and the rest.
 fn supply(edge: Edge, fired: [Nat]) -> NatDivision {
+  claim result.quotient.value() * edge.consumes + result.remainder.value()
+    == supplied(edge, values(fired))
+  claim result.remainder.value() < edge.consumes
+
   items = fired[edge.from].mul(nat(edge.produces)).add(nat(edge.initial))
   items.div_rem(nat(edge.consumes)) else panic("a rate is at least 1")
 }
 
 // Follows each node back along an edge that's short of items, and fails if that leads in a circle.
 fn check_for_starved_loop(graph: Graph, fired: [Nat]) fails BigStarved {
-  proved require fired.size == graph.names.size
+  proved require can_reach(graph, values(fired))
+  claim if fails BigStarved(found) { found.is_true_of(graph) }
 
   var chain = Chain(graph), is_seen = List.filled(fired.size, false)
   for start in 0..fired.size {
@@ -77,6 +109,7 @@ fn check_for_starved_loop(graph: Graph, fired: [Nat]) fails BigStarved {
       invariant identical(chain.graph, graph)
         and chain.leads_to(node)
         and chain.positions[node] is none
+      invariant every wait in chain.waits { is_held_up(graph, values(fired), wait) }
 
       is_seen[node] = true
       node = chain.wait(step)
@@ -90,7 +123,10 @@ fn check_for_starved_loop(graph: Graph, fired: [Nat]) fails BigStarved {
 }
 
 fn short_input(graph: Graph, fired: [Nat], node: Size) -> Step? {
-  claim if result is some(step) { leaves(graph.edges, step, node) }
+  proved require fired.size == graph.names.size
+  claim if result is some(step) {
+    leaves(graph.edges, step, node) and is_held_up(graph, values(fired), step)
+  }
 
   for step in graph.steps_from(node) {
     if step.is_forward { continue }
@@ -102,6 +138,10 @@ fn short_input(graph: Graph, fired: [Nat], node: Size) -> Step? {
 
 // `waits` is a loop of backward steps, each along an edge that's short of items.
 fn starved_loop(graph: Graph, waits: [Step], fired: [Nat]) -> BigStarved {
+  proved require can_reach(graph, values(fired)), is_loop(graph.edges, waits)
+  proved require every step in waits { is_held_up(graph, values(fired), step) }
+  claim result.is_true_of(graph)
+
   shortages = waits.reversed().map(step => BigShortage {
     edge: step.edge,
     runs: fired[graph.start(step)],
@@ -111,5 +151,8 @@ fn starved_loop(graph: Graph, waits: [Step], fired: [Nat]) -> BigStarved {
   })
 
   steps = shortages.map(shortage => Step { edge: shortage.edge, is_forward: true })
+  proof turned_loop(graph, waits, steps)
+  proof stuck_where_reached(graph, values(fired), shortages)
+  proof dead_end_starves(graph, shortages)
   BigStarved { shortages, route: graph.route(steps) }
 }

@@ -18,8 +18,9 @@ import ./overflow { overflows_within }
 import ./rates
 import ./rules {
   Counts, Order, always_overflows, balances, can_hold, can_repeat, can_repeat_within, is_consistent,
-  is_dead_end, is_disagreeing_loop, is_gain, is_on_loop, is_pass, is_peak, is_smallest,
-  is_starved_loop, keeps_parts_together, mentions, needs_room_for, starves_before, unrolled,
+  is_big_dead_end, is_big_starved_loop, is_dead_end, is_disagreeing_loop, is_gain, is_on_loop,
+  is_pass, is_peak, is_smallest, is_starved_loop, keeps_parts_together, mentions, needs_room_for,
+  starves_before, unrolled,
 }
 import ./starvation
 import ./swings
@@ -223,18 +224,33 @@ pub fn nested_schedule(graph: Graph, max_mentions: Size) -> NestedSchedule
       and is_gain(graph, found.steps, found.numerator.value(), found.denominator.value())
   }
 
+  claim if fails BigStarved(found) {
+    is_big_starved_loop(graph, found.shortages)
+      and is_big_dead_end(graph, found.shortages)
+      and not can_repeat(graph)
+  }
+
+  // A short loop that starves is reported, however many mentions a form would take.
+  spec short = max(1, min(max_mentions, 1_000_000 / max(graph.edges.size, 1)))
+  claim if is_consistent(graph) and starves_before(graph, short) { fails BigStarved(_) }
+
   claim if fails TooManyMentions(refusal) {
     refusal.limit == max_mentions and refusal.enough.value() > max_mentions
   }
 
+  proof starvation.starving_ends_all_passes(graph, short)
   forest = Forest(graph)
   runs = rates.run_counts(graph, forest)
   outline = nesting.nest(graph, forest, runs)
-  form = knots.expanded(outline.form, knots.knot_passes(graph, outline.leaders, max_mentions))
+  passes = knots.knot_passes(graph, outline.leaders, max_mentions)
+  form = knots.expanded(outline.form, passes)
 
   // Nothing is proved of the searches above, so the form is checked as its buffers are worked out.
   buffers = swings.buffers_for(graph, form) else panic("the form is a pass")
   if swings.runs_in(form, runs.size) != runs { panic("the form has the smallest runs") }
+
+  spec pass = Order { nodes: unrolled(form) }
+  prove is_pass(graph, pass.nodes) and can_repeat(graph)
 
   length = forms.mention_count(form)
   if length > max_mentions {

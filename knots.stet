@@ -12,8 +12,8 @@ import ./forest { Forest }
 import ./forms { Term, add_folded, add_repeated }
 import ./ordering { fire_one_pass }
 import ./rates
-import ./rules { is_consistent }
-import ./starvation { BigShortage, BigStarved, widened }
+import ./rules { Counts, Order, balances, ends_at, is_consistent, starves_before }
+import ./starvation { BigShortage, BigStarved, dead_end_starves, widened }
 
 // Beyond this many runs, batches are preferred to a flat order. That many take a few seconds.
 const flat_effort = 10_000_000
@@ -33,6 +33,8 @@ TooManyMentions is Shown {
 pub fn knot_passes(graph: Graph, leaders: [Size], limit: Size) -> List<List<Term>>
     fails BigStarved | TooManyMentions {
   proved require leaders.size == graph.names.size, is_consistent(graph)
+  claim if fails BigStarved(found) { found.is_true_of(graph) }
+  claim if fails TooManyMentions(_) { not starves_before(graph, short_quota(graph, limit)) }
   claim if fails TooManyMentions(refusal) {
     refusal.limit == limit and refusal.enough.value() > limit
   }
@@ -47,14 +49,14 @@ pub fn knot_passes(graph: Graph, leaders: [Size], limit: Size) -> List<List<Term
       return passes_of_batches(found, leaders)
     }
   } else if find_starved_loop(graph, limit, short_quota(graph, limit)) is some(starved) {
-    fail widened(starved)
+    fail widened(graph, starved)
   }
 
   runs = rates.within_limit(counts, limit)
     else fail TooManyMentions { enough: rates.total(counts), limit }
 
   queues = fire_one_pass(knots, forest, runs) catch starved {
-    fail renumbered(widened(starved), knots, graph)
+    fail renumbered(widened(knots, starved), knots, graph)
   }
 
   passes_of_order(queues.order, leaders)
@@ -95,16 +97,26 @@ fn passes_of_order(order: [Size], leaders: [Size]) -> List<List<Term>> {
 
 // Gives a starved loop of `knots` the numbers that its edges have in the whole graph.
 fn renumbered(starved: BigStarved, knots: Graph, graph: Graph) -> BigStarved {
+  proved require starved.is_true_of(knots)
+  claim result.is_true_of(graph)
+
   shortages = starved.shortages.map(shortage => BigShortage {
     ..shortage,
     edge: number_of(graph, knots.edges[shortage.edge]),
   })
 
+  prove every order: Order {
+    if ends_at(knots, starved.shortages, order.nodes) { ends_at(graph, shortages, order.nodes) }
+  }
+
+  proof dead_end_starves(graph, shortages)
   BigStarved { shortages, route: starved.route }
 }
 
 // Two edges that are alike in every way starve alike, so the first will do.
 fn number_of(graph: Graph, edge: Edge) -> Size {
+  claim graph.edges.get(result) == edge
+
   step = graph.steps_from(edge.to).first_where(step => graph.edges[step.edge] == edge)
     else panic("a knot's edges are the graph's")
   step.edge

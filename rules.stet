@@ -2,7 +2,7 @@
 
 import ./flow_graph { Edge, Graph, Step, is_loop }
 import ./forms { Term }
-import ./starvation { Shortage }
+import ./starvation { BigShortage, Shortage }
 
 // ## Numbers of runs
 
@@ -158,6 +158,38 @@ pub spec fn is_dead_end(graph: Graph, shortages: [Shortage]) -> Bool {
         and 0 <= shortage.waiting < edge.consumes
     }
   }
+}
+
+// The same as `is_starved_loop`, for runs of any size.
+pub spec fn is_big_starved_loop(graph: Graph, shortages: [BigShortage]) -> Bool {
+  is_loop(graph.edges, steps_along(shortages))
+    and (every shortage in shortages { shortage.edge < graph.edges.size })
+    and every order: Order {
+      if every shortage in shortages { is_fed(graph.edges[shortage.edge], order.nodes) } {
+        every shortage in shortages {
+          order.nodes.count_of(graph.edges[shortage.edge].to) <= shortage.runs.value()
+        }
+      }
+    }
+}
+
+// The same as `is_dead_end`, for runs of any size.
+pub spec fn is_big_dead_end(graph: Graph, shortages: [BigShortage]) -> Bool {
+  any order: Order { ends_at(graph, shortages, order.nodes) }
+}
+
+pub spec fn ends_at(graph: Graph, shortages: [BigShortage], order: [Size]) -> Bool {
+  every shortage in shortages {
+    graph.edges.get(shortage.edge) is some(edge)
+      and is_fed(edge, order)
+      and order.count_of(edge.to) == shortage.runs.value()
+      and level(edge, order) == shortage.waiting
+      and 0 <= shortage.waiting < edge.consumes
+  }
+}
+
+pub spec fn steps_along(shortages: [BigShortage]) -> [Step] {
+  shortages.map(shortage => Step { edge: shortage.edge, is_forward: true })
 }
 
 // ## Buffers

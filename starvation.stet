@@ -6,8 +6,8 @@ import big { Nat }
 import ./factors { nat }
 import ./flow_graph { Edge, Graph, Step, is_loop }
 import ./rules {
-  Order, Suspects, can_repeat, is_dead_end, is_fed, is_pass, is_starved_loop, level, never_negative,
-  starves_before,
+  Order, Suspects, can_repeat, ends_at, is_big_dead_end, is_big_starved_loop, steps_along,
+  is_dead_end, is_fed, is_pass, is_starved_loop, level, never_negative, starves_before,
 }
 
 // A feedback loop that has too few initial items. More are needed on at least one of its edges.
@@ -34,13 +34,24 @@ BigStarved is Shown {
   fn text(self) -> Text { "the loop {@route} starves for lack of initial items" }
 }
 
-pub fn widened(starved: Starved) -> BigStarved {
+// Everything that a BigStarved says about the graph is so.
+pub spec fn BigStarved.is_true_of(self, graph: Graph) -> Bool {
+  is_big_starved_loop(graph, @shortages)
+    and is_big_dead_end(graph, @shortages)
+    and not can_repeat(graph)
+}
+
+pub fn widened(graph: Graph, starved: Starved) -> BigStarved {
+  proved require starved.is_true_of(graph)
+  claim result.is_true_of(graph)
+
   shortages = starved.shortages.map(shortage => BigShortage {
     edge: shortage.edge,
     runs: nat(shortage.runs),
     waiting: shortage.waiting,
   })
 
+  proof dead_end_starves(graph, shortages)
   BigStarved { shortages, route: starved.route }
 }
 
@@ -79,7 +90,6 @@ pub fn starved_loop(
   steps = shortages.map(shortage => Step { edge: shortage.edge, is_forward: true })
   prove is_loop(graph.edges, steps)
   proof reached_and_stuck(graph, shortages, order)
-  proof stuck_loop_starves(graph, shortages)
   Starved { shortages, route: graph.route(steps) }
 }
 

@@ -2,29 +2,17 @@
 
 part of starvation
 
-// The edge at this position lacks the items for one more run, even after its supplier has had all
-// the runs that the shortages allow it.
-spec fn is_stuck(graph: Graph, shortages: [Shortage], at: Int) -> Bool {
-  if not 0 <= at < shortages.size { return false }
-  shortage = shortages[at]
-  supplier = shortages[if at == 0 { shortages.size - 1 } else { at - 1 }]
-  if shortage.edge >= graph.edges.size or supplier.edge >= graph.edges.size { return false }
-  edge = graph.edges[shortage.edge]
-  edge.from == graph.edges[supplier.edge].to
-    and edge.initial + edge.produces * supplier.runs < edge.consumes * (shortage.runs + 1)
-}
-
-spec fn all_stuck(graph: Graph, shortages: [Shortage]) -> Bool {
-  (every shortage in shortages { shortage.edge < graph.edges.size })
-    and every at in 0..shortages.size { is_stuck(graph, shortages, at) }
+// The steps form a feedback loop, and these runs leave each of its edges too few items for another.
+spec fn is_stuck(graph: Graph, steps: [Step], stuck: [Size]) -> Bool {
+  is_loop(graph.edges, steps) and every step in steps {
+    step.is_forward and level(graph.edges[step.edge], stuck) < graph.edges[step.edge].consumes
+  }
 }
 
 proof fn reached_and_stuck(graph: Graph, shortages: [Shortage], order: [Size]) {
-  require is_loop(graph.edges, shortages.map(shortage => Step {
-    edge: shortage.edge,
-    is_forward: true,
-  }))
+  spec steps = shortages.map(shortage => Step { edge: shortage.edge, is_forward: true })
 
+  require is_loop(graph.edges, steps)
   require every shortage in shortages {
     graph.edges.get(shortage.edge) is some(edge)
       and is_short(edge, order)
@@ -32,31 +20,51 @@ proof fn reached_and_stuck(graph: Graph, shortages: [Shortage], order: [Size]) {
       and 0 <= shortage.waiting == level(edge, order)
   }
 
-  claim all_stuck(graph, shortages) and is_dead_end(graph, shortages)
+  claim is_starved_loop(graph, shortages)
+    and is_dead_end(graph, shortages)
+    and not can_repeat(graph)
+
+  stuck_loop_starves(graph, steps, order)
 }
 
-proof fn stuck_loop_starves(graph: Graph, shortages: [Shortage]) {
-  require is_loop(graph.edges, shortages.map(shortage => Step {
-    edge: shortage.edge,
-    is_forward: true,
-  }))
-
-  require all_stuck(graph, shortages)
-  claim is_starved_loop(graph, shortages) and not can_repeat(graph)
+pub proof fn dead_end_starves(graph: Graph, shortages: [BigShortage]) {
+  require is_loop(graph.edges, steps_along(shortages)), is_big_dead_end(graph, shortages)
+  claim is_big_starved_loop(graph, shortages) and not can_repeat(graph)
 
   prove every order: Order {
-    if every shortage in shortages { is_fed(graph.edges[shortage.edge], order.nodes) } {
-      every shortage in shortages {
-        order.nodes.count_of(graph.edges[shortage.edge].to) <= shortage.runs
-      }
+    if ends_at(graph, shortages, order.nodes) {
+      is_big_starved_loop(graph, shortages) and not can_repeat(graph)
     }
   } by {
-    runs_are_capped(graph, shortages, order.nodes, order.nodes.size)
+    stuck_loop_starves(graph, steps_along(shortages), order.nodes)
+  }
+}
+
+proof fn stuck_loop_starves(graph: Graph, steps: [Step], stuck: [Size]) {
+  require is_stuck(graph, steps, stuck)
+  claim every order: Order { is_capped(graph, steps, stuck, order.nodes) }
+  claim not can_repeat(graph)
+
+  prove every order: Order { is_capped(graph, steps, stuck, order.nodes) } by {
+    if every step in steps { is_fed(graph.edges[step.edge], order.nodes) } {
+      runs_are_capped(graph, steps, stuck, order.nodes, order.nodes.size)
+    }
   }
 
+  spec node = graph.edges[steps[0].edge].to
   prove every order: Order { not is_pass(graph, order.nodes) } by {
-    never_repeats(graph, shortages, order.nodes)
+    never_repeats(graph, node, stuck.count_of(node), order.nodes)
   }
+}
+
+// If the order feeds the loop's edges, it takes none of their nodes further than `stuck` does.
+spec fn is_capped(graph: Graph, steps: [Step], stuck: [Size], order: [Size]) -> Bool {
+  (every step in steps { step.edge < graph.edges.size })
+    and if every step in steps { is_fed(graph.edges[step.edge], order) } {
+      every step in steps {
+        order.count_of(graph.edges[step.edge].to) <= stuck.count_of(graph.edges[step.edge].to)
+      }
+    }
 }
 
 pub proof fn starving_ends_all_passes(graph: Graph, runs: Int) {
@@ -65,28 +73,41 @@ pub proof fn starving_ends_all_passes(graph: Graph, runs: Int) {
   prove every suspects: Suspects {
     if is_starved_loop(graph, suspects.shortages) { not can_repeat(graph) }
   } by {
+    spec first = suspects.shortages[0]
     prove every order: Order { not is_pass(graph, order.nodes) } by {
-      never_repeats(graph, suspects.shortages, order.nodes)
+      never_repeats(graph, graph.edges[first.edge].to, first.runs, order.nodes)
     }
   }
 }
 
 // The first node to pass its cap would have had to fire without its input.
-proof fn runs_are_capped(graph: Graph, shortages: [Shortage], order: [Size], done: Int) {
-  require all_stuck(graph, shortages), 0 <= done <= order.size
-  require every shortage in shortages { is_fed(graph.edges[shortage.edge], order) }
+proof fn runs_are_capped(graph: Graph, steps: [Step], stuck: [Size], order: [Size], done: Int) {
+  require is_stuck(graph, steps, stuck), 0 <= done <= order.size
+  require every step in steps { is_fed(graph.edges[step.edge], order) }
   decreases done
-  claim every shortage in shortages {
-    order[..done].count_of(graph.edges[shortage.edge].to) <= shortage.runs
+  claim every step in steps {
+    order[..done].count_of(graph.edges[step.edge].to) <= stuck.count_of(graph.edges[step.edge].to)
   }
 
-  if done > 0 { runs_are_capped(graph, shortages, order, done - 1) }
+  if done > 0 {
+    runs_are_capped(graph, steps, stuck, order, done - 1)
+    prove every at, step in steps {
+      order[..done].count_of(graph.edges[step.edge].to) <= stuck.count_of(graph.edges[step.edge].to)
+    } by {
+      spec supplier = steps[if at == 0 { steps.size - 1 } else { at - 1 }]
+      prove graph.edges[step.edge].from == graph.edges[supplier.edge].to
+    }
+  }
 }
 
 // A pass that's doubled is still a pass, so passes could be made to exceed any cap.
-proof fn never_repeats(graph: Graph, shortages: [Shortage], order: [Size]) {
-  require is_starved_loop(graph, shortages)
-  decreases max(shortages[0].runs + 1 - order.count_of(graph.edges[shortages[0].edge].to), 0)
+proof fn never_repeats(graph: Graph, node: Size, cap: Int, order: [Size]) {
+  require node < graph.names.size
+  require every pass: Order {
+    if is_pass(graph, pass.nodes) { pass.nodes.count_of(node) <= cap }
+  }
+
+  decreases max(cap + 1 - order.count_of(node), 0)
   claim not is_pass(graph, order)
 
   if is_pass(graph, order) {
@@ -96,7 +117,7 @@ proof fn never_repeats(graph: Graph, shortages: [Shortage], order: [Size]) {
       fed_twice(edge, order)
     }
 
-    never_repeats(graph, shortages, order + order)
+    never_repeats(graph, node, cap, order + order)
   }
 }
 
