@@ -11,16 +11,17 @@ import ./feedback
 import ./flow_graph
 import ./forest { Forest }
 import ./forms
+import ./knot_check
 import ./knots
 import ./nesting
 import ./ordering
 import ./overflow { overflows_within }
 import ./rates
 import ./rules {
-  Counts, Order, always_overflows, balances, can_hold, can_repeat, can_repeat_within, is_consistent,
-  is_big_dead_end, is_big_starved_loop, is_dead_end, is_disagreeing_loop, is_gain, is_on_loop,
-  is_pass, is_peak, is_smallest, is_starved_loop, keeps_parts_together, mentions, needs_room_for,
-  starves_before, unrolled,
+  Counts, Order, always_overflows, balances, can_hold, can_name_once, can_repeat, can_repeat_within,
+  is_big_dead_end, is_big_starved_loop, is_consistent, is_dead_end, is_disagreeing_loop, is_gain,
+  is_on_loop, is_pass, is_peak, is_smallest, is_starved_loop, keeps_parts_together, mentions,
+  names_once, needs_room_for, runs_are_mentioned, starves_before, unrolled,
 }
 import ./starvation
 import ./swings
@@ -218,6 +219,8 @@ pub fn nested_schedule(graph: Graph, max_mentions: Size) -> NestedSchedule
     }
   }
 
+  claim if succeeds and can_name_once(graph) { names_once(result.form) }
+
   claim (fails Inconsistent(_)) == not is_consistent(graph)
   claim if fails Inconsistent(found) {
     is_disagreeing_loop(graph, found.steps)
@@ -255,6 +258,12 @@ pub fn nested_schedule(graph: Graph, max_mentions: Size) -> NestedSchedule
   length = forms.mention_count(form)
   if length > max_mentions {
     fail TooManyMentions { enough: nat(length), limit: max_mentions }
+  }
+
+  if length > runs.size {
+    if not knot_check.has_real_knot(graph, outline.leaders) { panic("a knot is the cause") }
+  } else {
+    proof each_is_named_once(graph, form)
   }
 
   NestedSchedule { runs, form, buffers }

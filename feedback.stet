@@ -112,6 +112,7 @@ pub fn edges_within(graph: Graph, groups: [Size]) -> Graph {
   proved require groups.size == graph.names.size
   claim result.names.size == graph.names.size
     and every edge in result.edges { graph.edges.has(edge) }
+  claim every edge in result.edges { groups[edge.from] == groups[edge.to] }
   claim never panics
   claim terminates
 

@@ -278,6 +278,16 @@ pub spec fn repeats(order: [Size], count: Int) -> [Size] {
   if count <= 0 { [] } else { repeats(order, count - 1) + order }
 }
 
+pub proof fn counts_repeat(order: [Size], count: Int) {
+  require count >= 0
+  decreases count
+  claim every node: Size {
+    repeats(order, count).count_of(node) == count * order.count_of(node)
+  }
+
+  if count > 0 { counts_repeat(order, count - 1) }
+}
+
 // The nodes that a form names, in order.
 pub spec fn mentions(form: [Term]) -> [Size] { form.flat_map(term => mentions_in_term(term)) }
 
@@ -287,3 +297,29 @@ pub spec fn mentions_in_term(term: Term) -> [Size] {
     :repeat(inner) => inner.terms.flat_map(part => mentions_in_term(part))
   }
 }
+
+pub proof fn runs_are_mentioned(form: [Term], node: Size) {
+  claim if unrolled(form).has(node) { mentions(form).has(node) }
+
+  prove every term in form {
+    if unrolled_term(term).has(node) { mentions_in_term(term).has(node) }
+  } by {
+    if term is :repeat(inner) {
+      runs_are_mentioned(inner.terms, node)
+      counts_repeat(unrolled(inner.terms), inner.count.value())
+    }
+  }
+}
+
+pub spec fn names_once(form: [Term]) -> Bool {
+  every node: Size { mentions(form).count_of(node) <= 1 }
+}
+
+// Some form names no node twice, and is a repeating schedule, of whatever length.
+pub spec fn can_name_once(graph: Graph) -> Bool {
+  any form: Form {
+    names_once(form.terms) and is_pass(graph, unrolled(form.terms))
+  }
+}
+
+pub spec data Form { terms: List<Term> }

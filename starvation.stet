@@ -6,8 +6,8 @@ import big { Nat }
 import ./factors { nat }
 import ./flow_graph { Edge, Graph, Step, is_loop }
 import ./rules {
-  Order, Suspects, can_repeat, ends_at, is_big_dead_end, is_big_starved_loop, steps_along,
-  is_dead_end, is_fed, is_pass, is_starved_loop, level, never_negative, starves_before,
+  Order, Suspects, can_repeat, ends_at, is_big_dead_end, is_big_starved_loop, is_dead_end, is_fed,
+  is_pass, is_starved_loop, level, never_negative, starves_before, steps_along,
 }
 
 // A feedback loop that has too few initial items. More are needed on at least one of its edges.

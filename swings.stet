@@ -6,7 +6,7 @@ import big { Integer, Nat }
 import ./factors { nat }
 import ./flow_graph { Edge, Graph, ItemCount, Step }
 import ./forms { Term }
-import ./rules { is_fed, is_peak, level, repeats, unrolled, unrolled_term }
+import ./rules { counts_repeat, is_fed, is_peak, level, repeats, unrolled, unrolled_term }
 
 // What some runs do to one queue, counted from the level that they find it at.
 type Swing {

@@ -52,6 +52,30 @@ proof fn passes_balance(graph: Graph) {
   }
 }
 
+// Every node has to be named, so that leaves no mention to spare.
+proof fn each_is_named_once(graph: Graph, form: [Term]) {
+  require is_pass(graph, unrolled(form)), mentions(form).size <= graph.names.size
+  claim names_once(form)
+
+  prove every node in 0..graph.names.size { mentions(form).count_of(node) >= 1 } by {
+    runs_are_mentioned(form, node)
+  }
+
+  prove every node: Size { mentions(form).count_of(node) <= 1 } by {
+    no_room_to_repeat(graph.names.size, mentions(form), node)
+  }
+}
+
+proof fn no_room_to_repeat(node_count: Size, nodes: [Size], node: Size) {
+  require every other in 0..node_count { nodes.count_of(other) >= 1 }
+  decreases node_count
+  claim nodes.count(named => named < node_count and named != node)
+    >= node_count - Int(node < node_count)
+  claim nodes.count_of(node) <= nodes.size - node_count + 1
+
+  if node_count > 0 { no_room_to_repeat(node_count - 1, nodes, node) }
+}
+
 // How many times the order fires each node.
 spec fn tally(node_count: Size, order: [Size]) -> [Int] {
   claim result.size == node_count and every node, count in result { count == order.count_of(node) }

@@ -86,13 +86,3 @@ proof fn round_after_round(edge: Edge, order: [Size], once: Values, count: Int) 
     prove repeats(order, count) == order
   }
 }
-
-proof fn counts_repeat(order: [Size], count: Int) {
-  require count >= 0
-  decreases count
-  claim every node: Size {
-    repeats(order, count).count_of(node) == count * order.count_of(node)
-  }
-
-  if count > 0 { counts_repeat(order, count - 1) }
-}

@@ -1,0 +1,81 @@
+// Checks that a knot is real, before a form is allowed to name any node twice.
+
+part proofs/knot_check
+
+import big { Nat }
+import ./factors { nat }
+import ./feedback { edges_within }
+import ./flow_graph { Edge, Graph }
+import ./forest { Forest }
+import ./forms { Term }
+import ./rates { run_counts, values }
+import ./rules {
+  Counts, Form, Labels, balances, can_name_once, counts_repeat, is_fed, is_pass, is_smallest, level,
+  mentions, mentions_in_term, names_once, never_negative, repeats, runs_are_mentioned, unrolled,
+  unrolled_term,
+}
+
+// Returns whether the first knot's nodes all lead to each other, by edges that start with too few
+// items for a pass of that knot alone. The graph's rates have to agree.
+pub fn has_real_knot(graph: Graph, leaders: [Size]) -> Bool {
+  proved require leaders.size == graph.names.size
+  claim if result { not can_name_once(graph) }
+
+  knots = edges_within(graph, leaders)
+  counts = run_counts(knots, Forest(knots)) catch _ { panic("the rates agreed in the whole graph") }
+  member = List<Size>
+      .filled_by(leaders.size, node => node)
+      .find_where(node => leaders[node] != node)
+    else return false
+  leader = leaders[member]
+  if leaders[leader] != leader { return false }
+
+  after = reached(knots, counts, leader, is_forward: true)
+  before = reached(knots, counts, leader, is_forward: false)
+  for node, other in leaders {
+    invariant every done in 0..node { leaders[done] != leader or (after[done] and before[done]) }
+
+    if other == leader and not (after[node] and before[node]) { return false }
+  }
+
+  spec knot = Knot { graph: knots, counts: values(counts), leaders, leader, member }
+  prove knot.is_real()
+  proof no_form_unties(graph, knot)
+  true
+}
+
+// Marks the nodes that binding edges lead to from `root`, or else those that they lead from.
+fn reached(knots: Graph, counts: [Nat], root: Size, is_forward: Bool) -> List<Bool> {
+  proved require counts.size == knots.names.size, root < counts.size
+  claim result.size == counts.size and every node, is_reached in result {
+    if is_reached { is_bound(knots, values(counts), root, node, is_forward) }
+  }
+
+  var is_seen = List.filled(counts.size, false), pending: List<Size> = [root]
+  is_seen[root] = true
+  while pending.pop() is some(node) {
+    invariant is_seen.size == counts.size
+      and every waiting in pending { waiting < is_seen.size and is_seen[waiting] }
+    invariant every other, seen in is_seen {
+      if seen { is_bound(knots, values(counts), root, other, is_forward) }
+    }
+
+    for step in knots.steps_from(node) {
+      invariant is_seen.size == counts.size
+        and is_seen[node]
+        and every waiting in pending { waiting < is_seen.size and is_seen[waiting] }
+      invariant every other, seen in is_seen {
+        if seen { is_bound(knots, values(counts), root, other, is_forward) }
+      }
+
+      (edge, next) = (knots.edges[step.edge], knots.end(step))
+      if step.is_forward != is_forward or is_seen[next] { continue }
+      if nat(edge.initial).compare(counts[edge.to].mul(nat(edge.consumes))) >= 0 { continue }
+      prove is_bound(knots, values(counts), root, next, is_forward)
+      is_seen[next] = true
+      pending.push(next)
+    }
+  }
+
+  is_seen
+}
