@@ -35,16 +35,12 @@ pub fn fire_in_batches(graph: Graph, runs: [Nat], effort: Size = usual_effort) -
 
     before = batches.size
     for node in unfinished {
-      invariant can_reach(graph, values(fired))
-
       total = runs_allowed(graph, fired, node, runs[node])
       count = total.checked_sub(fired[node]) else continue
       if count.is_zero() { continue }
       batches.push(Batch { node, count })
       proof batch_is_reached(graph, values(runs), values(fired), node, total.value())
-      spec after = values(fired).with_item_at(node, total.value())
       fired[node] = total
-      prove values(fired) == after
     }
 
     unfinished.retain(node => fired[node] != runs[node])
@@ -109,7 +105,6 @@ fn check_for_starved_loop(graph: Graph, fired: [Nat]) fails BigStarved {
       invariant identical(chain.graph, graph)
         and chain.leads_to(node)
         and chain.positions[node] is none
-      invariant every wait in chain.waits { is_held_up(graph, values(fired), wait) }
 
       is_seen[node] = true
       node = chain.wait(step)

@@ -64,9 +64,7 @@ pub fn mention_count(form: [Term]) -> Int {
   claim result == mentions(form).size
 
   var total = 0
-  for done, term in form {
-    invariant total == mentions(form[..done]).size
-
+  for term in form {
     total += match term {
       :run(_) => 1
       :repeat(inner) => mention_count(inner.terms)

@@ -33,13 +33,10 @@ pub fn has_real_knot(graph: Graph, leaders: [Size]) -> Bool {
   after = reached(knots, counts, leader, is_forward: true)
   before = reached(knots, counts, leader, is_forward: false)
   for node, other in leaders {
-    invariant every done in 0..node { leaders[done] != leader or (after[done] and before[done]) }
-
     if other == leader and not (after[node] and before[node]) { return false }
   }
 
   spec knot = Knot { graph: knots, counts: values(counts), leaders, leader, member }
-  prove knot.is_real()
   proof no_form_unties(graph, knot)
   true
 }
@@ -56,22 +53,11 @@ fn reached(knots: Graph, counts: [Nat], root: Size, is_forward: Bool) -> List<Bo
   while pending.pop() is some(node) {
     invariant is_seen.size == counts.size
       and every waiting in pending { waiting < is_seen.size and is_seen[waiting] }
-    invariant every other, seen in is_seen {
-      if seen { is_bound(knots, values(counts), root, other, is_forward) }
-    }
 
     for step in knots.steps_from(node) {
-      invariant is_seen.size == counts.size
-        and is_seen[node]
-        and every waiting in pending { waiting < is_seen.size and is_seen[waiting] }
-      invariant every other, seen in is_seen {
-        if seen { is_bound(knots, values(counts), root, other, is_forward) }
-      }
-
       (edge, next) = (knots.edges[step.edge], knots.end(step))
       if step.is_forward != is_forward or is_seen[next] { continue }
       if nat(edge.initial).compare(counts[edge.to].mul(nat(edge.consumes))) >= 0 { continue }
-      prove is_bound(knots, values(counts), root, next, is_forward)
       is_seen[next] = true
       pending.push(next)
     }

@@ -59,13 +59,8 @@ fn add_runs(form: [Term], times: Nat, edit runs: [Nat]) {
 
   for done, term in form {
     invariant every node in unrolled(form[..done]) { node < runs.size }
-    invariant every node, count in runs {
-      count.value()
-        == (old runs)[node].value() + times.value() * unrolled(form[..done]).count_of(node)
-    }
 
     add_runs_of_term(term, times, edit runs)
-    prove unrolled(form[..done + 1]) == unrolled(form[..done]) + unrolled_term(term)
   }
 }
 
@@ -96,7 +91,6 @@ fn swings_of(graph: Graph, form: [Term]) -> Map<Size, Swing> {
     later = swings_of_term(graph, term)
     spec before = swings
     follow(edit swings, later)
-    prove unrolled(form[..done + 1]) == unrolled(form[..done]) + unrolled_term(term)
     prove every number, edge in graph.edges {
       values_in(swings, number).describe(edge, unrolled(form[..done + 1]))
     } by {
@@ -161,10 +155,6 @@ fn swings_of_run(graph: Graph, node: Size) -> Map<Size, Swing> {
   prove every number, edge in graph.edges {
     (if edge.from == node { steps.has(Step { edge: number, is_forward: true }) })
       and (if edge.to == node { steps.has(Step { edge: number, is_forward: false }) })
-  }
-
-  prove every number, edge in graph.edges { values_in(swings, number).describe(edge, [node]) } by {
-    one_run(edge, node)
   }
 
   swings

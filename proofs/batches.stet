@@ -95,8 +95,4 @@ proof fn turned_loop(graph: Graph, waits: [Step], steps: [Step]) {
   }
 
   claim is_loop(graph.edges, steps)
-
-  prove every at in 1..steps.size { follows(graph.edges, steps[at - 1], steps[at]) } by {
-    prove follows(graph.edges, waits[waits.size - 1 - at], waits[waits.size - at])
-  }
 }

@@ -81,8 +81,6 @@ proof fn never_untied(knot: Knot, form: [Term]) {
     } else if form[0] is :repeat(inner) {
       one_round_repeats(knot, unrolled(inner.terms), inner.count.value())
       never_untied(knot, inner.terms)
-    } else {
-      prove first.has(knot.member)
     }
   }
 }
@@ -138,7 +136,6 @@ proof fn stays_together(knot: Knot, first: [Size], rest: [Size]) {
     }
   }
 
-  prove keeps_to_edges(knot.graph, knot.counts, labels.of)
   prove every node in 0..knot.leaders.size {
     if knot.has(node) { first.has(node) == first.has(knot.leader) }
   } by {

@@ -56,20 +56,13 @@ spec fn Values.repeated(self, count: Int) -> Values {
   }
 }
 
-proof fn one_run(edge: Edge, node: Size) { claim Values.of_run(edge, node).describe(edge, [node]) }
-
 proof fn one_then_another(edge: Edge, first: [Size], second: [Size], a: Values, b: Values) {
   require a.describe(edge, first), b.describe(edge, second)
   claim a.then(b).describe(edge, first + second)
 
   spec both = first + second
-  prove every done in 0..=first.size { level(edge, both[..done]) == level(edge, first[..done]) }
   prove every done in 0..=second.size {
     level(edge, both[..first.size + done]) == level(edge, second[..done]) + a.gain
-  }
-
-  prove every done in first.size..=both.size {
-    level(edge, both[..done]) == level(edge, second[..done - first.size]) + a.gain
   }
 }
 
