@@ -328,14 +328,16 @@ fn totals(graph: Graph) -> (Int, Int)? {
   (plan.buffers.sum(small), least)
 }
 
+fn least_multiple(edge: Edge) -> Int {
+  edge.produces / edge.produces.gcd(edge.consumes) * edge.consumes
+}
+
 test "if every edge can have the least common multiple of its rates, it does" {
   var rng = random.new(3), possible = 0
   for round in 0..1_000 {
     graph = forward_graph(edit rng, 3 + round % 5, round % 4)
-    multiples =
-      graph.edges.sum(edge => edge.produces * edge.consumes / edge.produces.gcd(edge.consumes))
     (total, least) = try totals(graph)
-    if least != multiples { continue }
+    if least != graph.edges.sum(least_multiple) { continue }
     expect total == least
     possible += 1
   }
@@ -361,4 +363,73 @@ test "the buffers' total is nearly always the least for a form that names each n
   }
 
   expect best * 100 >= tried * 95
+}
+
+// Draws a form, and returns for each of its nodes the loops around it, as (number, count).
+fn drawn_loops(edit rng: random.Rng, node_count: Int) -> List<List<(Int, Int)>> {
+  var open = List<(Int, Int)>(), around = List<List<(Int, Int)>>()
+  for node in 0..node_count {
+    if rng.below(3) == 0 { open.truncate(Size(rng.below(open.size + 1))) }
+    if rng.below(2) == 0 and open.size < 8 { open.push((node, 2 + rng.below(6))) }
+    around.push(open)
+  }
+
+  around
+}
+
+fn product(loops: [(Int, Int)]) -> Int {
+  var total = 1
+  for (_, count) in loops { total *= count }
+  total
+}
+
+test "a larger graph that's drawn around such a form gets those buffers too" (seed: u64) {
+  var rng = random.new(seed)
+  around = drawn_loops(edit rng, 60)
+  counts = around.map(loops => product(loops))
+  var graph = unconnected(60)
+  for _ in 0..200 {
+    from = rng.below(59)
+    to = from + 1 + rng.below(min(59 - from, 12))
+    shared = around[from].filter(outer => around[to].has(outer))
+    if product(shared) == counts[from].gcd(counts[to]) {
+      connect_forward(edit graph, edit rng, counts, from, to)
+    }
+  }
+
+  mixed = shuffled(edit rng, graph)
+  expect nested_schedule(mixed, 60).buffers.map(small) == mixed.edges.map(least_multiple)
+}
+
+// A chain's nodes can only come in one order, so its best form is found over stretches of them.
+fn least_for_chain(edges: [Edge], runs: [Int]) -> Int {
+  var least = List.filled(runs.size, List.filled(runs.size, 0))
+  for first in reverse 0..runs.size {
+    var rounds = runs[first]
+    for last in first + 1..runs.size {
+      rounds = rounds.gcd(runs[last])
+      least[first][last] = Int.max_value()
+      for at in first..last {
+        total = least[first][at] + runs[at] / rounds * edges[at].produces + least[at + 1][last]
+        least[first][last] = min(least[first][last], total)
+      }
+    }
+  }
+
+  least[0][runs.size - 1]
+}
+
+test "a long chain's total is close to the least" {
+  var rng = random.new(5)
+  for _ in 0..200 {
+    runs = List.filled_by(
+      50,
+      _ => [1, 2, 4, 8][rng.below(4)] * [1, 3, 9][rng.below(3)] * [1, 5, 7][rng.below(3)],
+    )
+    var graph = unconnected(runs.size)
+    for node in 1..runs.size { connect_forward(edit graph, edit rng, runs, node - 1, node) }
+
+    total = nested_schedule(graph, runs.size).buffers.sum(small)
+    expect total * 100 <= least_for_chain(graph.edges, runs) * 104
+  }
 }
