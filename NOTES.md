@@ -32,5 +32,6 @@ Rules 1 to 6, 9 and 10 hold for `nested_schedule` too, with its form unrolled. S
 - Parts of a graph that aren't connected are balanced separately, and run one after another, in the order of their first nodes. A node with no edges runs once, and an empty graph has an empty schedule.
 - Two nodes may share several edges, and a node may feed itself. Names needn't be unique.
 - A graph with several faults gets one failure, which shows one loop. Rates that disagree come first, then starvation, then length or size.
-- When a pass is too long, the feedback loops are still tried for starvation. Each group of loops that share nodes gets a whole pass of its own, shortest first, for up to `max_runs` runs in all, and never over 100 million. What's left is shared by the other groups whose passes fit in `max_runs`. In those and all longer groups only short loops are sure to be found. So a refusal for length doesn't promise that nothing starves.
-- The same graph, built in the same order, always gets the same answer.
+- When a pass is too long (or a nested form's loops are, with `max_mentions` for `max_runs`), the feedback loops are still tried for starvation. Each group of loops that share nodes gets a whole pass of its own, shortest first, for up to `max_runs` runs in all, and never over 100 million. What's left is shared by the other groups whose passes fit in `max_runs`. In those and all longer groups only short loops are sure to be found. So a refusal for length doesn't promise that nothing starves.
+- Where no form names each node once, the form that's found may be much shorter than rule 14's limit, and may depend on `max_mentions`. A refusal doesn't promise that no shorter form exists.
+- The same graph, built in the same order, always gets the same answer under the same limit.

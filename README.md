@@ -1,6 +1,6 @@
 # dataflow
 
-Finds how often each node in a fixed-rate dataflow graph must fire, a repeating schedule that works, and the buffer each edge needs. If there's no schedule, it shows a loop whose rates disagree, or one that starves for lack of initial items.
+Finds how often each node in a fixed-rate dataflow graph must fire, a repeating schedule that works, and the buffer each edge needs. The schedule can be a flat order, or nested loops. If there's no schedule, it shows a loop whose rates disagree, or one that starves for lack of initial items.
 
 Add it to your project with `stet add PATH/TO/THIS/FOLDER local/dataflow`.
 
@@ -20,7 +20,7 @@ fn main() {
 }
 ```
 
-demo/main.stet plans a pipeline with feedback, and handles the failures. To start from it, change its import to `local/dataflow`.
+demo/main.stet plans a pipeline with feedback, handles the failures, and generates code from nested loops. To start from it, change its import to `local/dataflow`.
 
 ## Calls
 | Call | What it does |
@@ -29,6 +29,8 @@ demo/main.stet plans a pipeline with feedback, and handles the failures. To star
 | `graph.connect(from, to, produces, consumes, initial = 0)` | Adds an edge and returns its number. It fails with `InvalidEdge` for a missing node, a rate below 1 or a negative count. |
 | `graph.start(step)`, `graph.end(step)`, `graph.route(steps)` | Give the nodes that a failure's steps pass through. They panic on a step whose edge isn't in the graph. |
 | `schedule(graph, max_runs)` | Returns each node's `runs`, the `order` to fire them in, and each edge's size in `buffers`. |
+| `nested_schedule(graph, max_mentions)` | Returns each node's `runs`, the pass as a `form` of nested loops, and each edge's size in `buffers`. |
+| `form_text(graph, form)` | Writes a form with its nodes' names. It panics on a node that isn't in the graph. |
 | `run_counts(graph)` | Returns just the runs, as big integers, however long a pass would be. It can only fail with `Inconsistent`. |
 
 Nodes run one at a time, and a run takes all its input before it adds its output. A few edges can call for trillions of runs, so `max_runs` says how long an order you're willing to hold, at 8 bytes a run, and at times twice that while it's being found. Choose one that your memory can hold, since a pass that fits is built even if it later starves.
@@ -44,7 +46,7 @@ Nodes run one at a time, and a run takes all its input before it adds its output
 
 A *short* loop that starves is reported as `Starved` even when the pass is too long, whatever other loops share its nodes. A loop is short if it can't run at all, or if each of its nodes gets stuck at fewer runs than both `max_runs` and a million divided by the graph's number of edges (rounded down). A loop that starves later than that may hide behind `TooLong`. The search for one stops after about 100 million runs, however large `max_runs` is.
 
-## Buffer sizes and speed
+## A flat order's buffers and speed
 An edge that's on no loop, in either direction, gets the smallest buffer that any schedule allows. So in a chain or a tree, every edge does. With loops, the least total is NP-hard to find, and the package only aims for it. On 500 small random graphs, at least 95% get the least total, and none is more than 25% over. Other graphs can be further off. If parallel branches each hold a backlog that an edge they share could hold more cheaply, the package searches twice more and keeps the smaller total. That takes three times as long, and holds two orders at once.
 
 A chain, ring or join of a million nodes, or a pass of 20 million runs, takes under half a second, and trying a ring that large for starvation when its pass is too long takes about a second (test/large.stet). Three shapes are known to take time that grows with the square of their size:
@@ -52,9 +54,67 @@ A chain, ring or join of a million nodes, or a pass of 20 million runs, takes un
 - **Many long bypasses,** since a buffer grows by a walk around its loop. With a bypass into every node, 10,000 nodes take half a second, and 100,000 take a minute and a half.
 - **Rates that compound along a chain or across a tree,** since the counts get long, whatever `max_runs` is. With unrelated 60-bit rates, 10,000 nodes take 2 seconds and 700 MB.
 
+## Nested loops
+One video frame through four nodes takes 4,147,202 runs. As nested loops, it's four mentions of a node.
+
+```stet
+import local/dataflow
+
+fn main() {
+  var graph = dataflow.Graph()
+  camera = graph.add_node("camera")
+  gain = graph.add_node("gain")
+  gamma = graph.add_node("gamma")
+  encoder = graph.add_node("encoder")
+  graph.connect(camera, gain, produces: 2_073_600, consumes: 1)
+  graph.connect(gain, gamma, produces: 1, consumes: 1)
+  graph.connect(gamma, encoder, produces: 1, consumes: 2_073_600)
+
+  plan = dataflow.nested_schedule(graph, max_mentions: 100)
+  Console.print(dataflow.form_text(graph, plan.form))  // camera 2073600(gain gamma) encoder
+  Console.print("{plan.buffers}")                      // [2073600, 1, 2073600]
+
+  for term in plan.form {
+    match term {
+      :run(node) => Console.print("run {graph.names[node]}")
+      :repeat(inner) => Console.print("repeat {inner.terms.size} terms {inner.count} times")
+    }
+  }
+}
+```
+
+A form is a list of terms, each a run of a node or a loop. A loop's `count` is at least 2, and its `terms` are never empty or only another loop. Runs, counts and buffers are big integers (`big.Nat`), so nothing is refused for its size.
+
+**Each node is named once** if any working form does that. Otherwise the graph has *knots*, which are feedback loops that share nodes and have too few initial items to name them once. Only a knot's nodes are named again, as in `a b a 2(b) 3000000(c)`.
+
+`max_mentions` is the most times in all that the form may name a node. It's always enough if it covers the runs of each knot's own smallest pass, plus one for every other node. Often far less will do.
+
+| Failure | What it means | What it holds |
+|-|-|-|
+| `Inconsistent` | The rates disagree. | The same as for `schedule`. |
+| `BigStarved` | The rates agree, but a feedback loop has too few initial items. | The same as `Starved`, but each shortage's `runs` is a big integer. |
+| `TooManyMentions` | The rates agree, but no form was found within the limit. | Your `limit`, and one that's `enough` not to be refused for length. That may not be the least such limit, and a very long knot's may be more than a Size can hold. |
+
+A short loop that starves is reported ahead of length, with `max_mentions` in the place of `max_runs`. So is a loop that shares no node with another and has a node that can never run, however many runs the others make first. A loop that starves later may hide behind `TooManyMentions`.
+
+**Buffers** are exactly the most that each queue holds in the unrolled form, which may be more than a flat order needs. With no feedback or initial items, if some form that names each node once gives every edge the least common multiple of its rates, you get those buffers. Otherwise the package only aims for the least total, and these are the tests' results against the best form that names each node once. Other graphs can be further off.
+
+| Random graphs | How close the total is |
+|-|-|
+| 1,000 each of trees, graphs with bypasses and graphs with feedback, of 3 to 8 nodes | In each set, at least 95% get the least, and none is more than 55% over. |
+| 200 chains of 50 nodes | None is more than 4% over. |
+
+A knot is ordered by the same search as a flat order, if the limit covers the knots' runs, and runs that repeat are folded into loops. If it doesn't, or there are over 10 million such runs, each node fires as often as it can at once, provided that a brief search finishes every knot that way. That can need much more room, as with `50(b) 50(c)` in the place of `50(b c)`. So with knots, a larger limit may give a longer form with smaller buffers.
+
+**Speed.** Where each node is named once, the time doesn't depend on the length of the pass. A chain, a tree or a filter bank of 5,000 nodes takes some tens of milliseconds, and one of 100,000 takes under a second (test/large_nested.stet). Three shapes are slower:
+- **Many paths that cross or bypass each other,** which take time that grows with the square of their size. With a bypass into every node, 5,000 nodes take a second, and 20,000 take 16 seconds.
+- **Rates that compound along a chain,** since every node gets a loop of its own. With rates of 3 and 2, 1,000 nodes take half a second, and 5,000 take 50 seconds.
+- **A long knot that's searched run by run,** which takes up to a microsecond and 8 bytes a run, besides the form. Choose a limit that you can afford.
+
 ## How it's checked
 rules.stet defines the terms that the claims use.
 
+### `schedule` and `run_counts`
 **Proved,** for every graph and every `max_runs`. The claims are on `schedule` and `run_counts`, in dataflow.stet.
 - Every call of those two ends, and without a panic. If any schedule fits in `max_runs` and has queues that an Int can count, you get one.
 - The order has at most `max_runs` runs, and fires each node as often as `runs` says. No node fires without enough input, and one pass returns every edge to exactly its starting count.
@@ -69,7 +129,7 @@ rules.stet defines the terms that the claims use.
 
 **Where the proofs stop:**
 - They don't cover running out of memory, or say how long a call takes. They do limit the runs that are tried before `TooLong`, to 101 million plus one for each edge (trial.stet).
-- They don't cover running out of stack in Stet's `big` package, which recurses on halves of very long numbers. This package has no recursion of its own.
+- They don't cover running out of stack in Stet's `big` package, which recurses on halves of very long numbers. These two calls have no recursion of their own.
 - They rely on the claims of `big` and of Stet's standard library, some of which Stet only assumes.
 
 No rule is left to a check at run time.
@@ -79,3 +139,26 @@ No rule is left to a check at run time.
 - That a loop which starves late is found in a pass that's too long, if its group of loops, together with the shorter groups, fits in `max_runs` and in 100 million runs (NOTES.md).
 - That a reported loop visits no node twice, and which part of a graph runs first.
 - The routes, the messages and the speed.
+
+### `nested_schedule`
+Its claims are in dataflow.stet too, and rely on the same libraries.
+
+**Checked on every call.** The search for a form isn't proved, so its answer is checked, and a wrong one would be a panic. It's proved that any form which gets past those checks keeps these rules:
+- Unrolled, it fires no node without enough input, returns every edge to its starting count, and fires each node as often as `runs` says.
+- It names no node twice if some working form names every node once.
+
+**Proved,** of every call that ends without a panic:
+- The runs are the smallest that balance the graph, and each buffer is exactly the most that its queue holds in the unrolled form.
+- The form has at most `max_mentions` mentions. Each loop has a count of at least 2, and isn't empty or only another loop (forms.stet).
+- The failure is `Inconsistent` exactly when the rates disagree, and it shows the same true facts as for `schedule`.
+- `BigStarved` is only reported if the rates agree and the graph has no repeating schedule. Its loop and counts are exact, in the same way as `Starved`'s.
+- If the rates agree and a short loop starves, the failure is `BigStarved`.
+- `TooManyMentions` gives your limit, and offers a larger one.
+
+**Only tested,** mostly against a plain model in tests/:
+- That the call ends, and without a panic. It recurses once for each level of loops.
+- That a limit which covers the feedback loops that can't name their nodes once, or the limit that's offered, isn't refused for length.
+- That only nodes on feedback loops are named again, and that parts run one after another.
+- That a lone loop with a node that can never run is reported.
+- How small the buffers are, including the least common multiples.
+- The form's text, the routes, the messages and the speed.
