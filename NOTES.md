@@ -1,7 +1,7 @@
 # Notes
 
 ## Open questions about the spec
-- **What if no limit that I can pass is enough for a nested form?** `max_mentions` is a Size, as `max_runs` is, but a group that can't name its nodes once may have a pass of any length. The limit that a refusal offers is a big integer, so it stays exact even when it's more than a Size can hold.
+- **What if no counts that fit multiply to a loop's count?** That's so whenever it has a prime factor over the largest count, as 65,537 does with 65,535, or 514 with 255. The ticket's rewriting has no answer there. A second loop for the remainder, as in `65535(b) 2(b)`, would name a node twice against rule 11, and could break rule 14. So the call is refused with `IndivisibleCount`. Would you rather relax those rules, and get a form?
 
 ## Rules that must always hold
 1. One pass of the schedule brings every edge back to exactly its starting count.
@@ -18,11 +18,18 @@
 Rules 1 to 6, 9 and 10 hold for `nested_schedule` too, with its form unrolled. So do these, in which a *group* is some feedback loops that share nodes:
 
 11. No node is named twice if some working form names every node once. Otherwise only nodes on feedback loops are.
-12. A loop in a form has a count of at least 2, isn't empty, and doesn't hold only another loop.
+12. A loop in a form has a count of at least 2, isn't empty, and doesn't hold only another loop, unless both come from one count that was over my `max_count`.
 13. Each buffer is exactly the most that its queue holds, however large. With no feedback or initial items, if some form that names each node once gives every edge the least common multiple of its rates, I get those buffers.
-14. No form has more mentions than my `max_mentions`. I'm not refused for length if that covers the smallest pass of each group that can't name its nodes once, plus one for every other node. A refusal gives my limit, and one at which I wouldn't be refused for length.
+14. No form has more mentions than my `max_mentions`. I'm not refused for length if that covers the smallest pass of each group that can't name its nodes once, plus one for every other node. A refusal gives my limit, and one at which I wouldn't be refused for length. The limit that it offers is exact, even when it's more than I could pass.
 15. If my rates agree, I'm told of starvation whenever a loop that shares no node with another has a node that it never lets run.
 16. Where each node is named once, time and memory don't follow the length of the pass.
+
+`nested_schedule_within` keeps all the rules of `nested_schedule`, and these:
+
+17. No form that I'm given has a count over my `max_count`.
+18. Unrolled, the form has the same runs in the same order as `nested_schedule`'s. Each node's runs and each edge's buffer are the same too.
+19. Only a count that's too large is rewritten. The inner count is the largest that fits and divides it evenly, and the count around that is treated the same way.
+20. A `max_count` that isn't from 2 to 65,535 is refused with its number, ahead of any fault in the graph. Otherwise I get any failure that `nested_schedule` would give.
 
 ## Other rules
 - Finding the least total of buffers is NP-hard. Beyond rules 8 and 13 the package only aims for it, with no bound on how far off it can be.
@@ -34,4 +41,5 @@ Rules 1 to 6, 9 and 10 hold for `nested_schedule` too, with its form unrolled. S
 - A graph with several faults gets one failure, which shows one loop. Rates that disagree come first, then starvation, then length or size.
 - When a pass is too long (or a nested form's loops are, with `max_mentions` for `max_runs`), the feedback loops are still tried for starvation. Each group of loops that share nodes gets a whole pass of its own, shortest first, for up to `max_runs` runs in all, and never over 100 million. What's left is shared by the other groups whose passes fit in `max_runs`. In those and all longer groups only short loops are sure to be found. So a refusal for length doesn't promise that nothing starves.
 - Where no form names each node once, the form that's found may be much shorter than rule 14's limit, and may depend on `max_mentions`. A refusal doesn't promise that no shorter form exists.
-- The same graph, built in the same order, always gets the same answer under the same limit.
+- `IndivisibleCount` comes after every other failure, and shows the first such count in the form as it's written. No other form of the graph is tried.
+- The same graph, built in the same order, always gets the same answer under the same limits.
