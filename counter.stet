@@ -1,0 +1,67 @@
+// Splits a loop's count into counts that fit the caller's loop counter.
+
+import big { Nat }
+import ./factors { divide_exactly, nat }
+
+// The largest count that a counter holds.
+pub type MaxCount = Int where 2 <= it <= 65_535
+
+// No counts up to `max_count` multiply to a loop's `count`. `factor` is what's left of it once all
+// of those are divided out.
+pub data IndivisibleCount { count: Nat, factor: Nat, max_count: Int }
+
+IndivisibleCount is Shown {
+  fn text(self) -> Text {
+    "a loop's count of {@count} can't be split: no count from 2 to {@max_count} divides its "
+      + "factor {@factor}"
+  }
+}
+
+// Returns counts that fit and multiply to `count`, the innermost first. Each is the largest that
+// divides what the earlier ones leave.
+pub fn split_count(count: Nat, max_count: MaxCount) -> List<Int> fails IndivisibleCount {
+  if fitting(count, max_count) is some(whole) { return [whole] }
+
+  // What doesn't divide `rest` won't divide a factor of it, so one walk downward will do.
+  var counts = List<Int>(), rest = copy count
+  for candidate in reverse possible_divisors(count, max_count) {
+    while is_divisible(rest, candidate) {
+      counts.push(candidate)
+      rest = divide_exactly(rest, nat(candidate))
+      if fitting(rest, max_count) is some(outermost) { return counts + [outermost] }
+    }
+  }
+
+  fail IndivisibleCount { count, factor: rest, max_count }
+}
+
+fn fitting(count: Nat, max_count: MaxCount) -> Int? {
+  word = try count.to_u64()
+  if word <= max_count { Int(word) } else { none }
+}
+
+// Returns some numbers from 2 to `limit`, in order, among which are all that divide `number`.
+fn possible_divisors(number: Nat, limit: MaxCount) -> List<Int> {
+  if number.to_u64() is not none { return List.filled_by(limit - 1, at => at + 2) }
+
+  // A longer number is slow to divide, so it pays to sieve out the multiples of each candidate that
+  // fails. That leaves little but the primes to try.
+  var divisors = List<Int>(), is_ruled_out = List.filled(limit + 1, false)
+  for candidate in 2..limit + 1 {
+    if is_ruled_out[candidate] { continue }
+    if is_divisible(number, candidate) {
+      divisors.push(candidate)
+    } else {
+      for times in 2..limit / candidate + 1 { is_ruled_out[times * candidate] = true }
+    }
+  }
+
+  divisors
+}
+
+fn is_divisible(number: Nat, divisor: Int) -> Bool {
+  // Most counts fit in a word, where dividing allocates nothing.
+  if number.to_u64() is some(word) { return word % u64(divisor) == 0 }
+  division = number.div_rem(nat(divisor)) else panic("the divisor isn't 0")
+  division.remainder.is_zero()
+}
