@@ -20,8 +20,8 @@ import ./rates
 import ./rules {
   Counts, Order, always_overflows, balances, can_hold, can_name_once, can_repeat, can_repeat_within,
   is_big_dead_end, is_big_starved_loop, is_consistent, is_dead_end, is_disagreeing_loop, is_gain,
-  is_on_loop, is_pass, is_peak, is_smallest, is_starved_loop, keeps_parts_together, mentions,
-  names_once, needs_room_for, runs_are_mentioned, starves_before, unrolled,
+  is_merged, is_on_loop, is_pass, is_peak, is_smallest, is_starved_loop, keeps_parts_together,
+  mentions, names_once, needs_room_for, runs_are_mentioned, starves_before, unrolled,
 }
 import ./starvation
 import ./swings
@@ -220,6 +220,7 @@ pub fn nested_schedule(graph: Graph, max_mentions: Size) -> NestedSchedule
   }
 
   claim if succeeds and can_name_once(graph) { names_once(result.form) }
+  claim if succeeds { is_merged(result.form) }
 
   claim (fails Inconsistent(_)) == not is_consistent(graph)
   claim if fails Inconsistent(found) {

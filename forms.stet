@@ -1,9 +1,10 @@
 // A schedule that's written as nested loops. A form is a list of terms.
 
 import big { Nat }
+import ./counter { IndivisibleCount, MaxCount, split_count }
 import ./factors { nat }
 import ./flow_graph { Graph }
-import ./rules { mentions }
+import ./rules { is_merged, mentions }
 
 // The most terms that `add_folded` looks for a repeat of. Each term that's added costs this much.
 const longest_fold = 16
@@ -14,12 +15,14 @@ pub type Term = run(Size) | repeat(Loop)
 // Some terms to repeat `count` times.
 pub type Loop { pub readonly count: Nat, pub readonly terms: List<Term> }
   claim @count.value() >= 2
-  claim @terms.size >= 2 or (@terms.size == 1 and @terms[0] is :run(_))
+  claim @terms.size >= 1
 
 pub Loop is Equal
 
 // Adds terms to a form so that they run `count` times, with a loop only if one is needed.
 pub fn add_repeated(edit form: List<Term>, take count: Nat, take terms: List<Term>) {
+  claim if is_merged(old form) and is_merged(old terms) { is_merged(form) }
+
   if count.is_zero() or terms.is_empty() { return }
   if count.to_u64() == 1 { return form.append(terms) }
 
@@ -32,6 +35,8 @@ pub fn add_repeated(edit form: List<Term>, take count: Nat, take terms: List<Ter
 
 // Adds some runs of a node to a form, and folds whatever that makes it repeat into loops.
 pub fn add_folded(edit form: List<Term>, node: Size, take count: Nat) {
+  claim if is_merged(old form) { is_merged(form) }
+
   add_repeated(edit form, count, [:run(node)])
   while fold_end(edit form) {}
 }
@@ -39,6 +44,8 @@ pub fn add_folded(edit form: List<Term>, node: Size, take count: Nat) {
 // Folds a form's last terms into the same ones just before them, and returns whether there were
 // any.
 fn fold_end(edit form: List<Term>) -> Bool {
+  claim if is_merged(old form) { is_merged(form) }
+
   for size in 1..min(form.size, longest_fold + 1) {
     start = form.size - size
     if form[start - 1] is :repeat(before) and before.terms == form[start..] {
@@ -57,6 +64,19 @@ fn fold_end(edit form: List<Term>) -> Bool {
   }
 
   false
+}
+
+// Returns the form with a nest of loops in the place of each whose count is over `max_count`.
+pub fn fitted(form: [Term], max_count: MaxCount) -> List<Term> fails IndivisibleCount {
+  form.map(term => fitted_term(term, max_count))
+}
+
+fn fitted_term(term: Term, max_count: MaxCount) -> Term fails IndivisibleCount {
+  :repeat(whole) = term else return term
+  counts = split_count(whole.count, max_count)
+  var nest = Loop { count: nat(counts[0]), terms: fitted(whole.terms, max_count) }
+  for count in counts[1..] { nest = Loop { count: nat(count), terms: [:repeat(nest)] } }
+  :repeat(nest)
 }
 
 // Returns how many times the form names a node.

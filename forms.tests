@@ -45,3 +45,20 @@ test "folding changes no run" (picks: [Bool]) {
   nodes = picks.map(pick => if pick { "ab" } else { "bc" }).join("")
   expect unfolded(folded(nodes)) == nodes
 }
+
+test "a count that's too large is split at any depth, and the others stay" {
+  inner = repeated(4, [Term.run(1)] + repeated(50, [:run(2)]))
+  form = repeated(12, [Term.run(0)] + inner) + repeated(5, [:run(0)])
+  expect shown(fitted(form, 5)) == "3(4(a 4(b 2(5(5(c)))))) 5(a)"
+  expect fitted(form, 50) == form and fitted([], 2) == []
+}
+
+test "of the counts that can't be split, the first that's written is reported" {
+  form = repeated(14, [Term.run(0)] + repeated(11, [:run(1)])) + repeated(13, [:run(2)])
+  (max_count, count, factor) = each((6, 14, 7), (10, 11, 11), (12, 13, 13))
+  expect fitted(form, max_count) fails IndivisibleCount {
+    count: nat(count),
+    factor: nat(factor),
+    max_count,
+  }
+}

@@ -12,7 +12,7 @@ import ./forest { Forest }
 import ./forms { Term, add_folded, add_repeated }
 import ./ordering { fire_one_pass }
 import ./rates
-import ./rules { Counts, Order, balances, ends_at, is_consistent, starves_before }
+import ./rules { Counts, Order, balances, ends_at, is_consistent, is_merged, starves_before }
 import ./starvation { BigShortage, BigStarved, dead_end_starves, widened }
 
 // Beyond this many runs, batches are preferred to a flat order. That many take a few seconds.
@@ -33,6 +33,10 @@ TooManyMentions is Shown {
 pub fn knot_passes(graph: Graph, leaders: [Size], limit: Size) -> List<List<Term>>
     fails BigStarved | TooManyMentions {
   proved require leaders.size == graph.names.size, is_consistent(graph)
+  claim if succeeds {
+    every pass in result { is_merged(pass) }
+  }
+
   claim if fails BigStarved(found) { found.is_true_of(graph) }
   claim if fails TooManyMentions(_) { not starves_before(graph, short_quota(graph, limit)) }
   claim if fails TooManyMentions(refusal) {
@@ -64,6 +68,9 @@ pub fn knot_passes(graph: Graph, leaders: [Size], limit: Size) -> List<List<Term
 
 // Returns the form with each leader's pass in the place of its run.
 pub fn expanded(form: [Term], passes: [List<Term>]) -> List<Term> {
+  proved require every pass in passes { is_merged(pass) }
+  claim is_merged(result)
+
   var terms = List<Term>()
   for term in form {
     match term {
@@ -76,6 +83,8 @@ pub fn expanded(form: [Term], passes: [List<Term>]) -> List<Term> {
 }
 
 fn passes_of_batches(batches: [Batch], leaders: [Size]) -> List<List<Term>> {
+  claim every pass in result { is_merged(pass) }
+
   var passes = List.filled(leaders.size, List<Term>())
   for batch in batches {
     add_folded(edit passes[leaders[batch.node]], batch.node, batch.count)
@@ -85,6 +94,8 @@ fn passes_of_batches(batches: [Batch], leaders: [Size]) -> List<List<Term>> {
 }
 
 fn passes_of_order(order: [Size], leaders: [Size]) -> List<List<Term>> {
+  claim every pass in result { is_merged(pass) }
+
   var passes = List.filled(leaders.size, List<Term>()), start = 0
   for at, node in order {
     if order.get(at + 1) == node { continue }

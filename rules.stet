@@ -323,3 +323,13 @@ pub spec fn can_name_once(graph: Graph) -> Bool {
 }
 
 pub spec data Form { terms: List<Term> }
+
+// No loop, at any depth, holds only another loop.
+pub spec fn is_merged(form: [Term]) -> Bool {
+  every term in form { is_merged_term(term) }
+}
+
+pub spec fn is_merged_term(term: Term) -> Bool {
+  :repeat(inner) = term else return true
+  inner.terms is not [:repeat(_)] and every part in inner.terms { is_merged_term(part) }
+}
