@@ -6,6 +6,7 @@ pub module
 part proofs/dataflow
 
 import big { Nat }
+import ./counter { MaxCount }
 import ./factors { nat }
 import ./feedback
 import ./flow_graph
@@ -42,6 +43,7 @@ pub type Loop = forms.Loop
 pub type BigStarved = starvation.BigStarved
 pub type BigShortage = starvation.BigShortage
 pub type TooManyMentions = knots.TooManyMentions
+pub type IndivisibleCount = counter.IndivisibleCount
 
 // One pass through a graph, which can be repeated forever.
 pub data Schedule {
@@ -268,6 +270,25 @@ pub fn nested_schedule(graph: Graph, max_mentions: Size) -> NestedSchedule
   }
 
   NestedSchedule { runs, form, buffers }
+}
+
+// The caller's largest count isn't from 2 to 65,535.
+pub data InvalidMaxCount { max_count: Int }
+
+InvalidMaxCount is Shown {
+  fn text(self) -> Text { "max_count is {@max_count}, but has to be from 2 to 65535" }
+}
+
+// Returns what `nested_schedule` does, with each count that's over `max_count` split into loops
+// whose counts fit. It's a call of its own so that its failures needn't be handled by that one's
+// callers.
+pub fn nested_schedule_within(graph: Graph, max_mentions: Size, max_count: Int) -> NestedSchedule
+    fails InvalidMaxCount | Inconsistent | BigStarved | TooManyMentions | IndivisibleCount
+    uses nothing {
+  largest = MaxCount.of(max_count) else fail InvalidMaxCount { max_count }
+  var plan = nested_schedule(graph, max_mentions)
+  plan.form = forms.fitted(plan.form, largest)
+  plan
 }
 
 // Writes a form with its nodes' names, as in "camera 2073600(gain gamma) encoder".

@@ -1,7 +1,10 @@
 // Cases of the nested form, as a user of the package meets them.
 
 import big { Nat }
-import dataflow { BigStarved, Graph, Inconsistent, TooManyMentions, form_text, nested_schedule }
+import dataflow {
+  BigStarved, Graph, Inconsistent, IndivisibleCount, InvalidMaxCount, NestedSchedule,
+  TooManyMentions, form_text, nested_schedule, nested_schedule_within,
+}
 
 // Builds a graph from rows of (from, to, produces, consumes, initial). Nodes are added in the order
 // of their first mention.
@@ -19,6 +22,10 @@ fn graph_of(rows: [(Str, Str, Int, Int, Int)]) -> Graph {
 
 fn answer(graph: Graph, limit: Size = 100) -> Text {
   plan = nested_schedule(graph, limit) catch problem { return "{problem}" }
+  described(graph, plan)
+}
+
+fn described(graph: Graph, plan: NestedSchedule) -> Text {
   "{form_text(graph, plan.form)}; runs {plan.runs}; buffers {plan.buffers}"
 }
 
@@ -49,15 +56,17 @@ test "each node is named once, though the flat order needs less room" {
   expect offered_limit(graph, 1) == Nat.from_u64(2)
 }
 
-test "a video frame with feedback takes four mentions" {
-  graph = graph_of([
+fn video() -> Graph {
+  graph_of([
     ("camera", "gain", 2_073_600, 1, 0),
     ("gain", "gamma", 1, 1, 0),
     ("gamma", "encoder", 1, 2_073_600, 0),
     ("encoder", "camera", 1, 1, 1),
   ])
+}
 
-  expect answer(graph, 4)
+test "a video frame with feedback takes four mentions" {
+  expect answer(video(), each(4, 100))
     == "camera 2073600(gain gamma) encoder; runs [1, 2073600, 2073600, 1]; "
       + "buffers [2073600, 1, 2073600, 1]"
 }
@@ -167,4 +176,85 @@ test "an empty graph has an empty form, and a node with no edges runs once" {
   expect answer(graph, 0) == "; runs []; buffers []"
   for name in ["x", "y"] { graph.add_node(name) }
   expect answer(graph, 2) == "x y; runs [1, 1]; buffers []"
+}
+
+// ## With a largest count
+
+fn answer_within(graph: Graph, max_count: Int, limit: Size = 100) -> Text {
+  plan = nested_schedule_within(graph, limit, max_count) catch problem { return "{problem}" }
+  described(graph, plan)
+}
+
+test "a video frame's count is split to fit either counter" {
+  rest = "runs [1, 2073600, 2073600, 1]; buffers [2073600, 1, 2073600, 1]"
+  expect answer_within(video(), 65_535) == "camera 32(64800(gain gamma)) encoder; {rest}"
+  expect answer_within(video(), 255) == "camera 36(240(240(gain gamma))) encoder; {rest}"
+}
+
+fn burst(items: Int) -> Graph { graph_of([("a", "b", items, 1, 0)]) }
+
+test "a count that just fits stays, and one more is split" {
+  expect answer_within(burst(65_535), 65_535) == "a 65535(b); runs [1, 65535]; buffers [65535]"
+  expect answer_within(burst(65_536), 65_535) == "a 2(32768(b)); runs [1, 65536]; buffers [65536]"
+}
+
+test "a loop inside another is split too, however long the pass is" {
+  graph = graph_of([("a", "b", billions, 1, 0), ("b", "c", billions, 1, 0)])
+  expect answer_within(graph, 65_535)
+    == "a 5(31250(64000(b 5(31250(64000(c)))))); runs [1, 10000000000, 100000000000000000000]; "
+      + "buffers [10000000000, 10000000000]"
+}
+
+test "a split beside a knot adds no mentions" {
+  graph = graph_of([("a", "b", 3, 2, 0), ("b", "a", 2, 3, 4), ("b", "c", 1_000_000, 1, 0)])
+  expect answer_within(graph, 65_535, each(5, 6))
+    == "a b a 2(b) 48(62500(c)); runs [2, 3, 3000000]; buffers [4, 4, 3000000]"
+}
+
+test "the largest count may be as small as 2" {
+  expect answer_within(burst(8), 2) == "a 2(2(2(b))); runs [1, 8]; buffers [8]"
+  expect answer_within(Graph(), 2, 0) == "; runs []; buffers []"
+}
+
+test "a largest count that's out of range is refused with its number" {
+  max_count = each(0, 1, 65_536, -1, Int.min_value(), Int.max_value())
+  expect nested_schedule_within(burst(8), 100, max_count) fails InvalidMaxCount { max_count }
+  expect answer_within(Graph(), max_count)
+    == "max_count is {max_count}, but has to be from 2 to 65535"
+}
+
+test "a largest count is refused ahead of rates that disagree" {
+  graph = graph_of([("a", "b", 2, 1, 0), ("b", "a", 1, 1, 0)])
+  expect nested_schedule_within(graph, 100, 255) fails Inconsistent { .. }
+  expect nested_schedule_within(graph, 100, 1) fails InvalidMaxCount { max_count: 1 }
+}
+
+test "a starved loop's runs are reported whole" {
+  graph = frame_loop(1_036_800)
+  _ = nested_schedule_within(graph, 100, 255) catch BigStarved(starved) {
+    expect starved.shortages.map(it => (it.edge, "{it.runs}", it.waiting))
+      == [(0, "0", 1_036_800), (1, "1036800", 0)]
+    return
+  }
+
+  panic("nothing starved")
+}
+
+test "a count that can't be split is refused, though there are mentions to spare" {
+  prime = Nat.from_u64(65_537)
+  expect nested_schedule_within(burst(65_537), 100, 65_535) fails IndivisibleCount {
+    count: prime,
+    factor: prime,
+    max_count: 65_535,
+  }
+
+  expect answer_within(burst(514), 255)
+    == "a loop's count of 514 can't be split: no count from 2 to 255 divides its factor 257"
+}
+
+test "length is reported ahead of a count that can't be split" {
+  expect nested_schedule_within(burst(3), 1, 2) fails TooManyMentions {
+    enough: Nat.from_u64(2),
+    limit: 1,
+  }
 }
