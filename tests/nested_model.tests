@@ -2,8 +2,8 @@
 
 import big { Nat }
 import dataflow {
-  BigStarved, Edge, Graph, Inconsistent, NestedSchedule, Shortage, Starved, Term, TooManyMentions,
-  nested_schedule,
+  BigStarved, Edge, Graph, Inconsistent, IndivisibleCount, NestedSchedule, Shortage, Starved, Term,
+  TooManyMentions, form_text, nested_schedule, nested_schedule_within,
 }
 import random
 import ./model {
@@ -432,4 +432,107 @@ test "a long chain's total is close to the least" {
     total = nested_schedule(graph, runs.size).buffers.sum(small)
     expect total * 100 <= least_for_chain(graph.edges, runs) * 104
   }
+}
+
+// ## With a largest count
+
+// Writes the form as the ticket says to rewrite it, one count at a time.
+fn rewritten(graph: Graph, form: [Term], max_count: Int) -> Text fails IndivisibleCount {
+  form
+    .map(term => match term {
+      :run(node) => graph.names[node]
+      :repeat(inner) => {
+        opening = opening_for(inner.count, inner.count, max_count)
+        opening + rewritten(graph, inner.terms, max_count) + ")".repeat(opening.count("("))
+      }
+    })
+    .join(" ")
+}
+
+// Writes the start of the loops for a factor of a count, as in "32(64800(".
+fn opening_for(count: Nat, factor: Nat, max_count: Int) -> Text fails IndivisibleCount {
+  if factor.compare(big_of(max_count)) <= 0 { return "{factor}(" }
+  for inner in reverse 2..=max_count {
+    division = factor.div_rem(big_of(inner)) else panic("it isn't 0")
+    if division.remainder.is_zero() {
+      return "{opening_for(count, division.quotient, max_count)}{inner}("
+    }
+  }
+
+  fail IndivisibleCount { count, factor, max_count }
+}
+
+fn big_of(number: Int) -> Nat { Nat.from_u64(u64(number)) }
+
+// Returns the form that the call gives, if it gives one.
+fn expect_rewritten(graph: Graph, limit: Size, max_count: Int) -> List<Term>? {
+  whole = nested_schedule(graph, limit) catch problem {
+    _ = nested_schedule_within(graph, limit, max_count) catch same {
+      expect "{same}" == "{problem}"
+      return none
+    }
+
+    panic("a largest count hid a failure")
+  }
+
+  text = rewritten(graph, whole.form, max_count) catch refusal {
+    expect nested_schedule_within(graph, limit, max_count) fails IndivisibleCount {
+      count: refusal.count,
+      factor: refusal.factor,
+      max_count,
+    }
+
+    return none
+  }
+
+  plan = nested_schedule_within(graph, limit, max_count)
+  expect form_text(graph, plan.form) == text
+  expect plan.runs == whole.runs and plan.buffers == whole.buffers
+  plan.form
+}
+
+// Lists the runs that a processor would make, whose counter stops at `max_count`.
+fn counted_out(form: [Term], max_count: Int) -> List<Int> {
+  var nodes = List<Int>()
+  for term in form {
+    match term {
+      :run(node) => nodes.push(node)
+      :repeat(inner) => {
+        body = counted_out(inner.terms, max_count)
+        for _ in 0..min(small(inner.count), max_count) { nodes.extend(body) }
+      }
+    }
+  }
+
+  nodes
+}
+
+test "a small counter makes the same runs of a tangled graph, in the same order" {
+  var rng = random.new(6), split = 0, refused = 0
+  for round in 0..1_000 {
+    graph = feedback_graph(edit rng, 2 + round % 6)
+    (limit, max_count) = (Size(rng.below(40)), 2 + rng.below(6))
+    form = expect_rewritten(graph, limit, max_count)
+    whole = nested_schedule(graph, limit) catch _ { continue }
+    if form is some(terms) {
+      expect counted_out(terms, max_count) == nodes_in(whole.form, unrolls: true)
+      if terms != whole.form { split += 1 }
+    } else {
+      refused += 1
+    }
+  }
+
+  expect split > 50 and refused > 50
+}
+
+test "a chain whose counts are longer than a word is rewritten as the model says" (seed: u64) {
+  var rng = random.new(seed), graph = unconnected(7)
+  max_count = 2 + rng.below(400)
+  for node in 1..7 {
+    // A few factors are over the largest count, and some of those are prime.
+    rates = List.filled_by(2, _ => (1 + rng.below(max_count + 3)).pow(1 + rng.below(6)))
+    graph.connect(node - 1, node, rates[0], rates[1])
+  }
+
+  _ = expect_rewritten(graph, 7, max_count)
 }
