@@ -47,9 +47,17 @@ fn possible_divisors(number: Nat, limit: MaxCount) -> List<Int> {
   // A longer number is slow to divide, so it pays to sieve out the multiples of each candidate that
   // fails. That leaves little but the primes to try.
   var divisors = List<Int>(), is_ruled_out = List.filled(limit + 1, false)
+  var product = u64(1), left_over = Nat.zero()
   for candidate in 2..limit + 1 {
     if is_ruled_out[candidate] { continue }
-    if is_divisible(number, candidate) {
+
+    // One long division, by a product of candidates, leaves a word that answers for each of them.
+    if product % u64(candidate) != 0 {
+      product = product_from(candidate, is_ruled_out)
+      left_over = number.div_rem(Nat.from_u64(product))?.remainder else panic("no candidate is 0")
+    }
+
+    if is_divisible(left_over, candidate) {
       divisors.push(candidate)
     } else {
       for times in 2..limit / candidate + 1 { is_ruled_out[times * candidate] = true }
@@ -57,6 +65,16 @@ fn possible_divisors(number: Nat, limit: MaxCount) -> List<Int> {
   }
 
   divisors
+}
+
+// Multiplies `first` by as many of the next candidates as a word can hold.
+fn product_from(first: Int, is_ruled_out: [Bool]) -> u64 {
+  var product = u64(first)
+  for next in first + 1..is_ruled_out.size {
+    if not is_ruled_out[next] { product = product.checked_mul(u64(next)) else break }
+  }
+
+  product
 }
 
 fn is_divisible(number: Nat, divisor: Int) -> Bool {
