@@ -146,6 +146,30 @@ fn growing_chain(node_count: Int) -> Graph {
   graph
 }
 
+// The rates have no pattern, so they compound into counts of hundreds of bits.
+fn wandering_chain(node_count: Int, max_rate: Int) -> Graph {
+  var graph = Graph(), rng = random.new(5)
+  for node in 0..node_count {
+    graph.add_node("n{node}")
+    if node > 0 {
+      graph.connect(node - 1, node, 1 + rng.below(max_rate), 1 + rng.below(max_rate))
+    }
+  }
+
+  graph
+}
+
+// Every channel has a loop, whose count has no divisor from 270 to 65,535.
+fn awkward_filter_bank(channels: Int) -> Graph {
+  var sketch = Sketch {}
+  (source, sum) = (sketch.node(1), sketch.node(1))
+  for channel in 0..channels {
+    sketch.edge(sketch.after(source, [257, 263, 269][channel % 3].pow(7)), sum)
+  }
+
+  sketch.graph
+}
+
 fn answer_for(graph: Graph, max_mentions: Size) -> Text {
   plan = dataflow.nested_schedule(graph, max_mentions) catch problem {
     return match problem {
@@ -163,6 +187,20 @@ fn time(shape: Str, graph: Graph, expected: Str, max_mentions: Size = 1 << 56) {
   answer = answer_for(graph, max_mentions)
   Console.print("{shape}: {answer}, in {(Clock.monotonic() - started).ms()} ms")
   if answer != expected { fail WrongAnswer { shape, answer } }
+}
+
+fn time_within(shape: Str, graph: Graph, max_count: Int) {
+  started = Clock.monotonic()
+  plan = dataflow.nested_schedule_within(graph, graph.names.size, max_count)
+  text = dataflow.form_text(graph, plan.form)
+  answer = "{text.count("(")} loops"
+  Console.print("{shape} within {max_count}: {answer}, in {(Clock.monotonic() - started).ms()} ms")
+
+  spaced = text.replace("(", " ")
+  counts = spaced.words().filter(word => word[0].is_digit())
+  if not counts.all(word => word.to_int() is some(count) and count <= max_count) {
+    fail WrongAnswer { shape, answer }
+  }
 }
 
 fn main() {
@@ -189,4 +227,14 @@ fn main() {
   // These two lengths are what folding finds, and may not be the least.
   time("regular pair", tight_pair(10_000_001, 10_000_000), "4 mentions")
   time("irregular pair", tight_pair(1_346_269, 832_040), "25416 mentions")
+
+  for max_count in [255, 65_535] {
+    time_within("chain", chain(5_000), max_count)
+    time_within("tree", tree(5_000), max_count)
+    time_within("wandering chain", wandering_chain(5_000, 255), max_count)
+  }
+
+  time_within("awkward filter bank", awkward_filter_bank(5_000), 65_535)
+  time_within("growing chain", growing_chain(1_000), 65_535)
+  time_within("growing chain", growing_chain(1_000), 3)
 }
