@@ -1,7 +1,10 @@
 // Splits a loop's count into counts that fit the caller's loop counter.
 
+part proofs/counter
+
 import big { Nat }
 import ./factors { divide_exactly, nat }
+import ./rules { has_no_divisor, is_indivisible, product_of }
 
 // The largest count that a counter holds.
 pub type MaxCount = Int where 2 <= it <= 65_535
@@ -17,21 +20,48 @@ IndivisibleCount is Shown {
   }
 }
 
+pub spec fn IndivisibleCount.is_true_for(self, max_count: Int) -> Bool {
+  @max_count == max_count and is_indivisible(@count.value(), @factor.value(), max_count)
+}
+
 // Returns counts that fit and multiply to `count`, the innermost first. Each is the largest that
 // divides what the earlier ones leave.
 pub fn split_count(count: Nat, max_count: MaxCount) -> List<Int> fails IndivisibleCount {
+  proved require count.value() >= 2
+  claim if succeeds {
+    result.size >= 1
+      and product_of(result) == count.value()
+      and every part in result { 2 <= part <= max_count }
+  }
+
+  claim if fails IndivisibleCount(refusal) {
+    refusal.count == count and refusal.is_true_for(max_count)
+  }
+
   if fitting(count, max_count) is some(whole) { return [whole] }
 
   // What doesn't divide `rest` won't divide a factor of it, so one walk downward will do.
   var counts = List<Int>(), rest = copy count
-  for candidate in reverse possible_divisors(count, max_count) {
+  candidates = possible_divisors(count, max_count)
+  for at, candidate in reverse candidates {
+    invariant product_of(counts) * rest.value() == count.value() and rest.value() > max_count
+    invariant every part in counts { 2 <= part <= max_count }
+    invariant every tried in candidates[at..] { rest.value() % tried != 0 }
+
     while is_divisible(rest, candidate) {
+      invariant product_of(counts) * rest.value() == count.value() and rest.value() > max_count
+      invariant every part in counts { 2 <= part <= max_count }
+      invariant every tried in candidates[at + 1..] { rest.value() % tried != 0 }
+
+      spec before = rest.value()
       counts.push(candidate)
       rest = divide_exactly(rest, nat(candidate))
+      proof keeps_divisors(rest.value(), candidate, before, max_count)
       if fitting(rest, max_count) is some(outermost) { return counts + [outermost] }
     }
   }
 
+  proof keeps_divisors(rest.value(), product_of(counts), count.value(), max_count)
   fail IndivisibleCount { count, factor: rest, max_count }
 }
 
@@ -42,6 +72,11 @@ fn fitting(count: Nat, max_count: MaxCount) -> Int? {
 
 // Returns some numbers from 2 to `limit`, in order, among which are all that divide `number`.
 fn possible_divisors(number: Nat, limit: MaxCount) -> List<Int> {
+  claim every candidate in result { 2 <= candidate <= limit }
+  claim every divisor in 2..limit + 1 {
+    if number.value() % divisor == 0 { result.has(divisor) }
+  }
+
   if number.to_u64() is not none { return List.filled_by(limit - 1, at => at + 2) }
 
   // A longer number is slow to divide, so it pays to sieve out the multiples of each candidate that
@@ -49,6 +84,18 @@ fn possible_divisors(number: Nat, limit: MaxCount) -> List<Int> {
   var divisors = List<Int>(), is_ruled_out = List.filled(limit + 1, false)
   var product = u64(1), left_over = Nat.zero()
   for candidate in 2..limit + 1 {
+    invariant is_ruled_out.size == limit + 1
+    invariant product >= 1 and left_over.value() == number.value() % product
+    invariant every other in 2..limit + 1 {
+      if is_ruled_out[other] { number.value() % other != 0 }
+    }
+
+    invariant every other in 2..candidate {
+      if number.value() % other == 0 { divisors.has(other) }
+    }
+
+    invariant every other in divisors { 2 <= other <= limit }
+
     if is_ruled_out[candidate] { continue }
 
     // One long division, by a product of candidates, leaves a word that answers for each of them.
@@ -57,10 +104,18 @@ fn possible_divisors(number: Nat, limit: MaxCount) -> List<Int> {
       left_over = number.div_rem(Nat.from_u64(product))?.remainder else panic("no candidate is 0")
     }
 
+    proof same_remainder(number.value(), Int(product), candidate)
     if is_divisible(left_over, candidate) {
       divisors.push(candidate)
     } else {
-      for times in 2..limit / candidate + 1 { is_ruled_out[times * candidate] = true }
+      for times in 2..limit / candidate + 1 {
+        invariant every other in 2..limit + 1 {
+          if is_ruled_out[other] { number.value() % other != 0 }
+        }
+
+        proof same_remainder(number.value(), times * candidate, candidate)
+        is_ruled_out[times * candidate] = true
+      }
     }
   }
 
@@ -69,6 +124,9 @@ fn possible_divisors(number: Nat, limit: MaxCount) -> List<Int> {
 
 // Multiplies `first` by as many of the next candidates as a word can hold.
 fn product_from(first: Int, is_ruled_out: [Bool]) -> u64 {
+  proved require first >= 1
+  claim result >= 1 and result % u64(first) == 0
+
   var product = u64(first)
   for next in first + 1..is_ruled_out.size {
     if not is_ruled_out[next] { product = product.checked_mul(u64(next)) else break }
@@ -78,6 +136,9 @@ fn product_from(first: Int, is_ruled_out: [Bool]) -> u64 {
 }
 
 fn is_divisible(number: Nat, divisor: Int) -> Bool {
+  proved require divisor >= 1
+  claim result == (number.value() % divisor == 0)
+
   // Most counts fit in a word, where dividing allocates nothing.
   if number.to_u64() is some(word) { return word % u64(divisor) == 0 }
   division = number.div_rem(nat(divisor)) else panic("the divisor isn't 0")

@@ -20,9 +20,10 @@ import ./overflow { overflows_within }
 import ./rates
 import ./rules {
   Counts, Order, always_overflows, balances, can_hold, can_name_once, can_repeat, can_repeat_within,
-  is_big_dead_end, is_big_starved_loop, is_consistent, is_dead_end, is_disagreeing_loop, is_gain,
-  is_merged, is_on_loop, is_pass, is_peak, is_smallest, is_starved_loop, keeps_parts_together,
-  mentions, names_once, needs_room_for, runs_are_mentioned, starves_before, unrolled,
+  fits_counter, is_big_dead_end, is_big_starved_loop, is_consistent, is_dead_end,
+  is_disagreeing_loop, is_gain, is_indivisible, is_merged, is_on_loop, is_pass, is_peak,
+  is_smallest, is_starved_loop, keeps_parts_together, loop_counts, mentions, names_once,
+  needs_room_for, runs_are_mentioned, starves_before, unrolled,
 }
 import ./starvation
 import ./swings
@@ -285,6 +286,39 @@ InvalidMaxCount is Shown {
 pub fn nested_schedule_within(graph: Graph, max_mentions: Size, max_count: Int) -> NestedSchedule
     fails InvalidMaxCount | Inconsistent | BigStarved | TooManyMentions | IndivisibleCount
     uses nothing {
+  claim if succeeds { fits_counter(result.form, max_count) }
+  claim if succeeds {
+    nested_schedule(graph, max_mentions) returns whole
+      and unrolled(result.form) == unrolled(whole.form)
+      and mentions(result.form) == mentions(whole.form)
+      and result.runs == whole.runs
+      and result.buffers == whole.buffers
+  }
+
+  spec is_valid = 2 <= max_count <= 65_535
+  claim (fails InvalidMaxCount(_)) == not is_valid
+  claim if fails InvalidMaxCount(refusal) { refusal.max_count == max_count }
+
+  claim if is_valid and nested_schedule(graph, max_mentions) fails Inconsistent(found) {
+    fails Inconsistent(same) and same == found
+  }
+
+  claim if is_valid and nested_schedule(graph, max_mentions) fails BigStarved(found) {
+    fails BigStarved(same) and same == found
+  }
+
+  claim if is_valid and nested_schedule(graph, max_mentions) fails TooManyMentions(found) {
+    fails TooManyMentions(same) and same == found
+  }
+
+  claim if is_valid and nested_schedule(graph, max_mentions) returns whole {
+    succeeds
+      or (fails IndivisibleCount(refusal)
+        and refusal.max_count == max_count
+        and loop_counts(whole.form).has(refusal.count.value())
+        and is_indivisible(refusal.count.value(), refusal.factor.value(), max_count))
+  }
+
   largest = MaxCount.of(max_count) else fail InvalidMaxCount { max_count }
   var plan = nested_schedule(graph, max_mentions)
   plan.form = forms.fitted(plan.form, largest)

@@ -4,7 +4,10 @@ import big { Nat }
 import ./counter { IndivisibleCount, MaxCount, split_count }
 import ./factors { nat }
 import ./flow_graph { Graph }
-import ./rules { is_merged, mentions }
+import ./rules {
+  fits_counter, is_merged, loop_counts, loop_counts_in_term, mentions, mentions_in_term, product_of,
+  repeats, repeats_multiply, unrolled, unrolled_term,
+}
 
 // The most terms that `add_folded` looks for a repeat of. Each term that's added costs this much.
 const longest_fold = 16
@@ -68,15 +71,45 @@ fn fold_end(edit form: List<Term>) -> Bool {
 
 // Returns the form with a nest of loops in the place of each whose count is over `max_count`.
 pub fn fitted(form: [Term], max_count: MaxCount) -> List<Term> fails IndivisibleCount {
+  claim if succeeds {
+    fits_counter(result, max_count)
+      and result.size == form.size
+      and unrolled(result) == unrolled(form)
+      and mentions(result) == mentions(form)
+  }
+
+  claim if fails IndivisibleCount(refusal) {
+    refusal.is_true_for(max_count) and loop_counts(form).has(refusal.count.value())
+  }
+
   form.map(term => fitted_term(term, max_count))
 }
 
 fn fitted_term(term: Term, max_count: MaxCount) -> Term fails IndivisibleCount {
+  claim if succeeds {
+    (every count in loop_counts_in_term(result) { count <= max_count })
+      and unrolled_term(result) == unrolled_term(term)
+      and mentions_in_term(result) == mentions_in_term(term)
+  }
+
+  claim if fails IndivisibleCount(refusal) {
+    refusal.is_true_for(max_count) and loop_counts_in_term(term).has(refusal.count.value())
+  }
+
   :repeat(whole) = term else return term
   counts = split_count(whole.count, max_count)
-  var nest = Loop { count: nat(counts[0]), terms: fitted(whole.terms, max_count) }
-  for count in counts[1..] { nest = Loop { count: nat(count), terms: [:repeat(nest)] } }
-  :repeat(nest)
+  var nest = Term.repeat(Loop { count: nat(counts[0]), terms: fitted(whole.terms, max_count) })
+  for at in 1..counts.size {
+    invariant every count in loop_counts_in_term(nest) { count <= max_count }
+    invariant mentions_in_term(nest) == mentions_in_term(term)
+    invariant product_of(counts[..at]) >= 1
+    invariant unrolled_term(nest) == repeats(unrolled(whole.terms), product_of(counts[..at]))
+
+    proof repeats_multiply(unrolled(whole.terms), product_of(counts[..at]), counts[at])
+    nest = :repeat(Loop { count: nat(counts[at]), terms: [nest] })
+  }
+
+  nest
 }
 
 // Returns how many times the form names a node.

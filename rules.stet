@@ -288,6 +288,25 @@ pub proof fn counts_repeat(order: [Size], count: Int) {
   if count > 0 { counts_repeat(order, count - 1) }
 }
 
+pub proof fn repeats_multiply(order: [Size], inner: Int, outer: Int) {
+  require inner >= 0, outer >= 0
+  decreases outer
+  claim repeats(repeats(order, inner), outer) == repeats(order, inner * outer)
+
+  if outer > 0 {
+    repeats_multiply(order, inner, outer - 1)
+    repeats_add(order, inner * (outer - 1), inner)
+  }
+}
+
+proof fn repeats_add(order: [Size], first: Int, second: Int) {
+  require first >= 0, second >= 0
+  decreases second
+  claim repeats(order, first) + repeats(order, second) == repeats(order, first + second)
+
+  if second > 0 { repeats_add(order, first, second - 1) }
+}
+
 // The nodes that a form names, in order.
 pub spec fn mentions(form: [Term]) -> [Size] { form.flat_map(term => mentions_in_term(term)) }
 
@@ -332,4 +351,36 @@ pub spec fn is_merged(form: [Term]) -> Bool {
 pub spec fn is_merged_term(term: Term) -> Bool {
   :repeat(inner) = term else return true
   inner.terms is not [:repeat(_)] and every part in inner.terms { is_merged_term(part) }
+}
+
+// ## Loop counts
+
+// The counts of all a form's loops, at any depth.
+pub spec fn loop_counts(form: [Term]) -> [Int] { form.flat_map(term => loop_counts_in_term(term)) }
+
+pub spec fn loop_counts_in_term(term: Term) -> [Int] {
+  match term {
+    :run(_) => []
+    :repeat(inner) =>
+      [inner.count.value()] + inner.terms.flat_map(part => loop_counts_in_term(part))
+  }
+}
+
+pub spec fn fits_counter(form: [Term], max_count: Int) -> Bool {
+  every count in loop_counts(form) { count <= max_count }
+}
+
+pub spec fn product_of(counts: [Int]) -> Int {
+  last = counts.last() else return 1
+  product_of(counts[..counts.size - 1]) * last
+}
+
+// Nothing that's over `low`, and no more than `high`, divides the number.
+pub spec fn has_no_divisor(number: Int, low: Int, high: Int) -> Bool {
+  low >= 1 and every divisor in low + 1..high + 1 { number % divisor != 0 }
+}
+
+// The count has this factor, which is too large itself, and which no count that fits divides.
+pub spec fn is_indivisible(count: Int, factor: Int, max_count: Int) -> Bool {
+  factor > max(max_count, 1) and count % factor == 0 and has_no_divisor(factor, 1, max_count)
 }
