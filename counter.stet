@@ -4,7 +4,7 @@ part proofs/counter
 
 import big { Nat }
 import ./factors { divide_exactly, nat }
-import ./rules { has_no_divisor, is_indivisible, product_of }
+import ./rules { has_no_divisor, is_indivisible, product_of, takes_largest }
 
 // The largest count that a counter holds.
 pub type MaxCount = Int where 2 <= it <= 65_535
@@ -34,6 +34,8 @@ pub fn split_count(count: Nat, max_count: MaxCount) -> List<Int> fails Indivisib
       and every part in result { 2 <= part <= max_count }
   }
 
+  claim if succeeds { takes_largest(count.value(), result, max_count) }
+  claim if count.value() <= max_count { succeeds and result.size == 1 }
   claim if fails IndivisibleCount(refusal) {
     refusal.count == count and refusal.is_true_for(max_count)
   }
@@ -46,18 +48,25 @@ pub fn split_count(count: Nat, max_count: MaxCount) -> List<Int> fails Indivisib
   for at, candidate in reverse candidates {
     invariant product_of(counts) * rest.value() == count.value() and rest.value() > max_count
     invariant every part in counts { 2 <= part <= max_count }
+    invariant takes_largest(count.value(), counts, max_count)
     invariant every tried in candidates[at..] { rest.value() % tried != 0 }
 
     while is_divisible(rest, candidate) {
       invariant product_of(counts) * rest.value() == count.value() and rest.value() > max_count
       invariant every part in counts { 2 <= part <= max_count }
+      invariant takes_largest(count.value(), counts, max_count)
       invariant every tried in candidates[at + 1..] { rest.value() % tried != 0 }
 
       spec before = rest.value()
+      proof keeps_divisors(before, product_of(counts), count.value(), max_count)
+      proof takes_one_more(count.value(), counts, before, candidate, max_count)
       counts.push(candidate)
       rest = divide_exactly(rest, nat(candidate))
       proof keeps_divisors(rest.value(), candidate, before, max_count)
-      if fitting(rest, max_count) is some(outermost) { return counts + [outermost] }
+      if fitting(rest, max_count) is some(outermost) {
+        proof takes_one_more(count.value(), counts, outermost, outermost, max_count)
+        return counts + [outermost]
+      }
     }
   }
 
@@ -72,7 +81,7 @@ fn fitting(count: Nat, max_count: MaxCount) -> Int? {
 
 // Returns some numbers from 2 to `limit`, in order, among which are all that divide `number`.
 fn possible_divisors(number: Nat, limit: MaxCount) -> List<Int> {
-  claim every candidate in result { 2 <= candidate <= limit }
+  claim result.is_sorted() and every candidate in result { 2 <= candidate <= limit }
   claim every divisor in 2..limit + 1 {
     if number.value() % divisor == 0 { result.has(divisor) }
   }
@@ -94,7 +103,7 @@ fn possible_divisors(number: Nat, limit: MaxCount) -> List<Int> {
       if number.value() % other == 0 { divisors.has(other) }
     }
 
-    invariant every other in divisors { 2 <= other <= limit }
+    invariant divisors.is_sorted() and every other in divisors { 2 <= other < candidate }
 
     if is_ruled_out[candidate] { continue }
 

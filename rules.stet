@@ -380,6 +380,14 @@ pub spec fn has_no_divisor(number: Int, low: Int, high: Int) -> Bool {
   low >= 1 and every divisor in low + 1..high + 1 { number % divisor != 0 }
 }
 
+// Nothing larger that fits divides what's left of the count when each part is taken from it.
+pub spec fn takes_largest(count: Int, parts: [Int], max_count: Int) -> Bool {
+  every at, part in parts {
+    product_of(parts[..at]) >= 1
+      and has_no_divisor(count / product_of(parts[..at]), part, max_count)
+  }
+}
+
 // The count has this factor, which is too large itself, and which no count that fits divides.
 pub spec fn is_indivisible(count: Int, factor: Int, max_count: Int) -> Bool {
   factor > max(max_count, 1) and count % factor == 0 and has_no_divisor(factor, 1, max_count)

@@ -21,3 +21,15 @@ proof fn same_remainder(number: Int, product: Int, divisor: Int) {
   require number >= 0, product >= 1, divisor >= 1, product % divisor == 0
   claim number % product % divisor == number % divisor
 }
+
+proof fn takes_one_more(count: Int, parts: [Int], rest: Int, part: Int, max_count: Int) {
+  require takes_largest(count, parts, max_count),
+    count >= 1,
+    rest >= 1,
+    product_of(parts) * rest == count
+  require part == rest or has_no_divisor(rest, part, max_count)
+  claim takes_largest(count, parts + [part], max_count)
+
+  prove product_of(parts) >= 1 and count / product_of(parts) == rest
+  prove has_no_divisor(rest, part, max_count)
+}
