@@ -46,16 +46,12 @@ pub fn split_count(count: Nat, max_count: MaxCount) -> List<Int> fails Indivisib
   var counts = List<Int>(), rest = copy count
   candidates = possible_divisors(count, max_count)
   for at, candidate in reverse candidates {
-    invariant product_of(counts) * rest.value() == count.value() and rest.value() > max_count
-    invariant every part in counts { 2 <= part <= max_count }
-    invariant takes_largest(count.value(), counts, max_count)
     invariant every tried in candidates[at..] { rest.value() % tried != 0 }
 
     while is_divisible(rest, candidate) {
       invariant product_of(counts) * rest.value() == count.value() and rest.value() > max_count
       invariant every part in counts { 2 <= part <= max_count }
       invariant takes_largest(count.value(), counts, max_count)
-      invariant every tried in candidates[at + 1..] { rest.value() % tried != 0 }
 
       spec before = rest.value()
       proof keeps_divisors(before, product_of(counts), count.value(), max_count)
@@ -93,7 +89,6 @@ fn possible_divisors(number: Nat, limit: MaxCount) -> List<Int> {
   var divisors = List<Int>(), is_ruled_out = List.filled(limit + 1, false)
   var product = u64(1), left_over = Nat.zero()
   for candidate in 2..limit + 1 {
-    invariant is_ruled_out.size == limit + 1
     invariant product >= 1 and left_over.value() == number.value() % product
     invariant every other in 2..limit + 1 {
       if is_ruled_out[other] { number.value() % other != 0 }
@@ -117,14 +112,7 @@ fn possible_divisors(number: Nat, limit: MaxCount) -> List<Int> {
     if is_divisible(left_over, candidate) {
       divisors.push(candidate)
     } else {
-      for times in 2..limit / candidate + 1 {
-        invariant every other in 2..limit + 1 {
-          if is_ruled_out[other] { number.value() % other != 0 }
-        }
-
-        proof same_remainder(number.value(), times * candidate, candidate)
-        is_ruled_out[times * candidate] = true
-      }
+      for times in 2..limit / candidate + 1 { is_ruled_out[times * candidate] = true }
     }
   }
 

@@ -100,9 +100,7 @@ fn fitted_term(term: Term, max_count: MaxCount) -> Term fails IndivisibleCount {
   counts = split_count(whole.count, max_count)
   var nest = Term.repeat(Loop { count: nat(counts[0]), terms: fitted(whole.terms, max_count) })
   for at in 1..counts.size {
-    invariant every count in loop_counts_in_term(nest) { count <= max_count }
     invariant mentions_in_term(nest) == mentions_in_term(term)
-    invariant product_of(counts[..at]) >= 1
     invariant unrolled_term(nest) == repeats(unrolled(whole.terms), product_of(counts[..at]))
 
     proof repeats_multiply(unrolled(whole.terms), product_of(counts[..at]), counts[at])

@@ -8,13 +8,6 @@ proof fn keeps_divisors(factor: Int, times: Int, multiple: Int, limit: Int) {
   claim every divisor in 2..limit + 1 {
     if factor % divisor == 0 { multiple % divisor == 0 }
   }
-
-  prove multiple % factor == 0
-  prove every divisor in 2..limit + 1 {
-    if factor % divisor == 0 { multiple % divisor == 0 }
-  } by {
-    same_remainder(multiple, factor, divisor)
-  }
 }
 
 proof fn same_remainder(number: Int, product: Int, divisor: Int) {
@@ -31,5 +24,4 @@ proof fn takes_one_more(count: Int, parts: [Int], rest: Int, part: Int, max_coun
   claim takes_largest(count, parts + [part], max_count)
 
   prove product_of(parts) >= 1 and count / product_of(parts) == rest
-  prove has_no_divisor(rest, part, max_count)
 }
