@@ -30,6 +30,7 @@ demo/main.stet plans a pipeline with feedback, handles the failures, and generat
 | `graph.start(step)`, `graph.end(step)`, `graph.route(steps)` | Give the nodes that a failure's steps pass through. They panic on a step whose edge isn't in the graph. |
 | `schedule(graph, max_runs)` | Returns each node's `runs`, the `order` to fire them in, and each edge's size in `buffers`. |
 | `nested_schedule(graph, max_mentions)` | Returns each node's `runs`, the pass as a `form` of nested loops, and each edge's size in `buffers`. |
+| `nested_schedule_within(graph, max_mentions, max_count)` | Returns the same, with no loop's count over `max_count`. |
 | `form_text(graph, form)` | Writes a form with its nodes' names. It panics on a node that isn't in the graph. |
 | `run_counts(graph)` | Returns just the runs, as big integers, however long a pass would be. It can only fail with `Inconsistent`. |
 
@@ -83,7 +84,7 @@ fn main() {
 }
 ```
 
-A form is a list of terms, each a run of a node or a loop. A loop's `count` is at least 2, and its `terms` are never empty or only another loop. Runs, counts and buffers are big integers (`big.Nat`), so nothing is refused for its size.
+A form is a list of terms, each a run of a node or a loop. A loop's `count` is at least 2, and its `terms` are never empty. They're only another loop if you give a largest count, as below. Runs, counts and buffers are big integers (`big.Nat`), so nothing is refused for its size.
 
 **Each node is named once** if any working form does that. Otherwise the graph has *knots*, which are feedback loops that share nodes and have too few initial items to name them once. Only a knot's nodes are named again, as in `a b a 2(b) 3000000(c)`.
 
@@ -110,6 +111,30 @@ A knot is ordered by the same search as a flat order, if the limit covers the kn
 - **Many paths that cross or bypass each other,** which take time that grows with the square of their size. With a bypass into every node, 5,000 nodes take a second, and 20,000 take 16 seconds.
 - **Rates that compound along a chain,** since every node gets a loop of its own. With rates of 3 and 2, 1,000 nodes take half a second, and 5,000 take 50 seconds.
 - **A long knot that's searched run by run,** which takes up to a microsecond and 8 bytes a run, besides the form. Choose a limit that you can afford.
+
+## Loop counts that fit a counter
+If your loop counter stops at some number from 2 to 65,535, call `nested_schedule_within` with it. For the video graph above:
+
+```stet
+  signal = dataflow.nested_schedule_within(graph, max_mentions: 100, max_count: 65_535)
+  Console.print(dataflow.form_text(graph, signal.form))  // camera 32(64800(gain gamma)) encoder
+
+  micro = dataflow.nested_schedule_within(graph, max_mentions: 100, max_count: 255)
+  Console.print(dataflow.form_text(graph, micro.form))  // camera 36(240(240(gain gamma))) encoder
+```
+
+You get `nested_schedule`'s form, with each count that's too large split into loops that hold one another. The inner count is the largest that fits and divides the old one evenly, and the count around it is treated the same way. The runs, their order, the mentions and the buffers don't change, and you walk and print the form as before.
+
+**Not every count can be split.** One with a prime factor over `max_count` is refused, such as 514 (2 × 257) with 255. A second loop for the remainder would name its nodes twice. To get a form, change the rate that brings in that factor.
+
+It fails just as `nested_schedule` does, and in two more ways.
+
+| Failure | What it means | What it holds |
+|-|-|-|
+| `InvalidMaxCount` | `max_count` isn't from 2 to 65,535. This comes ahead of any fault in the graph. | Your `max_count`. |
+| `IndivisibleCount` | There's a form, but one of its counts can't be split. This comes after every other failure. | The first such `count`, your `max_count`, and the count's `factor` that nothing from 2 to `max_count` divides. |
+
+**Speed.** Splitting a count of up to 64 bits takes at most about a quarter of a millisecond. So a chain, a tree or a filter bank of 5,000 nodes usually still takes some tens of milliseconds, and a second or two if every node has an awkward count (test/large_nested.stet). Rates that compound give longer counts, which take a millisecond or so each. A chain of 5,000 nodes with random 16-bit rates takes 7 seconds, where it takes 4 with no largest count. Each split also makes the form deeper, which matters if you walk it by recursion.
 
 ## How it's checked
 rules.stet defines the terms that the claims use.
@@ -149,7 +174,7 @@ Its claims are in dataflow.stet too, and rely on the same libraries.
 
 **Proved,** of every call that ends without a panic:
 - The runs are the smallest that balance the graph, and each buffer is exactly the most that its queue holds in the unrolled form.
-- The form has at most `max_mentions` mentions. Each loop has a count of at least 2, and isn't empty or only another loop (forms.stet).
+- The form has at most `max_mentions` mentions. Each loop has a count of at least 2, and isn't empty or only another loop.
 - The failure is `Inconsistent` exactly when the rates disagree, and it shows the same true facts as for `schedule`.
 - `BigStarved` is only reported if the rates agree and the graph has no repeating schedule. Its loop and counts are exact, in the same way as `Starved`'s.
 - If the rates agree and a short loop starves, the failure is `BigStarved`.
@@ -162,3 +187,19 @@ Its claims are in dataflow.stet too, and rely on the same libraries.
 - That a lone loop with a node that can never run is reported.
 - How small the buffers are, including the least common multiples.
 - The form's text, the routes, the messages and the speed.
+
+### `nested_schedule_within`
+Its claims compare it with `nested_schedule`, on the same graph and `max_mentions`.
+
+**Proved,** of every call that ends without a panic:
+- No loop in the form, at any depth, has a count over `max_count`. None has a count below 2, or is empty.
+- Unrolled, the form has the same runs in the same order as `nested_schedule`'s. Its mentions, `runs` and `buffers` are the same too.
+- The failure is `InvalidMaxCount`, with your number, exactly when that isn't from 2 to 65,535. Otherwise, if `nested_schedule` fails, you get the same failure.
+- The only other failure is `IndivisibleCount`. Its count is one of that form's, and has the factor that's stated. That factor is over `max_count`, and nothing from 2 to `max_count` divides it.
+- When one count is split, each part is the largest that fits and divides what's left, and a count that fits stays whole (counter.stet).
+
+**Only tested,** mostly against a plain model in tests/:
+- That the call ends, and without a panic.
+- That the form's loops are just those parts, with the first innermost.
+- That a refusal shows the first count that can't be split, and the whole of the factor that's left.
+- The messages and the speed.
