@@ -45,7 +45,7 @@ Nodes run one at a time, and a run takes all its input before it adds its output
 | `TooLong` | The rates agree, but a pass has more than `max_runs` runs (or 2^48, the most that a list holds). | How many runs are `needed`, and the `limit`. |
 | `BufferTooLarge` | In every schedule, some queue would hold more items than an Int can count. | An `edge` that overflows. |
 
-A *short* loop that starves is reported as `Starved` even when the pass is too long, whatever other loops share its nodes. A loop is short if it can't run at all, or if each of its nodes gets stuck at fewer runs than both `max_runs` and a million divided by the graph's number of edges (rounded down). A loop that starves later than that may hide behind `TooLong`. The search for one stops after about 100 million runs, however large `max_runs` is.
+A *short* loop that starves is reported as `Starved` even when the pass is too long, whatever other loops share its nodes. A loop is short if none of its nodes can run, or if each gets stuck at fewer runs than both `max_runs` and a million divided by the graph's number of edges (rounded down). A loop that starves later than that may hide behind `TooLong`. The search for one stops after about 100 million runs, however large `max_runs` is.
 
 ## A flat order's buffers and speed
 An edge that's on no loop, in either direction, gets the smallest buffer that any schedule allows. So in a chain or a tree, every edge does. With loops, the least total is NP-hard to find, and the package only aims for it. On 500 small random graphs, at least 95% get the least total, and none is more than 25% over. Other graphs can be further off. If parallel branches each hold a backlog that an edge they share could hold more cheaply, the package searches twice more and keeps the smaller total. That takes three times as long, and holds two orders at once.
@@ -125,7 +125,7 @@ If your loop counter stops at some number from 2 to 65,535, call `nested_schedul
 
 You get `nested_schedule`'s form, with each count that's too large split into loops that hold one another. The inner count is the largest that fits and divides the old one evenly, and the count around it is treated the same way. The runs, their order, the mentions and the buffers don't change, and you walk and print the form as before.
 
-**Not every count can be split.** One with a prime factor over `max_count` is refused, such as 514 (2 × 257) with 255. A second loop for the remainder would name its nodes twice. To get a form, change the rate that brings in that factor.
+**Not every count can be split.** One with a prime factor over `max_count` is refused, such as 514 (2 × 257) with 255. A second loop for the remainder would name its nodes again. Where each node is named once, change the rate that brings in that factor. A knot's counts also depend on its initial items and on `max_mentions`, so it can be refused for a factor that's in none of your rates, and a larger limit can turn a form into a refusal.
 
 It fails just as `nested_schedule` does, and in two more ways.
 
@@ -137,7 +137,7 @@ It fails just as `nested_schedule` does, and in two more ways.
 **Speed.** Splitting a count of up to 64 bits takes at most about a quarter of a millisecond. So a chain, a tree or a filter bank of 5,000 nodes usually still takes some tens of milliseconds, and a second or two if every node has an awkward count (test/large_nested.stet). Rates that compound give longer counts, which take a millisecond or so each. A chain of 5,000 nodes with random 16-bit rates takes 7 seconds, where it takes 4 with no largest count. Each split also makes the form deeper, which matters if you walk it by recursion.
 
 ## How it's checked
-rules.stet defines the terms that the claims use.
+rules.stet defines the terms that the claims use. An edge is *on a loop* if it's part of any feedback, or lies on paths that split and meet again.
 
 ### `schedule` and `run_counts`
 **Proved,** for every graph and every `max_runs`. The claims are on `schedule` and `run_counts`, in dataflow.stet.
@@ -147,7 +147,7 @@ rules.stet defines the terms that the claims use.
 - Parts that aren't connected run one after another.
 - Each buffer size is exactly the most that its queue holds during the pass. For an edge that's on no loop, no schedule of any length does with less.
 - The failure is `Inconsistent` exactly when no numbers of runs balance the graph, however large the numbers get. Its steps are a loop of the graph, whose edges alone can't be balanced. Its fraction is what their rates multiply to, in lowest terms, and isn't 1.
-- `Starved` is only reported if the rates agree and the graph has no repeating schedule. Its edges are a feedback loop. With just those edges to wait on, no order gives their nodes more `runs` than it states, and some order gives them exactly those. That leaves each edge with its `waiting` count, which is too few for a run.
+- `Starved` is only reported if the rates agree and the graph has no repeating schedule. Its edges are a feedback loop. Taken alone, that loop lets each node make just the stated `runs`, and no more in any order. Each edge is then left with its `waiting` count, which is too few for a run.
 - If the rates agree and a short loop starves, the failure is `Starved`, however long the whole pass is.
 - `TooLong` gives the pass's true length and the limit, and is only reported if the length is over it.
 - `BufferTooLarge` is only reported if every schedule overflows some edge. A working schedule overflows the edge that it names, and if that edge is on no loop, every schedule does.
@@ -166,7 +166,7 @@ No rule is left to a check at run time.
 - The routes, the messages and the speed.
 
 ### `nested_schedule`
-Its claims are in dataflow.stet too, and rely on the same libraries.
+Its claims are in dataflow.stet too, and rely on the same libraries. For this call and `nested_schedule_within`, the proofs are about a form or a failure that you're given. That you get a form when your limit is large enough is only tested.
 
 **Checked on every call.** The search for a form isn't proved, so its answer is checked, and a wrong one would be a panic. It's proved that any form which gets past those checks keeps these rules:
 - Unrolled, it fires no node without enough input, returns every edge to its starting count, and fires each node as often as `runs` says.
@@ -174,7 +174,7 @@ Its claims are in dataflow.stet too, and rely on the same libraries.
 
 **Proved,** of every call that ends without a panic:
 - The runs are the smallest that balance the graph, and each buffer is exactly the most that its queue holds in the unrolled form.
-- The form has at most `max_mentions` mentions. Each loop has a count of at least 2, and isn't empty or only another loop.
+- The form has at most `max_mentions` mentions. Each of its loops has a count of at least 2, isn't empty, and doesn't hold only another loop.
 - The failure is `Inconsistent` exactly when the rates disagree, and it shows the same true facts as for `schedule`.
 - `BigStarved` is only reported if the rates agree and the graph has no repeating schedule. Its loop and counts are exact, in the same way as `Starved`'s.
 - If the rates agree and a short loop starves, the failure is `BigStarved`.
@@ -182,24 +182,24 @@ Its claims are in dataflow.stet too, and rely on the same libraries.
 
 **Only tested,** mostly against a plain model in tests/:
 - That the call ends, and without a panic. It recurses once for each level of loops.
-- That a limit which covers the feedback loops that can't name their nodes once, or the limit that's offered, isn't refused for length.
+- That `max_mentions` is enough if it covers each knot's own pass, plus one for every other node.
+- That the limit which a refusal offers is really enough.
 - That only nodes on feedback loops are named again, and that parts run one after another.
-- That a lone loop with a node that can never run is reported.
+- That you're told of starvation if a loop shares no node with another, and has a node that can never run.
 - How small the buffers are, including the least common multiples.
 - The form's text, the routes, the messages and the speed.
 
 ### `nested_schedule_within`
-Its claims compare it with `nested_schedule`, on the same graph and `max_mentions`.
+Its claims compare it with `nested_schedule`, on the same graph and `max_mentions`. It calls that function, so the same checks run on every call.
 
 **Proved,** of every call that ends without a panic:
 - No loop in the form, at any depth, has a count over `max_count`. None has a count below 2, or is empty.
 - Unrolled, the form has the same runs in the same order as `nested_schedule`'s. Its mentions, `runs` and `buffers` are the same too.
 - The failure is `InvalidMaxCount`, with your number, exactly when that isn't from 2 to 65,535. Otherwise, if `nested_schedule` fails, you get the same failure.
-- The only other failure is `IndivisibleCount`. Its count is one of that form's, and has the factor that's stated. That factor is over `max_count`, and nothing from 2 to `max_count` divides it.
-- When one count is split, each part is the largest that fits and divides what's left, and a count that fits stays whole (counter.stet).
+- The only other failure is `IndivisibleCount`. Its `count` is in `nested_schedule`'s form, and really can't be split: it has the stated `factor`, which is over `max_count`, and which nothing from 2 to `max_count` divides. Another form of your graph might still fit your counter.
+- Each part that's chosen for a count is the largest that fits and divides what's left, and a count that fits stays whole (counter.stet). That the form's loops use just those parts, with the first innermost, is only tested.
 
 **Only tested,** mostly against a plain model in tests/:
 - That the call ends, and without a panic.
-- That the form's loops are just those parts, with the first innermost.
 - That a refusal shows the first count that can't be split, and the whole of the factor that's left.
 - The messages and the speed.
