@@ -117,6 +117,25 @@ test "half a frame of items starves a frame loop, under any limit" {
     == "2073600(pixel) store; runs [2073600, 1]; buffers [2073600, 2073600]"
 }
 
+// A store sends a frame through the stages, with half a frame waiting at each end.
+fn split_ring(stages: Int) -> Graph {
+  var graph = graph_of([("store", "s1", 48_000, 1, 24_000)])
+  for stage in 2..=stages { graph.connect(stage - 1, graph.add_node("s{stage}"), 1, 1) }
+  graph.connect(stages, 0, 1, 48_000, 24_000)
+  graph
+}
+
+test "a ring with half a frame at each end names each stage twice" {
+  (stages, limit) = each((16, 1_000_000), (17, 1_000_000), (40, 10_000_000))
+  graph = split_ring(stages)
+  plan = nested_schedule(graph, limit)
+  expect plan.form.size == 3
+
+  half = "24000({graph.names[1..].join(" ")})"
+  expect form_text(graph, plan.form) == "{half} store {half}"
+  expect "{plan.buffers}" == "[48000, {"1, ".repeat(stages - 1)}48000]"
+}
+
 const billions = 10_000_000_000
 
 test "runs, counts and buffers may be more than an Int can count" {
