@@ -434,6 +434,44 @@ test "a long chain's total is close to the least" {
   }
 }
 
+// ## Rings with a split frame
+
+// A store sends a frame of `2 * half` blocks through some stages, which run 1, 2 or 4 times for
+// each. About half of it is waiting at each end, and `delays` edges get one more item.
+fn split_ring(seed: u64, half: Int, delays: Int) -> Graph {
+  var rng = random.new(seed)
+  runs = List.filled_by(1 + rng.below(40), _ => 1 << rng.below(3))
+  var graph = unconnected(runs.size + 1), extra = List.filled(runs.size, 0)
+  for _ in 0..delays { extra[rng.below(runs.size)] += 1 }
+
+  (store, last, skew) = (runs.size, runs.size - 1, rng.below(10))
+  graph.connect(store, 0, 2 * half * runs[0], 1, (half + skew) * runs[0] + extra[0])
+  graph.connect(last, store, 1, 2 * half * runs[last], (half - skew) * runs[last])
+  for stage in 1..runs.size {
+    graph.connect(stage - 1, stage, runs[stage], runs[stage - 1], extra[stage])
+    if rng.below(4) == 0 { graph.connect(stage, stage, 1, 1, 1) }
+  }
+
+  shuffled(edit rng, graph)
+}
+
+// Returns the form's length, which mustn't have been bought with larger buffers.
+fn mentions_for(graph: Graph) -> Int {
+  plan = nested_schedule(graph, 1_000_000)
+  expect plan.buffers.sum(small) <= dataflow.schedule(graph, 1_000_000).buffers.sum()
+  nodes_in(plan.form, unrolls: false).size
+}
+
+test "any ring with a split frame names each stage twice, however it's built" (seed: u64) {
+  graph = split_ring(seed, half: 10, delays: 0)
+  expect mentions_for(graph) == 2 * graph.names.size - 1
+}
+
+test "a ring with delays gets no longer a form for a longer frame" (seed: u64) {
+  delays = 1 + Int(seed % 20)
+  expect mentions_for(split_ring(seed, 300, delays)) == mentions_for(split_ring(seed, 200, delays))
+}
+
 // ## With a largest count
 
 // Writes the form as the ticket says to rewrite it, one count at a time.
