@@ -9,9 +9,6 @@ import ./rules {
   repeats, repeats_multiply, unrolled, unrolled_term,
 }
 
-// The most terms that `add_folded` looks for a repeat of. Each term that's added costs this much.
-const longest_fold = 16
-
 // One run of a node, or a loop.
 pub type Term = run(Size) | repeat(Loop)
 
@@ -34,39 +31,6 @@ pub fn add_repeated(edit form: List<Term>, take count: Nat, take terms: List<Ter
   } else {
     form.push(:repeat(Loop { count, terms }))
   }
-}
-
-// Adds some runs of a node to a form, and folds whatever that makes it repeat into loops.
-pub fn add_folded(edit form: List<Term>, node: Size, take count: Nat) {
-  claim if is_merged(old form) { is_merged(form) }
-
-  add_repeated(edit form, count, [:run(node)])
-  while fold_end(edit form) {}
-}
-
-// Folds a form's last terms into the same ones just before them, and returns whether there were
-// any.
-fn fold_end(edit form: List<Term>) -> Bool {
-  claim if is_merged(old form) { is_merged(form) }
-
-  for size in 1..min(form.size, longest_fold + 1) {
-    start = form.size - size
-    if form[start - 1] is :repeat(before) and before.terms == form[start..] {
-      count = before.count.add(nat(1))
-      terms = form.split_off(start)
-      form[start - 1] = :repeat(Loop { count, terms })
-      return true
-    }
-
-    if size <= start and form[start - size..start] == form[start..] {
-      terms = form.split_off(start)
-      form.truncate(start - size)
-      add_repeated(edit form, nat(2), terms)
-      return true
-    }
-  }
-
-  false
 }
 
 // Returns the form with a nest of loops in the place of each whose count is over `max_count`.

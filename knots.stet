@@ -8,8 +8,9 @@ import ./batches { Batch, fire_in_batches }
 import ./factors { nat }
 import ./feedback { edges_within, find_starved_loop, short_quota }
 import ./flow_graph { Edge, Graph }
+import ./folding { Folder }
 import ./forest { Forest }
-import ./forms { Term, add_folded, add_repeated }
+import ./forms { Term, add_repeated }
 import ./ordering { fire_one_pass }
 import ./rates
 import ./rules { Counts, Order, balances, ends_at, is_consistent, is_merged, starves_before }
@@ -82,28 +83,26 @@ pub fn expanded(form: [Term], passes: [List<Term>]) -> List<Term> {
   terms
 }
 
-fn passes_of_batches(batches: [Batch], leaders: [Size]) -> List<List<Term>> {
+fn passes_of_batches(take batches: List<Batch>, leaders: [Size]) -> List<List<Term>> {
   claim every pass in result { is_merged(pass) }
 
-  var passes = List.filled(leaders.size, List<Term>())
-  for batch in batches {
-    add_folded(edit passes[leaders[batch.node]], batch.node, batch.count)
-  }
-
-  passes
+  var folder = Folder(leaders.size)
+  batches.sort_by_int(batch => leaders[batch.node])
+  for batch in take batches { folder.add(batch.node, batch.count) }
+  folder.into_groups(leaders)
 }
 
 fn passes_of_order(order: [Size], leaders: [Size]) -> List<List<Term>> {
   claim every pass in result { is_merged(pass) }
 
-  var passes = List.filled(leaders.size, List<Term>()), start = 0
+  var folder = Folder(leaders.size), start = 0
   for at, node in order {
     if order.get(at + 1) == node { continue }
-    add_folded(edit passes[leaders[node]], node, nat(at + 1 - start))
+    folder.add(node, nat(at + 1 - start))
     start = at + 1
   }
 
-  passes
+  folder.into_groups(leaders)
 }
 
 // Gives a starved loop of `knots` the numbers that its edges have in the whole graph.
