@@ -10,7 +10,7 @@ import ./feedback { edges_within, find_starved_loop, short_quota }
 import ./flow_graph { Edge, Graph }
 import ./folding { Folder }
 import ./forest { Forest }
-import ./forms { Term, add_repeated }
+import ./forms { Term, add_repeated, mention_count }
 import ./ordering { fire_one_pass }
 import ./rates
 import ./rules { Counts, Order, balances, ends_at, is_consistent, is_merged, starves_before }
@@ -64,7 +64,72 @@ pub fn knot_passes(graph: Graph, leaders: [Size], limit: Size) -> List<List<Term
     fail renumbered(widened(knots, starved), knots, graph)
   }
 
-  passes_of_order(queues.order, leaders)
+  peaks = copy queues.peaks
+  var passes = passes_of_order(queues.into_order(), leaders)
+  shorten_by_pulling(edit passes, knots, leaders, runs, peaks)
+  passes
+}
+
+// A search that starts at the head of a pipeline fills it a stage at a time, as in `a b a c b a`,
+// and that can't be folded. One that starts at the tail pulls each item through the whole pipeline.
+// This makes such a search, and keeps each pass that's shorter and needs no more room than `peaks`.
+fn shorten_by_pulling(
+  edit passes: List<List<Term>>,
+  knots: Graph,
+  leaders: [Size],
+  runs: [Size],
+  peaks: [i128],
+) {
+  proved require every pass in passes { is_merged(pass) }
+  claim every pass in passes { is_merged(pass) }
+
+  var sizes = List.filled(leaders.size, 0)
+  for leader in leaders { sizes[leader] += 1 }
+  lengths = passes.map(pass => mention_count(pass))
+
+  // Two nodes make no pipeline, and a ring has to name all but one of its nodes twice.
+  var numbers = List<Size>()
+  for number, edge in knots.edges {
+    leader = leaders[edge.to]
+    if sizes[leader] > 2 and lengths[leader] >= 2 * sizes[leader] { numbers.push(number) }
+  }
+
+  // The search takes nodes and edges in order, and a pipeline's tail feeds a node that seldom runs.
+  numbers.sort_by_int(number => runs[knots.edges[number].to])
+  (graph, nodes) = graph_of_edges(numbers.map(number => knots.edges[number]))
+  own_runs = nodes.map(node => runs[node])
+  queues = fire_one_pass(graph, Forest(graph), own_runs) catch _ { panic("each knot has a pass") }
+
+  var extra_room = List.filled(leaders.size, i128(0))
+  for at, number in numbers {
+    extra_room[leaders[knots.edges[number].to]] += queues.peaks[at] - peaks[number]
+  }
+
+  var order = queues.into_order()
+  for edit node in order { node = nodes[node] }
+  for leader, pass in take passes_of_order(order, leaders) {
+    if not pass.is_empty() and mention_count(pass) < lengths[leader] and extra_room[leader] <= 0 {
+      passes[leader] = pass
+    }
+  }
+}
+
+// Makes a graph of some knots' edges, whose nodes are in the order that they first produce. It also
+// returns the number that each of those had.
+fn graph_of_edges(edges: [Edge]) -> (Graph, List<Size>) {
+  var graph = Graph(), places = Map<Size, Size>()
+  for edge in edges {
+    if not places.has(edge.from) { places[edge.from] = graph.add_node("") }
+  }
+
+  for edge in edges {
+    ends = [edge.from, edge.to].map(node => places.get(node) else panic("it's on a loop"))
+    _ = graph.connect(ends[0], ends[1], edge.produces, edge.consumes, edge.initial) catch _ {
+      panic("the edge was valid in the whole graph")
+    }
+  }
+
+  (graph, places.keys())
 }
 
 // Returns the form with each leader's pass in the place of its run.
