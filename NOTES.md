@@ -1,7 +1,7 @@
 # Notes
 
 ## Open questions about the spec
-- **What if no counts that fit multiply to a loop's count?** That's so whenever it has a prime factor over the largest count, as 65,537 does with 65,535, or 514 with 255. The ticket's rewriting has no answer there. A second loop for the remainder, as in `65535(b) 2(b)`, would name a node twice against rule 11, and could break rule 14. So the call is refused with `IndivisibleCount`. Would you rather relax those rules, and get a form?
+- **Should a ring give up a little room to name each stage just twice?** With one item more than a frame, a ring of 17 stages gets 52 mentions and buffers of 96,016, and 35 mentions would need 96,017. With many items to spare, the mentions grow with the square of the stages. You asked for both two mentions and no larger buffers, so where they clash I kept the buffers.
 
 ## Rules that must always hold
 1. One pass of the schedule brings every edge back to exactly its starting count.
@@ -28,8 +28,10 @@ Rules 1 to 6, 9 and 10 hold for `nested_schedule` too, with its form unrolled. S
 
 17. No form that I'm given has a count over my `max_count`.
 18. Unrolled, the form has the same runs in the same order as `nested_schedule`'s. Each node's runs and each edge's buffer are the same too.
-19. Only a count that's too large is rewritten. The inner count is the largest that fits and divides it evenly, and the count around that is treated the same way.
+19. Only a count that's too large is rewritten. If it splits evenly, the inner count is the largest that fits and divides it. If not, it gets a *remainder*: as many whole loops of `max_count` as fit, and then a loop for what's left. Either way, the count around the inner one is treated like any other. A count of 1 gets no loop, and a remainder of 0 is left out.
 20. A `max_count` that isn't from 2 to 65,535 is refused with its number, ahead of any fault in the graph. Otherwise I get any failure that `nested_schedule` would give.
+21. A node that `nested_schedule` names once is still named once. So I'm refused if a count that doesn't split evenly has such a node in its loop, and I'm shown the first count of that kind.
+22. Otherwise I'm only refused for a count if the remainders would take the form over my `max_mentions`, and I'm shown the first count that doesn't split evenly.
 
 ## Other rules
 - Finding the least total of buffers is NP-hard. Beyond rules 8 and 13 the package only aims for it, with no bound on how far off it can be.
@@ -41,5 +43,5 @@ Rules 1 to 6, 9 and 10 hold for `nested_schedule` too, with its form unrolled. S
 - A graph with several faults gets one failure, which shows one loop. Rates that disagree come first, then starvation, then length or size.
 - When a pass is too long (or a nested form's loops are, with `max_mentions` for `max_runs`), the feedback loops are still tried for starvation. Each group of loops that share nodes gets a whole pass of its own, shortest first, for up to `max_runs` runs in all, and never over 100 million. What's left is shared by the other groups whose passes fit in `max_runs`. In those and all longer groups only short loops are sure to be found. So a refusal for length doesn't promise that nothing starves.
 - Where no form names each node once, the form that's found may be much shorter than rule 14's limit, and may depend on `max_mentions`. A refusal doesn't promise that no shorter form exists.
-- `IndivisibleCount` comes after every other failure, and shows the first such count in the form as it's written. No other form of the graph is tried.
+- `IndivisibleCount` comes after every other failure, and its count is one of `nested_schedule`'s form. "First" means as that form is written, so an outer loop comes before those inside it. No other form of the graph is tried.
 - The same graph, built in the same order, always gets the same answer under the same limits.
