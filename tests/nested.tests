@@ -277,3 +277,42 @@ test "length is reported ahead of a count that can't be split" {
     limit: 1,
   }
 }
+
+// ## Remainders
+
+const delayed_block = [("a", "b", 1, 480, 1), ("b", "a", 480, 1, 479)]
+
+test "a count that can't be split gets a remainder, if its node is named twice anyway" {
+  (graph, rest) = (graph_of(delayed_block), "runs [480, 1]; buffers [480, 480]")
+  expect answer(graph) == "479(a) b a; {rest}"
+  expect answer_within(graph, 255) == "255(a) 224(a) b a; {rest}"
+  expect answer_within(graph, 478) == "478(a) a b a; {rest}"
+  expect answer_within(graph, 16) == "16(16(a)) 13(16(a)) 15(a) b a; {rest}"
+}
+
+test "a remainder has to fit in the limit on mentions" {
+  graph = graph_of(delayed_block)
+  expect answer_within(graph, 255, limit: 4).starts_with("255(a) 224(a) b a;")
+  expect answer_within(graph, 255, limit: 3)
+    == "a loop's count of 479 can't be split: no count from 2 to 255 divides its factor 479"
+}
+
+test "a video frame with two items of delay fits a counter" {
+  graph = graph_of([("a", "b", 1, 2_073_600, 2), ("b", "a", 2_073_600, 1, 2_073_598)])
+  expect answer_within(graph, 65_535)
+    == "31(65535(a)) 42013(a) b 2(a); runs [2073600, 1]; buffers [2073600, 2073600]"
+}
+
+test "a remainder repeats all of its loop" {
+  graph = graph_of([("a", "b", 1_000, 999, 0), ("b", "a", 999, 1_000, 100_000)])
+  rest = "runs [999, 1000]; buffers [1998, 100000]"
+  expect answer(graph, 1_000_000) == "998(a b) a 2(b); {rest}"
+  expect answer_within(graph, 255, 1_000_000) == "3(255(a b)) 233(a b) a 2(b); {rest}"
+}
+
+test "a node that's named once gets no remainder, and its count is the one that's shown" {
+  graph = graph_of(delayed_block[..] + [("b", "c", 257, 1, 0)])
+  expect answer(graph).starts_with("479(a) b a 257(c);")
+  expect answer_within(graph, 255, each(4, 1_000_000))
+    == "a loop's count of 257 can't be split: no count from 2 to 255 divides its factor 257"
+}
