@@ -21,7 +21,7 @@ fn nodes_in(form: [Term], unrolls: Bool) -> List<Int> {
     match term {
       :run(node) => nodes.push(node)
       :repeat(inner) => {
-        expect small(inner.count) >= 2 and not inner.terms.is_empty()
+        expect inner.count.compare(big_of(2)) >= 0 and not inner.terms.is_empty()
         expect inner.terms is not [:repeat(_)]
         body = nodes_in(inner.terms, unrolls)
         for _ in 0..if unrolls { small(inner.count) } else { 1 } { nodes.extend(body) }
@@ -474,17 +474,42 @@ test "a ring with delays gets no longer a form for a longer frame" (seed: u64) {
 
 // ## With a largest count
 
-// Writes the form as the ticket says to rewrite it, one count at a time.
-fn rewritten(graph: Graph, form: [Term], max_count: Int) -> Text fails IndivisibleCount {
+// Writes the form as rules 19, 21 and 22 in NOTES.md say to rewrite it.
+fn rewritten_within(graph: Graph, form: [Term], limit: Size, max_count: Int) -> Text
+    fails IndivisibleCount {
+  named = nodes_in(form, unrolls: false)
+  named_once = named.filter(node => named.count(other => other == node) == 1)
+  text = rewritten(graph, form, max_count, named_once)
+  if text.words().count() <= limit { text } else { rewritten(graph, form, max_count, named) }
+}
+
+// Rewrites one count at a time. A loop with a `pinned` node has to split evenly.
+fn rewritten(graph: Graph, form: [Term], max_count: Int, pinned: [Int]) -> Text
+    fails IndivisibleCount {
   form
     .map(term => match term {
       :run(node) => graph.names[node]
       :repeat(inner) => {
-        opening = opening_for(inner.count, inner.count, max_count)
-        opening + rewritten(graph, inner.terms, max_count) + ")".repeat(opening.count("("))
+        if nodes_in(inner.terms, unrolls: false).any(node => pinned.has(node)) {
+          _ = opening_for(inner.count, inner.count, max_count)
+        }
+
+        looped(inner.count, rewritten(graph, inner.terms, max_count, pinned), max_count)
       }
     })
     .join(" ")
+}
+
+fn looped(count: Nat, body: Str, max_count: Int) -> Text {
+  if count == big_of(1) { return body }
+  opening = opening_for(count, count, max_count) catch _ {
+    division = count.div_rem(big_of(max_count)) else panic("it isn't 0")
+    whole = looped(division.quotient, "{max_count}({body})", max_count)
+    if division.remainder.is_zero() { return whole }
+    return "{whole} {looped(division.remainder, body, max_count)}"
+  }
+
+  opening + body + ")".repeat(opening.count("("))
 }
 
 // Writes the start of the loops for a factor of a count, as in "32(64800(".
@@ -513,7 +538,7 @@ fn expect_rewritten(graph: Graph, limit: Size, max_count: Int) -> List<Term>? {
     panic("a largest count hid a failure")
   }
 
-  text = rewritten(graph, whole.form, max_count) catch refusal {
+  text = rewritten_within(graph, whole.form, limit, max_count) catch refusal {
     expect nested_schedule_within(graph, limit, max_count) fails IndivisibleCount {
       count: refusal.count,
       factor: refusal.factor,
@@ -573,4 +598,42 @@ test "a chain whose counts are longer than a word is rewritten as the model says
   }
 
   _ = expect_rewritten(graph, 7, max_count)
+}
+
+// A ring whose nodes are nearly always named again. A source makes it repeat, and it may feed a
+// node that's named once.
+fn knotted_graph(edit rng: random.Rng) -> Graph {
+  size = 2 + rng.below(3)
+  counts = List.filled_by(size, node => 1 + rng.below(if node == 0 { 3 } else { 150 }))
+  var graph = unconnected(size + 2)
+  for from in 0..size {
+    to = (from + 1) % size
+    initial = counts[from] + rng.below(counts[from] * counts[to] / 2 + 1)
+    graph.connect(from, to, counts[to], counts[from], initial)
+  }
+
+  graph.connect(size, 0, 1 + rng.below(30), 1)
+  if rng.below(3) == 0 { graph.connect(0, size + 1, 1 + rng.below(12), 1) }
+  graph
+}
+
+test "knots get the model's remainders, under any limit that they fit in and no other" {
+  var rng = random.new(7), longer = 0, over_limit = 0, pinned = 0
+  for _ in 0..400 {
+    (graph, max_count) = (knotted_graph(edit rng), 2 + rng.below(9))
+    limit = Size([1_000_000, 5 + rng.below(60)][rng.below(2)])
+    whole = nested_schedule(graph, limit) catch _ { continue }
+    form = expect_rewritten(graph, limit, max_count) else {
+      if limit == 1_000_000 { pinned += 1 }
+      continue
+    }
+
+    expect counted_out(form, max_count) == nodes_in(whole.form, unrolls: true)
+    length = form_text(graph, form).words().count()
+    if length > nodes_in(whole.form, unrolls: false).size { longer += 1 }
+    _ = expect_rewritten(graph, length, max_count)
+    if expect_rewritten(graph, length - 1, max_count) is none { over_limit += 1 }
+  }
+
+  expect longer > 100 and over_limit > 50 and pinned > 10
 }
