@@ -70,6 +70,44 @@ pub fn split_count(count: Nat, max_count: MaxCount) -> List<Int> fails Indivisib
   fail IndivisibleCount { count, factor: rest, max_count }
 }
 
+// Returns nests of loops that make `count` rounds between them, for a count that may not split
+// evenly. Each lists its counts from the innermost, and an empty one is a single round.
+pub fn split_with_remainders(count: Nat, max_count: MaxCount) -> List<List<Int>> {
+  proved require count.value() >= 1
+  claim are_nests(result, count.value(), max_count)
+
+  // `rest` counts the rounds that are left to write, of the nest `whole`.
+  var whole = List<Int>(), rest = copy count, remainders = List<List<Int>>()
+  while rest.to_u64() != 1 {
+    invariant rest.value() >= 1 and every part in whole { 2 <= part <= max_count }
+    invariant are_nests(remainders, count.value() - product_of(whole) * rest.value(), max_count)
+
+    outer = split_count(rest, max_count) catch _ {
+      division = rest.div_rem(nat(max_count)) else panic("the largest count isn't 0")
+      left = fitting(division.remainder, max_count) else panic("it's less than the divisor")
+      if left > 0 {
+        remainders.insert(0, if left == 1 { whole } else { whole + [left] })
+      }
+
+      whole.push(max_count)
+      rest = division.quotient
+      continue
+    }
+
+    proof products_multiply(whole, outer)
+    return [whole + outer] + remainders
+  }
+
+  [whole] + remainders
+}
+
+// All the counts fit, and the nests make this many rounds between them.
+pub spec fn are_nests(nests: [List<Int>], rounds: Int, max_count: Int) -> Bool {
+  nests.sum(counts => product_of(counts)) == rounds and every counts in nests {
+    every count in counts { 2 <= count <= max_count }
+  }
+}
+
 fn fitting(count: Nat, max_count: MaxCount) -> Int? {
   word = try count.to_u64()
   if word <= max_count { Int(word) } else { none }

@@ -23,6 +23,19 @@ test "a count with a prime factor that doesn't fit is refused" {
   expect split_count(count, 255) fails IndivisibleCount { count, factor, max_count: 255 }
 }
 
+test "a count that can't be split gets whole loops, and then a remainder" {
+  expect split_with_remainders(nat(514), 255) == [[255, 2], [4]]
+  expect split_with_remainders(nat(479), 16) == [[16, 16], [16, 13], [15]]
+
+  // The 256 whole loops split evenly.
+  expect split_with_remainders(nat(255 * 256 + 7), 255) == [[255, 128, 2], [7]]
+}
+
+test "a count of 1 gets no loop, and a remainder of 0 is left out" {
+  expect split_with_remainders(nat(257), 256) == [[256], []]
+  expect split_with_remainders(nat(255 * 257), 255) == [[255, 255], [255, 2]]
+}
+
 type SmallLimit = Int where 2 <= it <= 300
 
 test "the sieve loses no divisor of a long number" (a: u16, b: u8, limit: SmallLimit) {

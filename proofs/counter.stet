@@ -25,3 +25,9 @@ proof fn takes_one_more(count: Int, parts: [Int], rest: Int, part: Int, max_coun
 
   prove product_of(parts) >= 1 and count / product_of(parts) == rest
 }
+
+proof fn products_multiply(inner: [Int], outer: [Int]) {
+  claim product_of(inner + outer) == product_of(inner) * product_of(outer)
+
+  if outer.size > 0 { products_multiply(inner, outer[..outer.size - 1]) }
+}
