@@ -281,16 +281,19 @@ InvalidMaxCount is Shown {
 }
 
 // Returns what `nested_schedule` does, with each count that's over `max_count` split into loops
-// whose counts fit. It's a call of its own so that its failures needn't be handled by that one's
-// callers.
+// whose counts fit. A count that doesn't split evenly gets a remainder, unless that would repeat a
+// node that's named once, or take the form over `max_mentions`. It's a call of its own so that its
+// failures needn't be handled by that one's callers.
 pub fn nested_schedule_within(graph: Graph, max_mentions: Size, max_count: Int) -> NestedSchedule
     fails InvalidMaxCount | Inconsistent | BigStarved | TooManyMentions | IndivisibleCount
     uses nothing {
-  claim if succeeds { fits_counter(result.form, max_count) }
+  claim if succeeds {
+    fits_counter(result.form, max_count) and mentions(result.form).size <= max_mentions
+  }
+
   claim if succeeds {
     nested_schedule(graph, max_mentions) returns whole
       and unrolled(result.form) == unrolled(whole.form)
-      and mentions(result.form) == mentions(whole.form)
       and result.runs == whole.runs
       and result.buffers == whole.buffers
   }
@@ -321,7 +324,7 @@ pub fn nested_schedule_within(graph: Graph, max_mentions: Size, max_count: Int) 
 
   largest = MaxCount.of(max_count) else fail InvalidMaxCount { max_count }
   var plan = nested_schedule(graph, max_mentions)
-  plan.form = forms.fitted(plan.form, largest)
+  plan.form = forms.fitted(plan.form, largest, max_mentions)
   plan
 }
 

@@ -1,7 +1,7 @@
 // A schedule that's written as nested loops. A form is a list of terms.
 
 import big { Nat }
-import ./counter { IndivisibleCount, MaxCount, split_count }
+import ./counter { IndivisibleCount, MaxCount, split_count, split_with_remainders }
 import ./factors { nat }
 import ./flow_graph { Graph }
 import ./rules {
@@ -33,45 +33,115 @@ pub fn add_repeated(edit form: List<Term>, take count: Nat, take terms: List<Ter
   }
 }
 
-// Returns the form with a nest of loops in the place of each whose count is over `max_count`.
-pub fn fitted(form: [Term], max_count: MaxCount) -> List<Term> fails IndivisibleCount {
+// For each count, the nests of loops that take its place.
+type Splits = Map<Nat, List<List<Int>>>
+
+// Returns the form with loops that fit in the place of each whose count is over `max_count`. A
+// remainder names its loop's nodes again, so it's only for nodes that are named more than once.
+pub fn fitted(form: [Term], max_count: MaxCount, max_mentions: Size) -> List<Term>
+    fails IndivisibleCount {
   claim if succeeds {
     fits_counter(result, max_count)
-      and result.size == form.size
       and unrolled(result) == unrolled(form)
-      and mentions(result) == mentions(form)
+      and mentions(result).size <= max_mentions
   }
 
   claim if fails IndivisibleCount(refusal) {
     refusal.is_true_for(max_count) and loop_counts(form).has(refusal.count.value())
   }
 
-  form.map(term => fitted_term(term, max_count))
+  var tally = Map<Size, Int>(), loops = List<LoopCount>()
+  add_mentions(form, edit tally)
+  _ = add_counts(form, tally, edit loops)
+
+  var splits = Splits(), first_uneven: IndivisibleCount? = none
+  for found in Set.of(loops) {
+    splits[found.count] = ([split_count(found.count, max_count)]) catch refusal {
+      if found.names_once { fail refusal }
+      if first_uneven is none { first_uneven = refusal }
+      split_with_remainders(found.count, max_count)
+    }
+  }
+
+  // Remainders multiply the mentions, so those are counted before any are written.
+  if length_after(form, splits).compare(nat(max_mentions)) > 0 {
+    fail first_uneven else panic("only a remainder takes a form over its limit")
+  }
+
+  rewritten(form, splits)
 }
 
-fn fitted_term(term: Term, max_count: MaxCount) -> Term fails IndivisibleCount {
-  claim if succeeds {
-    (every count in loop_counts_in_term(result) { count <= max_count })
-      and unrolled_term(result) == unrolled_term(term)
-      and mentions_in_term(result) == mentions_in_term(term)
+// A loop's count, and whether the loop has a node that the whole form names only once.
+type LoopCount { count: Nat, names_once: Bool }
+
+// Counts the mentions of each node.
+fn add_mentions(form: [Term], edit tally: Map<Size, Int>) {
+  for term in form {
+    match term {
+      :run(node) => tally.increment(node)
+      :repeat(inner) => add_mentions(inner.terms, edit tally)
+    }
+  }
+}
+
+// Lists the form's counts as they're written, and returns whether it has a node whose tally is 1.
+fn add_counts(form: [Term], tally: Map<Size, Int>, edit loops: List<LoopCount>) -> Bool {
+  var names_once = false
+  for term in form {
+    match term {
+      :run(node) => if tally.get(node) == 1 { names_once = true }
+      :repeat(inner) => {
+        at = loops.size
+        loops.push(LoopCount { count: inner.count, names_once: false })
+        if add_counts(inner.terms, tally, edit loops) {
+          loops[at].names_once = true
+          names_once = true
+        }
+      }
+    }
   }
 
-  claim if fails IndivisibleCount(refusal) {
-    refusal.is_true_for(max_count) and loop_counts_in_term(term).has(refusal.count.value())
+  names_once
+}
+
+// Returns how many mentions the rewritten form will have.
+fn length_after(form: [Term], splits: Splits) -> Nat {
+  var total = Nat.zero()
+  for term in form {
+    total = total.add(match term {
+      :run(_) => nat(1)
+      :repeat(inner) => length_after(inner.terms, splits).mul(nat(nests_for(inner, splits).size))
+    })
   }
 
-  :repeat(whole) = term else return term
-  counts = split_count(whole.count, max_count)
-  var nest = Term.repeat(Loop { count: nat(counts[0]), terms: fitted(whole.terms, max_count) })
-  for at in 1..counts.size {
-    invariant mentions_in_term(nest) == mentions_in_term(term)
-    invariant unrolled_term(nest) == repeats(unrolled(whole.terms), product_of(counts[..at]))
+  total
+}
 
-    proof repeats_multiply(unrolled(whole.terms), product_of(counts[..at]), counts[at])
-    nest = :repeat(Loop { count: nat(counts[at]), terms: [nest] })
+fn rewritten(form: [Term], splits: Splits) -> List<Term> {
+  var terms = List<Term>()
+  for term in form {
+    :repeat(whole) = term else {
+      terms.push(term)
+      continue
+    }
+
+    // The last nest takes the body itself, or a deep form would be copied at every level.
+    (body, nests) = (rewritten(whole.terms, splits), nests_for(whole, splits))
+    for counts in nests[..nests.size - 1] { terms.append(nested(body, counts)) }
+    terms.append(nested(body, nests[nests.size - 1]))
   }
 
-  nest
+  terms
+}
+
+fn nests_for(whole: Loop, splits: Splits) -> [List<Int>] {
+  splits.get(whole.count) else panic("every count was split")
+}
+
+// Puts the terms in a loop for each count, the first innermost.
+fn nested(take terms: List<Term>, counts: [Int]) -> List<Term> {
+  for count in counts { terms = [:repeat(Loop { count: nat(count), terms })] }
+  terms
 }
 
 // Returns how many times the form names a node.

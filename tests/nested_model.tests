@@ -619,7 +619,7 @@ fn knotted_graph(edit rng: random.Rng) -> Graph {
 
 test "knots get the model's remainders, under any limit that they fit in and no other" {
   var rng = random.new(7), longer = 0, over_limit = 0, pinned = 0
-  for _ in 0..400 {
+  for _ in 0..600 {
     (graph, max_count) = (knotted_graph(edit rng), 2 + rng.below(9))
     limit = Size([1_000_000, 5 + rng.below(60)][rng.below(2)])
     whole = nested_schedule(graph, limit) catch _ { continue }
