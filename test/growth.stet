@@ -1,0 +1,66 @@
+// Tests that the time for nested loops grows in step with the graph. Each shape is timed against a
+// plain chain of its size, so that the machine's speed doesn't matter.
+
+import dataflow { Graph }
+
+// These shapes take a few times as long as the chain. If that grew with the square of their size,
+// it would be hundreds.
+const most_times_slower = 40
+
+data WrongAnswer { shape: Text, answer: Text }
+data TooSlow { shape: Text, time: Duration, allowed: Duration }
+
+fn unconnected(node_count: Int) -> Graph {
+  var graph = Graph()
+  for node in 0..node_count { graph.add_node("n{node}") }
+  graph
+}
+
+fn time_for_chain(node_count: Int) -> Duration {
+  var chain = unconnected(node_count)
+  for node in 1..node_count { chain.connect(node - 1, node, 1, 1) }
+  started = Clock.monotonic()
+  _ = dataflow.nested_schedule(chain, node_count)
+  Clock.monotonic() - started
+}
+
+fn answer_for(graph: Graph, max_mentions: Size) -> Text {
+  plan = dataflow.nested_schedule_within(
+    graph,
+    max_mentions,
+    255,
+  ) catch dataflow.TooManyMentions(_) {
+    return "too long"
+  }
+
+  text = dataflow.form_text(graph, plan.form)
+  room = plan.buffers.sum(buffer => Int(buffer.to_u64() else panic("the rates are small")))
+  "{text.words().count()} mentions, {room} items"
+}
+
+// The answer has to start with `expected`.
+fn time(shape: Str, graph: Graph, expected: Str, max_mentions: Size = 1_000_000) {
+  allowed = time_for_chain(max(graph.names.size, graph.edges.size)) * most_times_slower
+  started = Clock.monotonic()
+  answer = answer_for(graph, max_mentions)
+  taken = Clock.monotonic() - started
+  Console.print("{shape}: {answer}, in {taken.ms()} of {allowed.ms()} ms")
+  if not answer.starts_with(expected) { fail WrongAnswer { shape, answer } }
+  if taken > allowed { fail TooSlow { shape, time: taken, allowed } }
+}
+
+// Each worker's loop with the hub has just enough items for these rates.
+fn hub(workers: Int, produces: Int, consumes: Int) -> Graph {
+  var graph = unconnected(workers + 1)
+  for worker in 1..=workers {
+    graph.connect(0, worker, produces, consumes)
+    graph.connect(worker, 0, consumes, produces, produces + consumes - 1)
+  }
+
+  graph
+}
+
+fn main() {
+  time("hub, refused", hub(50_000, 3, 4), "too long", max_mentions: 100)
+  time("hub", hub(50_000, 3, 4), "100002 mentions, 600000 items")
+}
