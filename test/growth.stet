@@ -2,6 +2,7 @@
 // plain chain of its size, so that the machine's speed doesn't matter.
 
 import dataflow { Graph }
+import random
 
 // These shapes take a few times as long as the chain. If that grew with the square of their size,
 // it would be hundreds.
@@ -60,7 +61,56 @@ fn hub(workers: Int, produces: Int, consumes: Int) -> Graph {
   graph
 }
 
+// ## Drawn shapes
+
+// A graph in the making, with the runs that each node is meant to have.
+type Sketch { runs: List<Int> = [], edges: List<dataflow.Edge> = [] }
+
+fn Sketch.node(edit self, runs: Int) -> Size {
+  @runs.push(runs)
+  @runs.size - 1
+}
+
+fn Sketch.edge(edit self, from: Size, to: Size, initial: Int = 0) {
+  @edges.push(dataflow.Edge { from, to, produces: @runs[to], consumes: @runs[from], initial })
+}
+
+// Half of the graphs are built in a random order.
+fn Sketch.built(take self, edit rng: random.Rng) -> Graph {
+  var graph = unconnected(@runs.size), places = List.filled_by(@runs.size, node => node)
+  if rng.below(2) == 0 {
+    rng.shuffle(edit places)
+    rng.shuffle(edit @edges)
+  }
+
+  for edge in @edges {
+    graph.connect(places[edge.from], places[edge.to], edge.produces, edge.consumes, edge.initial)
+  }
+
+  graph
+}
+
+// A few hubs share the other nodes between them, and every loop has just enough items.
+fn drawn_hubs(edit rng: random.Rng, node_count: Int) -> Graph {
+  var sketch = Sketch {}
+  hubs = 1 + rng.below(3)
+  _ = sketch.node(7)
+  for size in 1..node_count {
+    (from, to) = (Size(rng.below(min(size, hubs))), sketch.node(5 + rng.below(5)))
+    (produces, consumes) = (sketch.runs[to], sketch.runs[from])
+    sketch.edge(from, to)
+    sketch.edge(to, from, produces + consumes - produces.gcd(consumes))
+  }
+
+  sketch.built(edit rng)
+}
+
 fn main() {
+  var rng = random.new(1)
+  for draw in 0..4 {
+    time("drawn hubs {draw}", drawn_hubs(edit rng, 30_000), "too long", max_mentions: 100)
+  }
+
   time("hub, refused", hub(50_000, 3, 4), "too long", max_mentions: 100)
   time("hub", hub(50_000, 3, 4), "100002 mentions, 600000 items")
 }
