@@ -101,12 +101,14 @@ fn check_for_starved_loop(graph: Graph, fired: [Nat]) fails BigStarved {
     invariant identical(chain.graph, graph) and chain.waits.is_empty()
 
     var node: Size = start
-    while not is_seen[node] and short_input(graph, fired, node) is some(step) {
+    while not is_seen[node] {
       invariant identical(chain.graph, graph)
         and chain.leads_to(node)
         and chain.positions[node] is none
 
+      // A node that isn't short is marked too, or a hub's edges would be read for each worker.
       is_seen[node] = true
+      step = short_input(graph, fired, node) else break
       node = chain.wait(step)
       if chain.positions[node] is some(first) {
         fail starved_loop(graph, chain.loop_from(first), fired)
