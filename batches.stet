@@ -28,9 +28,10 @@ pub fn fire_in_batches(graph: Graph, runs: [Nat], effort: Size = usual_effort) -
 
   // This follows a lone loop the way that its items flow. So if one of its nodes can never run, the
   // first round takes the nodes after that one as far as they can go, and the second the rest.
+  // A ring with a split frame takes a third, if the rounds begin among its stages.
   var unfinished = finishing_order(graph).reversed()
   proof nothing_is_reached(graph, values(fired))
-  for _ in 0..max(2, effort / max(graph.edges.size, 1)) {
+  for _ in 0..max(3, effort / max(graph.edges.size, 1)) {
     invariant can_reach(graph, values(fired))
 
     before = batches.size

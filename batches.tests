@@ -67,3 +67,19 @@ test "with no effort to spare, a lone loop's starvation is found however its nod
   runs = rates.run_counts(graph, Forest(graph))
   expect fire_in_batches(graph, runs, effort: 0) fails BigStarved { .. }
 }
+
+test "with no effort to spare, a ring with a split frame is finished wherever its store is" {
+  store = each(0..5)
+  graph = graph_of(5, List.filled_by(5, from => {
+    to = (from + 1) % 5
+    if from == store {
+      (from, to, 8, 1, 4)
+    } else if to == store {
+      (from, to, 1, 8, 4)
+    } else {
+      (from, to, 1, 1, 0)
+    }
+  }))
+
+  expect fire_in_batches(graph, rates.run_counts(graph, Forest(graph)), effort: 0)?.size == 9
+}
