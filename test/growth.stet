@@ -61,6 +61,17 @@ fn hub(workers: Int, produces: Int, consumes: Int) -> Graph {
   graph
 }
 
+// Each queue of a chain has an edge back, which says how much room it has.
+fn back_pressure(node_count: Int, room: Int) -> Graph {
+  var graph = unconnected(node_count)
+  for node in 1..node_count {
+    graph.connect(node - 1, node, 1, 1)
+    graph.connect(node, node - 1, 1, 1, room)
+  }
+
+  graph
+}
+
 // ## Drawn shapes
 
 // A graph in the making, with the runs that each node is meant to have.
@@ -113,4 +124,6 @@ fn main() {
 
   time("hub, refused", hub(50_000, 3, 4), "too long", max_mentions: 100)
   time("hub", hub(50_000, 3, 4), "100002 mentions, 600000 items")
+  time("chain with room for 2", back_pressure(100_000, 2), "100000 mentions, 299997 items")
+  time("chain with room for 1", back_pressure(100_000, 1), "100000 mentions, 199998 items")
 }
