@@ -116,10 +116,30 @@ fn drawn_hubs(edit rng: random.Rng, node_count: Int) -> Graph {
   sketch.built(edit rng)
 }
 
+// Adds an edge that starts with all the items for a pass, or with none.
+fn Sketch.delayed_edge(edit self, from: Size, to: Size, is_delayed: Bool) {
+  @edge(from, to, if is_delayed { @runs[from] * @runs[to] } else { 0 })
+}
+
+// A chain with mixed rates and a few delays. Each node has an edge back to one shortly before it.
+fn drawn_chain(edit rng: random.Rng, node_count: Int) -> Graph {
+  var sketch = Sketch {}
+  (reach, delays) = (1 + rng.below(3), rng.below(4))
+  _ = sketch.node(1)
+  for _ in 1..node_count {
+    node = sketch.node([1, 2, 3, 4, 6, 12][rng.below(6)])
+    sketch.delayed_edge(node - 1, node, is_delayed: rng.below(node_count) < delays)
+    sketch.delayed_edge(node, node - 1 - rng.below(min(reach, node)), is_delayed: true)
+  }
+
+  sketch.built(edit rng)
+}
+
 fn main() {
   var rng = random.new(1)
   for draw in 0..4 {
     time("drawn hubs {draw}", drawn_hubs(edit rng, 30_000), "too long", max_mentions: 100)
+    time("drawn chain {draw}", drawn_chain(edit rng, 30_000), "30000 mentions")
   }
 
   time("hub, refused", hub(50_000, 3, 4), "too long", max_mentions: 100)
