@@ -10,6 +10,8 @@ pub type Blocks {
   counts: List<Nat>,
   // For each block, the ones that have to run after it, and before it.
   links: List<[List<Size>; 2]>,
+  // No link leads to a lower rank, so a path never leaves the ranks between its two ends.
+  ranks: List<i128>,
   // Pairs that can't be merged. Blocks only grow, so that never changes.
   refused: Set<(Size, Size)>,
   // Searches are numbered, so that each can leave its marks behind.
@@ -20,13 +22,31 @@ pub type Blocks {
 // The last search that came to a block, and whether it led on to that search's goal.
 type Mark { search: Size, leads_to_goal: Bool }
 
+// What a search along one side's links has found.
+type Search {
+  goal: Size,
+  side: Size,
+  // Each block that's being searched, and how many of its links are done. It's empty at the end.
+  trail: List<(Size, Size)>,
+  // The goal, and the blocks that lead to it.
+  members: List<Size>,
+  // The other blocks that it came to, each after all that it leads to.
+  strays: List<Size> = [],
+  // How far past the goal's rank those can be moved, without passing a block that they lead to.
+  room: i128 = rank_spacing,
+}
+
 const later = 0
 const earlier = 1
+
+// This leaves room to move blocks between others. If that runs out they tie, which only costs time.
+const rank_spacing = i128(1) << 62
 
 pub fn Blocks.new(take counts: List<Nat>) -> Blocks {
   Blocks {
     parents: List<Size>.filled_by(counts.size, block => block),
     links: List.filled(counts.size, [List<Size>(), List<Size>()]),
+    ranks: List.filled_by(counts.size, block => rank_spacing * block),
     refused: Set(),
     search: 0,
     marks: List.filled(counts.size, Mark { search: 0, leads_to_goal: false }),
@@ -35,18 +55,21 @@ pub fn Blocks.new(take counts: List<Nat>) -> Blocks {
 }
 
 // Makes one block run before another, which mustn't already have to run before it.
-pub fn Blocks.link(edit self, first: Size, second: Size) {
-  (from, to) = (@leader(first), @leader(second))
-  if from == to { return }
-  @links[from][later].push(to)
-  @links[to][earlier].push(from)
-}
+pub fn Blocks.link(edit self, first: Size, second: Size) { _ = @try_link(first, second) }
 
 // Makes one block run before another, and returns true, unless it already has to run after it.
 pub fn Blocks.try_link(edit self, first: Size, second: Size) -> Bool {
   (from, to) = (@leader(first), @leader(second))
-  if from == to or not @between(to, from).is_empty() { return false }
-  @link(from, to)
+  if from == to { return false }
+
+  if @ranks[from] >= @ranks[to] {
+    search = @between(to, from)
+    if search.has_path() { return false }
+    @move_strays(search)
+  }
+
+  @links[from][later].push(to)
+  @links[to][earlier].push(from)
   true
 }
 
@@ -59,9 +82,9 @@ pub fn Blocks.try_merge(edit self, first: Size, second: Size) {
   var count = @counts[from].gcd(@counts[to])
   if count.to_u64() == 1 { return }
 
-  members = @between(from, to)
-  for member in members { count = count.gcd(@counts[member]) }
-  if count.to_u64() == 1 { @refused.add((from, to)) } else { @merge(members, count) }
+  search = @between(from, to)
+  for member in search.members { count = count.gcd(@counts[member]) }
+  if count.to_u64() == 1 { @refused.add((from, to)) } else { @merge(search, count) }
 }
 
 // Returns each block's place in an order that keeps to the links. Merged blocks share a place.
@@ -99,10 +122,10 @@ fn Blocks.leader(edit self, block: Size) -> Size {
 }
 
 // The member with the most links takes in the others, so that few links are moved.
-fn Blocks.merge(edit self, members: [Size], take count: Nat) {
-  leader = members.max_by(member => @links[member].sum(side => side.size))
+fn Blocks.merge(edit self, search: Search, take count: Nat) {
+  leader = search.members.max_by(member => @links[member].sum(side => side.size))
     else panic("a merge has members")
-  for member in members {
+  for member in search.members {
     if member == leader { continue }
     @parents[member] = leader
     for side in [later, earlier] {
@@ -112,46 +135,73 @@ fn Blocks.merge(edit self, members: [Size], take count: Nat) {
   }
 
   @counts[leader] = count
+  @ranks[leader] = @ranks[search.goal]
+  @move_strays(search)
 }
 
-// Returns the blocks on all paths from one block to another, with those two, or nothing if there's
-// no path. One end often has far less to search than the other, so they take turns.
-fn Blocks.between(edit self, from: Size, to: Size) -> List<Size> {
+// Moves a finished search's strays past its goal, so that the goal may lead to them.
+fn Blocks.move_strays(edit self, search: Search) {
+  gap = search.direction() * search.room / (search.strays.size + 1)
+  for at, block in search.strays {
+    @ranks[block] = @ranks[search.goal] + gap * (search.strays.size - at)
+  }
+}
+
+// Finds all the paths from one block to another. One end often has far less to search than the
+// other, so they take turns.
+fn Blocks.between(edit self, from: Size, to: Size) -> Search {
   var effort = 8
   loop {
-    if @search_paths(from, to, later, effort) is some(found) { return found }
-    if @search_paths(to, from, earlier, effort) is some(found) { return found }
+    forward = @search_paths(from, to, later, effort)
+    if forward.trail.is_empty() { return forward }
+    backward = @search_paths(to, from, earlier, effort)
+    if backward.trail.is_empty() { return backward }
     effort *= 2
   }
 }
 
-// Searches depth first along one side's links. It returns none if that takes over `effort` steps.
-fn Blocks.search_paths(edit self, start: Size, goal: Size, side: Size, effort: Int) -> List<Size>? {
+// Searches depth first along one side's links, for at most `effort` steps.
+fn Blocks.search_paths(edit self, start: Size, goal: Size, side: Size, effort: Int) -> Search {
   @search += 1
   @marks[start] = Mark { search: @search, leads_to_goal: false }
   @marks[goal] = Mark { search: @search, leads_to_goal: true }
 
-  // The trail holds each block that's being searched, and how many of its links are done.
-  var trail: List<(Size, Size)> = [(start, 0)], found: List<Size> = [goal]
+  var search = Search { goal, side, trail: [(start, 0)], members: [goal] }
   for _ in 0..effort {
-    (block, done) = trail.last() else return if found.size > 1 { found } else { List<Size>() }
+    (block, done) = search.trail.last() else break
     linked = @links[block][side].get(done) else {
-      if @marks[block].leads_to_goal { found.push(block) }
-      _ = trail.pop()
+      if @marks[block].leads_to_goal {
+        search.members.push(block)
+      } else {
+        search.strays.push(block)
+      }
+
+      _ = search.trail.pop()
       continue
     }
 
     next = @leader(linked)
+    past_goal = search.direction() * (@ranks[next] - @ranks[goal])
     if next == block {
       _ = @links[block][side].swap_remove(done)
+    } else if past_goal > 0 {
+      search.room = min(search.room, past_goal)
+      search.trail[search.trail.size - 1].1 += 1
     } else if @marks[next].search != @search {
       @marks[next] = Mark { search: @search, leads_to_goal: false }
-      trail.push((next, 0))
+      search.trail.push((next, 0))
     } else {
       if @marks[next].leads_to_goal { @marks[block].leads_to_goal = true }
-      trail[trail.size - 1].1 += 1
+      search.trail[search.trail.size - 1].1 += 1
     }
   }
 
-  none
+  search
+}
+
+fn Search.has_path(self) -> Bool { @members.size > 1 }
+
+// Whether ranks rise or fall along the search's links.
+fn Search.direction(self) -> i128 {
+  if @side == later { 1 } else { -1 }
 }

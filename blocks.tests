@@ -1,3 +1,4 @@
+import random
 import ./factors { nat }
 
 fn linked(counts: [Int], links: [(Size, Size)]) -> Blocks {
@@ -40,4 +41,58 @@ test "whatever is merged, no link is broken" (links: [(Block, Block)], queues: [
   for block in 0..12 by 3 {
     for other in 1..12 by 3 { expect places[block] != places[other] }
   }
+}
+
+// A plain model, in which each block goes by the lowest of those that it's merged with.
+type PlainBlocks { counts: List<Int>, labels: List<Int>, links: List<(Int, Int)> = [] }
+
+fn PlainBlocks.reached(self, from: Int) -> List<Bool> {
+  var seen = Set.of([@labels[from]])
+  while @links.first_where(((a, b)) => seen.has(@labels[a]) and not seen.has(@labels[b]))
+      is some(link) {
+    seen.add(@labels[link.1])
+  }
+
+  @labels.map(label => seen.has(label))
+}
+
+// Puts the consumer first and returns true if it can, and otherwise tries to merge the two.
+fn PlainBlocks.add_queue(edit self, producer: Int, consumer: Int) -> Bool {
+  after = @reached(producer)
+  if not after[consumer] {
+    @links.push((consumer, producer))
+    return true
+  }
+
+  members = List
+    .filled_by(after.size, block => block)
+    .filter(block => after[block] and @reached(block)[consumer])
+  var count = 0
+  for member in members { count = count.gcd(@counts[member]) }
+  if count > 1 {
+    for member in members { @labels[member] = members[0] }
+  }
+
+  false
+}
+
+test "the same blocks are linked and merged as in a plain model" (seed: u64, has_ties: Bool) {
+  var rng = random.new(seed)
+  counts = List.filled_by(40, _ => [1, 2, 3, 6, 6, 6, 6, 6][rng.below(8)])
+  var blocks = linked(counts, [])
+  var plain = PlainBlocks { counts, labels: List.filled_by(40, block => block) }
+  if has_ties { blocks.ranks = List.filled(40, i128(0)) }
+
+  for _ in 0..90 {
+    // Most queues have one of a few hubs at an end.
+    var ends = [Size(rng.below([3, 3, 40][rng.below(3)])), Size(rng.below(40))]
+    rng.shuffle(edit ends)
+    is_linked = blocks.try_link(ends[1], ends[0])
+    if not is_linked { blocks.try_merge(ends[0], ends[1]) }
+    expect is_linked == plain.add_queue(ends[0], ends[1])
+  }
+
+  places = blocks.places()
+  expect plain.links.all(((first, second)) => places[first] <= places[second])
+  for block, label in plain.labels { expect places.find(places[block]) == label }
 }
