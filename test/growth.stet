@@ -72,6 +72,18 @@ fn back_pressure(node_count: Int, room: Int) -> Graph {
   graph
 }
 
+// Each channel takes its rate of items from the source at once, and has a delay before the sum.
+fn filter_bank(channels: [(Int, Int)]) -> Graph {
+  var graph = unconnected(2)
+  for (rate, delay) in channels {
+    channel = graph.add_node("c{graph.names.size - 2}")
+    graph.connect(0, channel, 1, rate)
+    graph.connect(channel, 1, rate, 1, delay)
+  }
+
+  graph
+}
+
 // ## Drawn shapes
 
 // A graph in the making, with the runs that each node is meant to have.
@@ -146,4 +158,10 @@ fn main() {
   time("hub", hub(50_000, 3, 4), "100002 mentions, 600000 items")
   time("chain with room for 2", back_pressure(100_000, 2), "100000 mentions, 299997 items")
   time("chain with room for 1", back_pressure(100_000, 1), "100000 mentions, 199998 items")
+
+  odd_delays =
+    List.filled_by(100_000, channel => if channel == 0 { (2, 0) } else { (1, channel % 2 * 2) })
+  time("bank with odd delays", filter_bank(odd_delays), "100002 mentions, 350001 items")
+  any_delays = List.filled_by(100_000, _ => (1 << rng.below(4), rng.below(16)))
+  time("bank with any delays", filter_bank(any_delays), "100002 mentions")
 }
