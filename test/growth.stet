@@ -147,11 +147,42 @@ fn drawn_chain(edit rng: random.Rng, node_count: Int) -> Graph {
   sketch.built(edit rng)
 }
 
+// A filter bank or two in a row, whose channels have a few stages. Any edge may have a delay, but
+// for those of one slow channel.
+fn drawn_banks(edit rng: random.Rng, node_count: Int) -> Graph {
+  var sketch = Sketch {}
+  (banks, stages, delays, rates) =
+    (1 + rng.below(2), 1 + rng.below(3), 1 + rng.below(4), 1 + rng.below(4))
+  for _ in 0..=banks { _ = sketch.node(12) }
+  for bank in 0..banks {
+    slow = sketch.node(1)
+    sketch.edge(bank, slow)
+    sketch.edge(slow, bank + 1)
+  }
+
+  while sketch.runs.size < node_count {
+    source = Size(rng.below(banks))
+    var last = source
+    for _ in 0..min(stages, node_count - sketch.runs.size) {
+      stage = sketch.node([12, 6, 4, 3][rng.below(rates)])
+      sketch.delayed_edge(replace(edit last, stage), stage, is_delayed: rng.below(4) < delays)
+    }
+
+    sketch.delayed_edge(last, source + 1, is_delayed: rng.below(4) < delays)
+  }
+
+  sketch.built(edit rng)
+}
+
 fn main() {
   var rng = random.new(1)
   for draw in 0..4 {
     time("drawn hubs {draw}", drawn_hubs(edit rng, 30_000), "too long", max_mentions: 100)
     time("drawn chain {draw}", drawn_chain(edit rng, 30_000), "30000 mentions")
+  }
+
+  for draw in 0..16 {
+    time("drawn banks {draw}", drawn_banks(edit rng, 60_000), "60000 mentions")
   }
 
   time("hub, refused", hub(50_000, 3, 4), "too long", max_mentions: 100)
