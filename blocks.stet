@@ -1,6 +1,7 @@
 // Merges blocks of nodes that can share a loop, while keeping an order that they can all run in.
 
 import big { Nat }
+import ./factors { nat }
 
 // A block goes by the number of any block that was merged into it. The links never form a cycle.
 pub type Blocks {
@@ -12,8 +13,9 @@ pub type Blocks {
   links: List<[List<Size>; 2]>,
   // No link leads to a lower rank, so a path never leaves the ranks between its two ends.
   ranks: List<i128>,
-  // Pairs that can't be merged. Blocks only grow, so that never changes.
-  refused: Set<(Size, Size)>,
+  // For some pairs with a path between them, the count that they could share when it was last
+  // worked out. Blocks and paths only grow, so they can only ever share a factor of it.
+  known: Map<(Size, Size), Nat>,
   // Searches are numbered, so that each can leave its marks behind.
   search: Size,
   marks: List<Mark>,
@@ -47,7 +49,7 @@ pub fn Blocks.new(take counts: List<Nat>) -> Blocks {
     parents: List<Size>.filled_by(counts.size, block => block),
     links: List.filled(counts.size, [List<Size>(), List<Size>()]),
     ranks: List.filled_by(counts.size, block => rank_spacing * block),
-    refused: Set(),
+    known: Map(),
     search: 0,
     marks: List.filled(counts.size, Mark { search: 0, leads_to_goal: false }),
     counts,
@@ -63,8 +65,7 @@ pub fn Blocks.try_link(edit self, first: Size, second: Size) -> Bool {
   if from == to { return false }
 
   if @ranks[from] >= @ranks[to] {
-    search = @between(to, from)
-    if search.has_path() { return false }
+    search = @unless_blocked(to, from, nat(1)) else return false
     @move_strays(search)
   }
 
@@ -77,14 +78,10 @@ pub fn Blocks.try_link(edit self, first: Size, second: Size) -> Bool {
 // they can all share a loop.
 pub fn Blocks.try_merge(edit self, first: Size, second: Size) {
   (from, to) = (@leader(first), @leader(second))
-  if from == to or @refused.has((from, to)) { return }
+  if from == to { return }
 
-  var count = @counts[from].gcd(@counts[to])
-  if count.to_u64() == 1 { return }
-
-  search = @between(from, to)
-  for member in search.members { count = count.gcd(@counts[member]) }
-  if count.to_u64() == 1 { @refused.add((from, to)) } else { @merge(search, count) }
+  count = @counts[from].gcd(@counts[to])
+  if count.to_u64() != 1 and @unless_blocked(from, to, count) is some(search) { @merge(search) }
 }
 
 // Returns each block's place in an order that keeps to the links. Merged blocks share a place.
@@ -122,9 +119,8 @@ fn Blocks.leader(edit self, block: Size) -> Size {
 }
 
 // The member with the most links takes in the others, so that few links are moved.
-fn Blocks.merge(edit self, search: Search, take count: Nat) {
-  leader = search.members.max_by(member => @links[member].sum(side => side.size))
-    else panic("a merge has members")
+fn Blocks.merge(edit self, search: Search) {
+  leader = search.members.max_by(member => @link_count(member)) else panic("a merge has members")
   for member in search.members {
     if member == leader { continue }
     @parents[member] = leader
@@ -134,7 +130,7 @@ fn Blocks.merge(edit self, search: Search, take count: Nat) {
     }
   }
 
-  @counts[leader] = count
+  @counts[leader] = @shared_count(search.members)
   @ranks[leader] = @ranks[search.goal]
   @move_strays(search)
 }
@@ -147,18 +143,87 @@ fn Blocks.move_strays(edit self, search: Search) {
   }
 }
 
-// Finds all the paths from one block to another. One end often has far less to search than the
-// other, so they take turns.
-fn Blocks.between(edit self, from: Size, to: Size) -> Search {
+// Finds all the paths from one block to another. It returns none if they're *blocked*, which means
+// that there are some, and their blocks can't all share a factor of `count`.
+//
+// In a filter bank, the paths between the two ends of one channel take in all the others. So what's
+// learned of the hubs that a search stalled at is kept, for the next one that stalls there.
+fn Blocks.unless_blocked(edit self, from: Size, to: Size, count: Nat) -> Search? {
+  if @known.get((from, to)) is some(shared) and are_coprime(count, shared) { return none }
+
+  var stalls = List<(Size, Size)>()
+  search = try @between(from, to, count, edit stalls)
+  if not search.has_path() or not are_coprime(count, @shared_count(search.members)) {
+    return search
+  }
+
+  @known[(from, to)] = @shared_count(search.members)
+  for (fork, join) in stalls.filter(hubs => hubs != (from, to)) {
+    if @between(fork, join, @counts[fork], edit stalls) is some(inner) and inner.has_path() {
+      @known[(fork, join)] = @shared_count(inner.members)
+    }
+  }
+
+  none
+}
+
+// Returns a finished search, or none as soon as the paths are known to be blocked. One end often
+// has far less to search than the other, so they take turns. Whenever they stall at two hubs, those
+// are added to `stalls`.
+fn Blocks.between(
+  edit self,
+  from: Size,
+  to: Size,
+  count: Nat,
+  edit stalls: List<(Size, Size)>,
+) -> Search? {
   var effort = 8
   loop {
     forward = @search_paths(from, to, later, effort)
     if forward.trail.is_empty() { return forward }
     backward = @search_paths(to, from, earlier, effort)
     if backward.trail.is_empty() { return backward }
+
+    if @way_to_hub(forward, effort) is some(head) and @way_to_hub(backward, effort) is some(tail) {
+      (fork, join) = (head[head.size - 1], tail[tail.size - 1])
+      if @known_count(fork, join) is some(middle) {
+        shared = middle.gcd(@shared_count(head + tail))
+        if are_coprime(count, shared) {
+          @known[(from, to)] = shared
+          return none
+        }
+      }
+
+      if fork != join { _ = stalls.push_unique((fork, join)) }
+    }
+
     effort *= 2
   }
 }
+
+// Returns the search's trail as far as the first block with more links than it had the effort for.
+fn Blocks.way_to_hub(self, search: Search, effort: Int) -> List<Size>? {
+  hub = try search.trail.find_where(((block, _)) => @link_count(block) > effort)
+  search.trail[..hub + 1].map(((block, _)) => block)
+}
+
+fn Blocks.known_count(self, from: Size, to: Size) -> Nat? {
+  if from == to { @counts[from] } else { @known.get((from, to)) }
+}
+
+fn Blocks.shared_count(self, blocks: [Size]) -> Nat {
+  var count = Nat.zero()
+  for block in blocks {
+    count = count.gcd(@counts[block])
+    if count.to_u64() == 1 { break }
+  }
+
+  count
+}
+
+fn are_coprime(a: Nat, b: Nat) -> Bool { a.gcd(b).to_u64() == 1 }
+
+fn Blocks.link_count(self, block: Size) -> Int { @links[block].sum(side => side.size) }
 
 // Searches depth first along one side's links, for at most `effort` steps.
 fn Blocks.search_paths(edit self, start: Size, goal: Size, side: Size, effort: Int) -> Search {
