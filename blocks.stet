@@ -24,13 +24,22 @@ pub type Blocks {
 // The last search that came to a block, and whether it led on to that search's goal.
 type Mark { search: Size, leads_to_goal: Bool }
 
+// All the paths from one block to another.
+type Paths {
+  // The blocks on them, perhaps more than once. If they're merged, they can take the first's rank.
+  members: List<Size>,
+  // New ranks for the blocks that are in the way of that merge, or of a link back if there's no
+  // path.
+  moves: List<(Size, i128)>,
+}
+
 // What a search along one side's links has found.
 type Search {
   goal: Size,
   side: Size,
   // Each block that's being searched, and how many of its links are done. It's empty at the end.
   trail: List<(Size, Size)>,
-  // The goal, and the blocks that lead to it.
+  // The block that it stops at, and those that lead to the goal.
   members: List<Size>,
   // The other blocks that it came to, each after all that it leads to.
   strays: List<Size> = [],
@@ -65,8 +74,8 @@ pub fn Blocks.try_link(edit self, first: Size, second: Size) -> Bool {
   if from == to { return false }
 
   if @ranks[from] >= @ranks[to] {
-    search = @unless_blocked(to, from, nat(1)) else return false
-    @move_strays(search)
+    paths = @unless_blocked(to, from, nat(1)) else return false
+    for (block, rank) in paths.moves { @ranks[block] = rank }
   }
 
   @links[from][later].push(to)
@@ -81,7 +90,7 @@ pub fn Blocks.try_merge(edit self, first: Size, second: Size) {
   if from == to { return }
 
   count = @counts[from].gcd(@counts[to])
-  if count.to_u64() != 1 and @unless_blocked(from, to, count) is some(search) { @merge(search) }
+  if count.to_u64() != 1 and @unless_blocked(from, to, count) is some(paths) { @merge(paths) }
 }
 
 // Returns each block's place in an order that keeps to the links. Merged blocks share a place.
@@ -119,9 +128,9 @@ fn Blocks.leader(edit self, block: Size) -> Size {
 }
 
 // The member with the most links takes in the others, so that few links are moved.
-fn Blocks.merge(edit self, search: Search) {
-  leader = search.members.max_by(member => @link_count(member)) else panic("a merge has members")
-  for member in search.members {
+fn Blocks.merge(edit self, paths: Paths) {
+  leader = paths.members.max_by(member => @link_count(member)) else panic("a merge has members")
+  for member in paths.members {
     if member == leader { continue }
     @parents[member] = leader
     for side in [later, earlier] {
@@ -130,36 +139,28 @@ fn Blocks.merge(edit self, search: Search) {
     }
   }
 
-  @counts[leader] = @shared_count(search.members)
-  @ranks[leader] = @ranks[search.goal]
-  @move_strays(search)
+  @counts[leader] = @shared_count(paths.members)
+  @ranks[leader] = @ranks[paths.members[0]]
+  for (block, rank) in paths.moves { @ranks[block] = rank }
 }
 
-// Moves a finished search's strays past its goal, so that the goal may lead to them.
-fn Blocks.move_strays(edit self, search: Search) {
-  gap = search.direction() * search.room / (search.strays.size + 1)
-  for at, block in search.strays {
-    @ranks[block] = @ranks[search.goal] + gap * (search.strays.size - at)
-  }
-}
+// ## Searching for paths
 
 // Finds all the paths from one block to another. It returns none if they're *blocked*, which means
 // that there are some, and their blocks can't all share a factor of `count`.
 //
 // In a filter bank, the paths between the two ends of one channel take in all the others. So what's
 // learned of the hubs that a search stalled at is kept, for the next one that stalls there.
-fn Blocks.unless_blocked(edit self, from: Size, to: Size, count: Nat) -> Search? {
+fn Blocks.unless_blocked(edit self, from: Size, to: Size, count: Nat) -> Paths? {
   if @known.get((from, to)) is some(shared) and are_coprime(count, shared) { return none }
 
   var stalls = List<(Size, Size)>()
-  search = try @between(from, to, count, edit stalls)
-  if not search.has_path() or not are_coprime(count, @shared_count(search.members)) {
-    return search
-  }
+  paths = try @between(from, to, count, edit stalls)
+  if not paths.exist() or not are_coprime(count, @shared_count(paths.members)) { return paths }
 
-  @known[(from, to)] = @shared_count(search.members)
+  @known[(from, to)] = @shared_count(paths.members)
   for (fork, join) in stalls.filter(hubs => hubs != (from, to)) {
-    if @between(fork, join, @counts[fork], edit stalls) is some(inner) and inner.has_path() {
+    if @between(fork, join, @counts[fork], edit stalls) is some(inner) and inner.exist() {
       @known[(fork, join)] = @shared_count(inner.members)
     }
   }
@@ -167,7 +168,7 @@ fn Blocks.unless_blocked(edit self, from: Size, to: Size, count: Nat) -> Search?
   none
 }
 
-// Returns a finished search, or none as soon as the paths are known to be blocked. One end often
+// Returns the paths, or none as soon as they're known to be blocked. One end often
 // has far less to search than the other, so they take turns. Whenever they stall at two hubs, those
 // are added to `stalls`.
 fn Blocks.between(
@@ -176,13 +177,13 @@ fn Blocks.between(
   to: Size,
   count: Nat,
   edit stalls: List<(Size, Size)>,
-) -> Search? {
+) -> Paths? {
   var effort = 8
   loop {
     forward = @search_paths(from, to, later, effort)
-    if forward.trail.is_empty() { return forward }
+    if forward.trail.is_empty() { return @paths_of([forward]) }
     backward = @search_paths(to, from, earlier, effort)
-    if backward.trail.is_empty() { return backward }
+    if backward.trail.is_empty() { return @paths_of([backward]) }
 
     if @way_to_hub(forward, effort) is some(head) and @way_to_hub(backward, effort) is some(tail) {
       (fork, join) = (head[head.size - 1], tail[tail.size - 1])
@@ -194,12 +195,37 @@ fn Blocks.between(
         }
       }
 
-      if fork != join { _ = stalls.push_unique((fork, join)) }
+      if fork != join {
+        _ = stalls.push_unique((fork, join))
+      } else if fork != from and fork != to {
+        // Each end can find its own half of the paths through this hub, without reading its links.
+        halves = [
+          @search_paths(from, to, later, effort, hub: fork),
+          @search_paths(to, from, earlier, effort, hub: fork),
+        ]
+
+        if halves.all(half => half.trail.is_empty()) { return @paths_of(halves) }
+      }
     }
 
     effort *= 2
   }
 }
+
+// Gathers what finished searches found. Their strays are to be spread out just past their goals.
+fn Blocks.paths_of(self, searches: [Search]) -> Paths {
+  var moves = List<(Size, i128)>()
+  for search in searches {
+    for at, block in search.strays {
+      offset = search.room / (search.strays.size + 1) * (search.strays.size - at)
+      moves.push((block, @ranks[search.goal] + search.direction() * offset))
+    }
+  }
+
+  Paths { members: searches.flat_map(search => search.members), moves }
+}
+
+fn Paths.exist(self) -> Bool { @members.size > 1 }
 
 // Returns the search's trail as far as the first block with more links than it had the effort for.
 fn Blocks.way_to_hub(self, search: Search, effort: Int) -> List<Size>? {
@@ -225,13 +251,24 @@ fn are_coprime(a: Nat, b: Nat) -> Bool { a.gcd(b).to_u64() == 1 }
 
 fn Blocks.link_count(self, block: Size) -> Int { @links[block].sum(side => side.size) }
 
-// Searches depth first along one side's links, for at most `effort` steps.
-fn Blocks.search_paths(edit self, start: Size, goal: Size, side: Size, effort: Int) -> Search {
+// Searches depth first along one side's links, for at most `effort` steps. It doesn't go past
+// `hub`, which has to lead to the goal.
+fn Blocks.search_paths(
+  edit self,
+  start: Size,
+  goal: Size,
+  side: Size,
+  effort: Int,
+  hub: Size? = none,
+) -> Search {
+  stop = hub else goal
   @search += 1
   @marks[start] = Mark { search: @search, leads_to_goal: false }
-  @marks[goal] = Mark { search: @search, leads_to_goal: true }
+  for block in [goal, stop] {
+    @marks[block] = Mark { search: @search, leads_to_goal: true }
+  }
 
-  var search = Search { goal, side, trail: [(start, 0)], members: [goal] }
+  var search = Search { goal, side, trail: [(start, 0)], members: [stop] }
   for _ in 0..effort {
     (block, done) = search.trail.last() else break
     linked = @links[block][side].get(done) else {
@@ -263,8 +300,6 @@ fn Blocks.search_paths(edit self, start: Size, goal: Size, side: Size, effort: I
 
   search
 }
-
-fn Search.has_path(self) -> Bool { @members.size > 1 }
 
 // Whether ranks rise or fall along the search's links.
 fn Search.direction(self) -> i128 {

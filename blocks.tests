@@ -78,7 +78,8 @@ fn PlainBlocks.add_queue(edit self, producer: Int, consumer: Int) -> Bool {
 
 test "the same blocks are linked and merged as in a plain model" (seed: u64, has_ties: Bool) {
   var rng = random.new(seed)
-  counts = List.filled_by(40, _ => [1, 2, 3, 6, 6, 6, 6, 6][rng.below(8)])
+  odds = 1 + rng.below(20)
+  counts = List.filled_by(40, _ => if rng.below(odds) == 0 { 1 + rng.below(3) } else { 6 })
   var blocks = linked(counts, [])
   var plain = PlainBlocks { counts, labels: List.filled_by(40, block => block) }
   if has_ties { blocks.ranks = List.filled(40, i128(0)) }
@@ -90,6 +91,9 @@ test "the same blocks are linked and merged as in a plain model" (seed: u64, has
     is_linked = blocks.try_link(ends[1], ends[0])
     if not is_linked { blocks.try_merge(ends[0], ends[1]) }
     expect is_linked == plain.add_queue(ends[0], ends[1])
+
+    ranks = List.filled_by(40, block => blocks.leader(block)).map(leader => blocks.ranks[leader])
+    expect plain.links.all(((first, second)) => ranks[first] <= ranks[second])
   }
 
   places = blocks.places()

@@ -174,6 +174,22 @@ fn drawn_banks(edit rng: random.Rng, node_count: Int) -> Graph {
   sketch.built(edit rng)
 }
 
+// A whole bank can share a loop, though each channel has a delay before and after its two stages.
+fn repeating_bank(edit rng: random.Rng, channels: Int) -> Graph {
+  var sketch = Sketch {}
+  (source, sum) = (sketch.node(2), sketch.node(2))
+  sketch.edge(sketch.node(1), source)
+  sketch.edge(source, sum)
+  for _ in 0..channels {
+    (first, second) = (sketch.node(2), sketch.node(2))
+    sketch.delayed_edge(source, first, is_delayed: true)
+    sketch.edge(first, second)
+    sketch.delayed_edge(second, sum, is_delayed: true)
+  }
+
+  sketch.built(edit rng)
+}
+
 fn main() {
   var rng = random.new(1)
   for draw in 0..4 {
@@ -184,6 +200,8 @@ fn main() {
   for draw in 0..16 {
     time("drawn banks {draw}", drawn_banks(edit rng, 60_000), "60000 mentions")
   }
+
+  time("repeating bank", repeating_bank(edit rng, 30_000), "60003 mentions")
 
   time("hub, refused", hub(50_000, 3, 4), "too long", max_mentions: 100)
   time("hub", hub(50_000, 3, 4), "100002 mentions, 600000 items")
