@@ -28,6 +28,8 @@ type Mark { search: Size, leads_to_goal: Bool }
 type Paths {
   // The blocks on them, perhaps more than once. If they're merged, they can take the first's rank.
   members: List<Size>,
+  // The largest count that they can share.
+  count: Nat,
   // New ranks for the blocks that are in the way of that merge, or of a link back if there's no
   // path.
   moves: List<(Size, i128)>,
@@ -139,7 +141,7 @@ fn Blocks.merge(edit self, paths: Paths) {
     }
   }
 
-  @counts[leader] = @shared_count(paths.members)
+  @counts[leader] = paths.count
   @ranks[leader] = @ranks[paths.members[0]]
   for (block, rank) in paths.moves { @ranks[block] = rank }
 }
@@ -155,13 +157,14 @@ fn Blocks.unless_blocked(edit self, from: Size, to: Size, count: Nat) -> Paths? 
   if @known.get((from, to)) is some(shared) and are_coprime(count, shared) { return none }
 
   var stalls = List<(Size, Size)>()
-  paths = try @between(from, to, count, edit stalls)
-  if not paths.exist() or not are_coprime(count, @shared_count(paths.members)) { return paths }
+  if @between(from, to, count, edit stalls) is some(paths) {
+    if not paths.exist() or not are_coprime(count, paths.count) { return paths }
+    @known[(from, to)] = paths.count
+  }
 
-  @known[(from, to)] = @shared_count(paths.members)
   for (fork, join) in stalls.filter(hubs => hubs != (from, to)) {
-    if @between(fork, join, @counts[fork], edit stalls) is some(inner) and inner.exist() {
-      @known[(fork, join)] = @shared_count(inner.members)
+    if @between(fork, join, count, edit stalls) is some(inner) and inner.exist() {
+      @known[(fork, join)] = inner.count
     }
   }
 
@@ -222,7 +225,8 @@ fn Blocks.paths_of(self, searches: [Search]) -> Paths {
     }
   }
 
-  Paths { members: searches.flat_map(search => search.members), moves }
+  members = searches.flat_map(search => search.members)
+  Paths { count: @shared_count(members), members, moves }
 }
 
 fn Paths.exist(self) -> Bool { @members.size > 1 }
