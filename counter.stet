@@ -103,10 +103,12 @@ pub fn split_with_remainders(count: Nat, max_count: MaxCount) -> List<List<Int>>
 
 // All the counts fit, and the nests make this many rounds between them.
 pub spec fn are_nests(nests: [List<Int>], rounds: Int, max_count: Int) -> Bool {
-  nests.sum(counts => product_of(counts)) == rounds and every counts in nests {
+  rounds_of(nests) == rounds and every counts in nests {
     every count in counts { 2 <= count <= max_count }
   }
 }
+
+pub spec fn rounds_of(nests: [List<Int>]) -> Int { nests.sum(counts => product_of(counts)) }
 
 fn fitting(count: Nat, max_count: MaxCount) -> Int? {
   word = try count.to_u64()

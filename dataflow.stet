@@ -20,10 +20,10 @@ import ./overflow { overflows_within }
 import ./rates
 import ./rules {
   Counts, Order, always_overflows, balances, can_hold, can_name_once, can_repeat, can_repeat_within,
-  fits_counter, is_big_dead_end, is_big_starved_loop, is_consistent, is_dead_end,
-  is_disagreeing_loop, is_gain, is_indivisible, is_merged, is_on_loop, is_pass, is_peak,
-  is_smallest, is_starved_loop, keeps_parts_together, loop_counts, mentions, names_once,
-  needs_room_for, runs_are_mentioned, starves_before, unrolled,
+  fits_counter, has_uneven_count, keeps_single_mentions, pinned_counts, is_big_dead_end,
+  is_big_starved_loop, is_consistent, is_dead_end, is_disagreeing_loop, is_gain, is_indivisible,
+  is_merged, is_on_loop, is_pass, is_peak, is_smallest, is_starved_loop, keeps_parts_together,
+  loop_counts, mentions, names_once, needs_room_for, runs_are_mentioned, starves_before, unrolled,
 }
 import ./starvation
 import ./swings
@@ -294,6 +294,8 @@ pub fn nested_schedule_within(graph: Graph, max_mentions: Size, max_count: Int) 
   claim if succeeds {
     nested_schedule(graph, max_mentions) returns whole
       and unrolled(result.form) == unrolled(whole.form)
+      and keeps_single_mentions(whole.form, result.form)
+      and (mentions(result.form) == mentions(whole.form) or has_uneven_count(whole.form, max_count))
       and result.runs == whole.runs
       and result.buffers == whole.buffers
   }
@@ -320,6 +322,13 @@ pub fn nested_schedule_within(graph: Graph, max_mentions: Size, max_count: Int) 
         and refusal.max_count == max_count
         and loop_counts(whole.form).has(refusal.count.value())
         and is_indivisible(refusal.count.value(), refusal.factor.value(), max_count))
+  }
+
+  // With a mention to spare for every run, only a node that's named once can cause a refusal.
+  claim if fails IndivisibleCount(refusal) {
+    nested_schedule(graph, max_mentions) returns whole
+      and (pinned_counts(whole.form, mentions(whole.form)).has(refusal.count.value())
+        or unrolled(whole.form).size > max_mentions)
   }
 
   largest = MaxCount.of(max_count) else fail InvalidMaxCount { max_count }

@@ -97,8 +97,10 @@ fn shorten_by_pulling(
   // The search takes nodes and edges in order, and a pipeline's tail feeds a node that seldom runs.
   numbers.sort_by_int(number => runs[knots.edges[number].to])
   (graph, nodes) = graph_of_edges(numbers.map(number => knots.edges[number]))
-  own_runs = nodes.map(node => runs[node])
-  queues = fire_one_pass(graph, Forest(graph), own_runs) catch _ { panic("each knot has a pass") }
+  forest = Forest(graph)
+  counts = rates.run_counts(graph, forest) catch _ { panic("the rates agreed in the whole graph") }
+  own_runs = rates.within_limit(counts, runs.sum()) else panic("they're some of the knots' runs")
+  queues = fire_one_pass(graph, forest, own_runs) catch _ { panic("each knot has a pass") }
 
   var extra_room = List.filled(leaders.size, i128(0))
   for at, number in numbers {

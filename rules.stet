@@ -299,7 +299,7 @@ pub proof fn repeats_multiply(order: [Size], inner: Int, outer: Int) {
   }
 }
 
-proof fn repeats_add(order: [Size], first: Int, second: Int) {
+pub proof fn repeats_add(order: [Size], first: Int, second: Int) {
   require first >= 0, second >= 0
   decreases second
   claim repeats(order, first) + repeats(order, second) == repeats(order, first + second)
@@ -391,4 +391,30 @@ pub spec fn takes_largest(count: Int, parts: [Int], max_count: Int) -> Bool {
 // The count has this factor, which is too large itself, and which no count that fits divides.
 pub spec fn is_indivisible(count: Int, factor: Int, max_count: Int) -> Bool {
   factor > max(max_count, 1) and count % factor == 0 and has_no_divisor(factor, 1, max_count)
+}
+
+// Some count in the form doesn't split evenly.
+pub spec fn has_uneven_count(form: [Term], max_count: Int) -> Bool {
+  any count in loop_counts(form) {
+    any factor: Whole { is_indivisible(count, factor.value, max_count) }
+  }
+}
+
+// Each node that's named once in one form is named once in the other.
+pub spec fn keeps_single_mentions(before: [Term], after: [Term]) -> Bool {
+  every node: Size {
+    if mentions(before).count_of(node) == 1 { mentions(after).count_of(node) == 1 }
+  }
+}
+
+// The counts of the loops that hold a node which is in `named` just once.
+pub spec fn pinned_counts(form: [Term], named: [Size]) -> [Int] {
+  form.flat_map(term => pinned_counts_in_term(term, named))
+}
+
+pub spec fn pinned_counts_in_term(term: Term, named: [Size]) -> [Int] {
+  :repeat(inner) = term else return []
+  deeper = inner.terms.flat_map(part => pinned_counts_in_term(part, named))
+  is_pinned = any node in mentions(inner.terms) { named.count_of(node) == 1 }
+  if is_pinned { [inner.count.value()] + deeper } else { deeper }
 }
