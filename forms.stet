@@ -9,10 +9,9 @@ import ./counter {
 import ./factors { nat }
 import ./flow_graph { Graph }
 import ./rules {
-  Whole, counts_repeat, fits_counter, has_uneven_count, is_indivisible, is_merged,
-  keeps_single_mentions, pinned_counts, pinned_counts_in_term, loop_counts, loop_counts_in_term,
-  mentions, mentions_in_term, product_of, repeats, repeats_add, repeats_multiply, unrolled,
-  unrolled_term,
+  counts_repeat, fits_counter, has_uneven_count, is_indivisible, is_merged, keeps_single_mentions,
+  pinned_counts, pinned_counts_in_term, loop_counts, loop_counts_in_term, mentions,
+  mentions_in_term, product_of, repeats, repeats_add, repeats_multiply, unrolled, unrolled_term,
 }
 
 // One run of a node, or a loop.
@@ -74,7 +73,6 @@ pub fn fitted(form: [Term], max_count: MaxCount, max_mentions: Size) -> List<Ter
 
   var splits = Splits { max_count }, first_uneven: IndivisibleCount? = none
   for done, found in loops {
-    invariant splits.max_count == max_count
     invariant every seen in loops[..done] {
       if seen.names_once or first_uneven is none { splits.copies(seen.count) == 1 }
     }
@@ -237,10 +235,9 @@ fn nested(take terms: List<Term>, counts: [Int]) -> List<Term> {
 
   for at, count in counts {
     invariant terms.size >= 1 and mentions(terms) == mentions(old terms)
+
+    // Each loop multiplies the rounds of those inside it.
     invariant unrolled(terms) == repeats(unrolled(old terms), product_of(counts[..at]))
-    invariant every other in loop_counts(terms) {
-      counts.has(other) or loop_counts(old terms).has(other)
-    }
 
     proof repeats_multiply(unrolled(old terms), product_of(counts[..at]), count)
     terms = [:repeat(Loop { count: nat(count), terms })]

@@ -87,9 +87,6 @@ proof fn adds_no_mentions(splits: Splits, form: [Term], tally: Map<Size, Int>) {
 proof fn is_uneven(form: [Term], refusal: IndivisibleCount, max_count: Int) {
   require refusal.is_true_for(max_count), loop_counts(form).has(refusal.count.value())
   claim has_uneven_count(form, max_count)
-
-  spec factor = Whole { value: refusal.factor.value() }
-  prove is_indivisible(refusal.count.value(), factor.value, max_count)
 }
 
 proof fn no_longer_than_runs(splits: Splits, form: [Term]) {
@@ -101,7 +98,6 @@ proof fn no_longer_than_runs(splits: Splits, form: [Term]) {
     if term is :repeat(inner) {
       no_longer_than_runs(splits, inner.terms)
       if splits.nests.get(inner.count) is some(nests) { each_nest_runs(nests) }
-      sizes_repeat(splits.mentions_of(inner.terms), splits.copies(inner.count))
       sizes_repeat(unrolled(inner.terms), inner.count.value())
     }
   }
@@ -142,6 +138,5 @@ proof fn one_more_nest(order: [Size], nests: [List<Int>], at: Int) {
     == repeats(order, rounds_of(nests[..at + 1]))
 
   each_nest_runs(nests[..at])
-  product_is_positive(nests[at])
   repeats_add(order, rounds_of(nests[..at]), product_of(nests[at]))
 }
