@@ -171,9 +171,9 @@ fn Blocks.unless_blocked(edit self, from: Size, to: Size, count: Nat) -> Paths? 
   none
 }
 
-// Returns the paths, or none as soon as they're known to be blocked. One end often
-// has far less to search than the other, so they take turns. Whenever they stall at two hubs, those
-// are added to `stalls`.
+// Returns the paths, or none as soon as they're known to be blocked. One end often has far less to
+// search than the other, so they take turns. Whenever they stall at two hubs, those are added to
+// `stalls`.
 fn Blocks.between(
   edit self,
   from: Size,

@@ -159,12 +159,17 @@ fn wandering_chain(node_count: Int, max_rate: Int) -> Graph {
   graph
 }
 
-// Every channel has a loop, whose count has no divisor from 270 to 65,535.
+// Every channel has a loop, whose count has no divisor from 308 to 65,535.
 fn awkward_filter_bank(channels: Int) -> Graph {
-  var sketch = Sketch {}
+  var sketch = Sketch {}, rng = random.new(6)
   (source, sum) = (sketch.node(1), sketch.node(1))
-  for channel in 0..channels {
-    sketch.edge(sketch.after(source, [257, 263, 269][channel % 3].pow(7)), sum)
+  for _ in 0..channels {
+    var count = 1
+    for _ in 0..7 {
+      count *= [257, 263, 269, 271, 277, 281, 283, 293, 307][rng.below(9)]
+    }
+
+    sketch.edge(sketch.after(source, count), sum)
   }
 
   sketch.graph
