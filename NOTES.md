@@ -43,5 +43,6 @@ Rules 1 to 6, 9 and 10 hold for `nested_schedule` too, with its form unrolled. S
 - A graph with several faults gets one failure, which shows one loop. Rates that disagree come first, then starvation, then length or size.
 - When a pass is too long (or a nested form's loops are, with `max_mentions` for `max_runs`), the feedback loops are still tried for starvation. Each group of loops that share nodes gets a whole pass of its own, shortest first, for up to `max_runs` runs in all, and never over 100 million. What's left is shared by the other groups whose passes fit in `max_runs`. In those and all longer groups only short loops are sure to be found. So a refusal for length doesn't promise that nothing starves.
 - Where no form names each node once, the form that's found may be much shorter than rule 14's limit, and may depend on `max_mentions`. A refusal doesn't promise that no shorter form exists.
+- If `max_mentions` covers its runs, a ring of stages that pass items one for one, with one frame split between its two ends, names each stage twice. Beyond 10 million runs it does that in batches, so each queue between its stages needs room for the larger part of the frame.
 - `IndivisibleCount` comes after every other failure, and its count is one of `nested_schedule`'s form. "First" means as that form is written, so an outer loop comes before those inside it. No other form of the graph is tried.
 - The same graph, built in the same order, always gets the same answer under the same limits.

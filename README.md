@@ -50,7 +50,7 @@ A *short* loop that starves is reported as `Starved` even when the pass is too l
 ## A flat order's buffers and speed
 An edge that's on no loop, in either direction, gets the smallest buffer that any schedule allows. So in a chain or a tree, every edge does. With loops, the least total is NP-hard to find, and the package only aims for it. On 500 small random graphs, at least 95% get the least total, and none is more than 25% over. Other graphs can be further off. If parallel branches each hold a backlog that an edge they share could hold more cheaply, the package searches twice more and keeps the smaller total. That takes three times as long, and holds two orders at once.
 
-A chain, ring or join of a million nodes, or a pass of 20 million runs, takes under half a second, and trying a ring that large for starvation when its pass is too long takes about a second (test/large.stet). Three shapes are known to take time that grows with the square of their size:
+A chain, ring or join of a million nodes, or a pass of 20 million runs, takes under half a second, and trying a ring that large for starvation when its pass is too long takes about a second (test/large.stet). A million nodes take some seconds if the graph was built in a random order. Three shapes are known to take time that grows with the square of their size:
 - **A busy node with many edges,** since each run visits all its node's edges. A million runs of a node with 1,000 edges take 4 seconds.
 - **Many long bypasses,** since a buffer grows by a walk around its loop. With a bypass into every node, 10,000 nodes take half a second, and 100,000 take a minute and a half.
 - **Rates that compound along a chain or across a tree,** since the counts get long, whatever `max_runs` is. With unrelated 60-bit rates, 10,000 nodes take 2 seconds and 700 MB.
@@ -105,12 +105,15 @@ A short loop that starves is reported ahead of length, with `max_mentions` in th
 | 1,000 each of trees, graphs with bypasses and graphs with feedback, of 3 to 8 nodes | In each set, at least 95% get the least, and none is more than 55% over. |
 | 200 chains of 50 nodes | None is more than 4% over. |
 
-A knot is ordered by the same search as a flat order, if the limit covers the knots' runs, and runs that repeat are folded into loops. If it doesn't, or there are over 10 million such runs, each node fires as often as it can at once, provided that a brief search finishes every knot that way. That can need much more room, as with `50(b) 50(c)` in the place of `50(b c)`. So with knots, a larger limit may give a longer form with smaller buffers.
+A knot is ordered by the same search as a flat order, if the limit covers the knots' runs, and runs that repeat are folded into loops. Where that leaves a long form, a second search starts from the other end, and is kept if it's shorter and needs no more room. So a ring of stages that pass items one for one, with a frame split between its two ends, names each stage twice, as in `24000(s1 s2 s3) store 24000(s1 s2 s3)`. Each delay between its stages, and each item more than the frame, can add a mention of every stage, since room is never traded for length.
 
-**Speed.** Where each node is named once, the time doesn't depend on the length of the pass. A chain, a tree or a filter bank of 5,000 nodes takes some tens of milliseconds, and one of 100,000 takes under a second (test/large_nested.stet). Three shapes are slower:
-- **Many paths that cross or bypass each other,** which take time that grows with the square of their size. With a bypass into every node, 5,000 nodes take a second, and 20,000 take 16 seconds.
-- **Rates that compound along a chain,** since every node gets a loop of its own. With rates of 3 and 2, 1,000 nodes take half a second, and 5,000 take 50 seconds.
+If the limit doesn't cover the knots' runs, or there are over 10 million such runs, each node fires as often as it can at once, provided that a brief search finishes every knot that way. That can need much more room, as with `50(b) 50(c)` in the place of `50(b c)`. So with knots, a larger limit may give a longer form with smaller buffers.
+
+**Speed.** Where each node is named once, the time doesn't depend on the length of the pass. A chain, a tree or a filter bank of 5,000 nodes takes some tens of milliseconds, and one of 100,000 takes up to about a second (test/large_nested.stet). With delays, or with edges back that limit its queues, it takes a second or two at most, and so does a hub with feedback from 50,000 workers (test/growth.stet). Four shapes are slower:
+- **Many paths that cross or bypass each other,** which take time that grows with the square of their size. With a bypass into every node, 5,000 nodes take a second, and 20,000 take about 20.
+- **Runs with thousands of digits,** in a chain, a tree or a filter bank, since nearly every node gets a loop of its own. In a chain with rates of 3 and 2, 1,000 nodes take half a second, and 5,000 take 50 seconds. A bank of 5,000 whose channel k takes every kth item takes 20 seconds.
 - **A long knot that's searched run by run,** which takes up to a microsecond and 8 bytes a run, besides the form. Choose a limit that you can afford.
+- **Nodes that only read from a long knot,** since each mention of a node visits all its edges. With 5,000 readers, a knot of 25,000 mentions takes 20 seconds. A knot with a short form, such as the ring above, is hardly slowed.
 
 ## Loop counts that fit a counter
 If your loop counter stops at some number from 2 to 65,535, call `nested_schedule_within` with it. For the video graph above:
@@ -123,18 +126,29 @@ If your loop counter stops at some number from 2 to 65,535, call `nested_schedul
   Console.print(dataflow.form_text(graph, micro.form))  // camera 36(240(240(gain gamma))) encoder
 ```
 
-You get `nested_schedule`'s form, with each count that's too large split into loops that hold one another. The inner count is the largest that fits and divides the old one evenly, and the count around it is treated the same way. The runs, their order, the mentions and the buffers don't change, and you walk and print the form as before.
+You get `nested_schedule`'s form, with each count that's too large split into loops that hold one another. The inner count is the largest that fits and divides the old one evenly, and the count around it is treated the same way. The runs, their order and the buffers don't change, and you walk and print the form as before.
 
-**Not every count can be split.** One with a prime factor over `max_count` is refused, such as 514 (2 × 257) with 255. A second loop for the remainder would name its nodes again. Where each node is named once, change the rate that brings in that factor. A knot's counts also depend on its initial items and on `max_mentions`, so it can be refused for a factor that's in none of your rates, and a larger limit can turn a form into a refusal.
+**A count that can't be split evenly gets a remainder,** if every node in its loop is already named more than once. Such a count has a prime factor over `max_count`. First come as many whole loops of `max_count` as fit, and then a loop for what's left. The count around the whole loops is treated like any other, a count of 1 needs no loop, and a remainder of 0 is left out. Only a remainder adds mentions.
 
-It fails just as `nested_schedule` does, and in two more ways.
+| `max_count` | A feedback loop with a block of 480, and one item of delay |
+|-|-|
+| 479 or more | `479(a) b a` |
+| 478 | `478(a) a b a` |
+| 255 | `255(a) 224(a) b a` |
+| 16 | `16(16(a)) 13(16(a)) 15(a) b a` |
+
+**It's refused in two cases:**
+- **Its loop has a node that's named only once,** which a remainder would name again. So `a 514(b)` is refused with 255, for its factor 257. You're shown the first count of that kind. Change the rate that brings in the factor.
+- **Otherwise, the remainders would take the form over `max_mentions`.** You're shown the first count that can't be split evenly. Allow more mentions.
+
+The call fails just as `nested_schedule` does, and in two more ways.
 
 | Failure | What it means | What it holds |
 |-|-|-|
 | `InvalidMaxCount` | `max_count` isn't from 2 to 65,535. This comes ahead of any fault in the graph. | Your `max_count`. |
-| `IndivisibleCount` | There's a form, but one of its counts can't be split. This comes after every other failure. | The first such `count`, your `max_count`, and the count's `factor` that nothing from 2 to `max_count` divides. |
+| `IndivisibleCount` | There's a form, but one of its counts can't be split evenly or given a remainder. This comes after every other failure. | That `count`, your `max_count`, and the count's `factor` that nothing from 2 to `max_count` divides. |
 
-**Speed.** Splitting a count of up to 64 bits takes at most about a quarter of a millisecond. So a chain, a tree or a filter bank of 5,000 nodes usually still takes some tens of milliseconds, and a second or two if every node has an awkward count (test/large_nested.stet). Rates that compound give longer counts, which take a millisecond or so each. A chain of 5,000 nodes with random 16-bit rates takes 7 seconds, where it takes 4 with no largest count. Each split also makes the form deeper, which matters if you walk it by recursion.
+**Speed.** Splitting a count of up to 64 bits takes at most about a quarter of a millisecond. So a chain, a tree or a filter bank of 5,000 nodes usually still takes some tens of milliseconds, and a second or two if every node has an awkward count of its own (test/large_nested.stet). Rates that compound give longer counts, which take a millisecond or so each. A chain of 5,000 nodes with random 16-bit rates takes 7 seconds, where it takes 4 with no largest count. Each split also makes the form deeper, which matters if you walk it by recursion.
 
 ## How it's checked
 rules.stet defines the terms that the claims use. An edge is *on a loop* if it's part of any feedback, or lies on paths that split and meet again.
@@ -187,6 +201,7 @@ Its claims are in dataflow.stet too, and rely on the same libraries. For this ca
 - That only nodes on feedback loops are named again, and that parts run one after another.
 - That you're told of starvation if a loop shares no node with another, and has a node that can never run.
 - How small the buffers are, including the least common multiples.
+- How short a knot's form is, including that a ring names each stage twice.
 - The form's text, the routes, the messages and the speed.
 
 ### `nested_schedule_within`
@@ -194,12 +209,16 @@ Its claims compare it with `nested_schedule`, on the same graph and `max_mention
 
 **Proved,** of every call that ends without a panic:
 - No loop in the form, at any depth, has a count over `max_count`. None has a count below 2, or is empty.
-- Unrolled, the form has the same runs in the same order as `nested_schedule`'s. Its mentions, `runs` and `buffers` are the same too.
+- Unrolled, the form has the same runs in the same order as `nested_schedule`'s. Its `runs` and `buffers` are the same too, and so are its mentions if every count splits evenly.
+- The form has at most `max_mentions` mentions, and a node that `nested_schedule` names once is still named once.
 - The failure is `InvalidMaxCount`, with your number, exactly when that isn't from 2 to 65,535. Otherwise, if `nested_schedule` fails, you get the same failure.
-- The only other failure is `IndivisibleCount`. Its `count` is in `nested_schedule`'s form, and really can't be split: it has the stated `factor`, which is over `max_count`, and which nothing from 2 to `max_count` divides. Another form of your graph might still fit your counter.
-- Each part that's chosen for a count is the largest that fits and divides what's left, and a count that fits stays whole (counter.stet). That the form's loops use just those parts, with the first innermost, is only tested.
+- The only other failure is `IndivisibleCount`. Its `count` is in `nested_schedule`'s form, and really can't be split evenly: it has the stated `factor`, which is over `max_count`, and which nothing from 2 to `max_count` divides. Another form of your graph might still fit your counter.
+- If `max_mentions` covers all the runs of a pass, a count is only refused if a loop with that count has a node that's named once.
+- Each part that's chosen for an even split is the largest that fits and divides what's left, and a count that fits stays whole (counter.stet). That the form's loops use just those parts, with the first innermost, is only tested.
 
 **Only tested,** mostly against a plain model in tests/:
 - That the call ends, and without a panic.
-- That a refusal shows the first count that can't be split, and the whole of the factor that's left.
+- That a remainder's loops have just the counts described above.
+- That under a smaller limit, remainders are only refused if they'd really go over it.
+- That a refusal shows the first count of its kind, and the whole of the factor that's left.
 - The messages and the speed.
