@@ -4,6 +4,8 @@ import ./samples { graph_of }
 fn shown(form: [Term]) -> Text { text_of(graph_of(26, []), form) }
 
 fn folded(nodes: Str) -> List<Term> {
+  require nodes.bytes.all(letter => letter is 'a'..='z')
+
   var folder = Folder(26)
   for batch in nodes.bytes.chunks_by(letter => letter) {
     folder.add(Size(batch[0] - 'a'), nat(batch.size))
