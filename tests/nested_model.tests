@@ -474,7 +474,7 @@ test "a ring with delays gets no longer a form for a longer frame" (seed: u64) {
 
 // ## With a largest count
 
-// Writes the form as rules 19, 21 and 22 in NOTES.md say to rewrite it.
+// Writes the form as rules 11, 14 and 17 in NOTES.md say to rewrite it.
 fn rewritten_within(graph: Graph, form: [Term], limit: Size, max_count: Int) -> Text
     fails IndivisibleCount {
   named = nodes_in(form, unrolls: false)
