@@ -2,8 +2,8 @@
 
 import big { Nat }
 import dataflow {
-  BigStarved, Graph, Inconsistent, IndivisibleCount, InvalidMaxCount, NestedSchedule,
-  TooManyMentions, form_text, nested_schedule, nested_schedule_within,
+  BigStarved, Graph, Inconsistent, IndivisibleCount, InvalidMaxCount, NestedSchedule, Shortage,
+  Starved, TooManyMentions, form_text, nested_schedule, nested_schedule_within,
 }
 
 // Builds a graph from rows of (from, to, produces, consumes, initial). Nodes are added in the order
@@ -45,6 +45,11 @@ fn shortages(graph: Graph, limit: Size) -> List<Text> {
     return starved.shortages.map(it => "edge {it.edge}: {it.runs} runs, {it.waiting} waiting")
   }
 
+  panic("nothing starved")
+}
+
+fn flat_starvation(graph: Graph, limit: Size) -> Starved {
+  _ = dataflow.schedule(graph, limit) catch Starved(starved) { return starved }
   panic("nothing starved")
 }
 
@@ -102,6 +107,30 @@ test "with fewer items, only the loop's own nodes are named again" {
   expect offered_limit(graph, 3) == Nat.from_u64(5)
 }
 
+test "one knot feeds another, and a smaller limit costs them room" {
+  graph = graph_of([
+    ("p", "a", 8, 1, 4),
+    ("a", "b", 1, 1, 0),
+    ("b", "c", 1, 1, 0),
+    ("c", "p", 1, 8, 4),
+    ("p", "q", 3, 1, 0),
+    ("q", "x", 6, 1, 2),
+    ("x", "y", 1, 1, 0),
+    ("y", "z", 1, 1, 0),
+    ("z", "q", 1, 6, 4),
+  ])
+
+  runs = "runs [1, 8, 8, 8, 3, 18, 18, 18]"
+  expect answer(graph, 1_000_000)
+    == "4(a b c) p 4(a b c) 3(2(x y z) q 4(x y z)); {runs}; buffers [8, 1, 1, 8, 3, 6, 1, 1, 6]"
+
+  expect answer(graph, 20)
+    == "4(a) 4(b) 4(c) p 4(a) 4(b) 4(c) 3(2(x) 2(y) 2(z) q 4(x) 4(y) 4(z)); {runs}; "
+      + "buffers [8, 4, 4, 8, 3, 6, 4, 4, 6]"
+
+  expect offered_limit(graph, 13) == Nat.from_u64(14)
+}
+
 fn frame_loop(initial: Int) -> Graph {
   graph_of([("pixel", "store", 1, 2_073_600, 0), ("store", "pixel", 2_073_600, 1, initial)])
 }
@@ -117,9 +146,10 @@ test "half a frame of items starves a frame loop, under any limit" {
     == "2073600(pixel) store; runs [2073600, 1]; buffers [2073600, 2073600]"
 }
 
-// A store sends a frame through the stages, with half a frame waiting at each end.
-fn split_ring(stages: Int) -> Graph {
-  var graph = graph_of([("store", "s1", 48_000, 1, 24_000)])
+// A store sends a frame through the stages, with half a frame waiting at each end. Any
+// `spare` items wait at the start too.
+fn split_ring(stages: Int, spare: Int = 0) -> Graph {
+  var graph = graph_of([("store", "s1", 48_000, 1, 24_000 + spare)])
   for stage in 2..=stages { graph.connect(stage - 1, graph.add_node("s{stage}"), 1, 1) }
   graph.connect(stages, 0, 1, 48_000, 24_000)
   graph
@@ -136,6 +166,13 @@ test "a ring with half a frame at each end names each stage twice" {
   expect "{plan.buffers}" == "[48000, {"1, ".repeat(stages - 1)}48000]"
 }
 
+test "a ring with one item more than its frame gives up no room for a shorter form" {
+  graph = split_ring(17, spare: 1)
+  plan = nested_schedule(graph, 1_000_000)
+  expect form_text(graph, plan.form).words().count() == 52
+  expect plan.buffers.sum(buffer => buffer.to_u64() else panic("the frame is small")) == 96_016
+}
+
 const billions = 10_000_000_000
 
 test "runs, counts and buffers may be more than an Int can count" {
@@ -147,6 +184,27 @@ test "runs, counts and buffers may be more than an Int can count" {
   most = Int.max_value()
   expect answer(graph_of([("a", "b", most, 4, 9)]))
     == "4(a) {most}(b); runs [4, {most}]; buffers [36893488147419103237]"
+}
+
+test "a graph that starves still has its runs" {
+  graph = graph_of([("a", "b", billions, 1, 0), ("b", "c", billions, 1, 0), ("c", "c", 1, 1, 0)])
+  expect "{dataflow.run_counts(graph)}" == "[1, 10000000000, 100000000000000000000]"
+  expect "{flat_starvation(graph, 100)}" == "the loop c -> c starves for lack of initial items"
+}
+
+test "both calls show the first of a starved loop's twin edges" {
+  twin = ("c", "b", 2, 3, 3)
+  graph = graph_of([("a", "b", 5, 1, 0), ("b", "c", 3, 2, 0), twin, twin])
+  expect flat_starvation(graph, 100) == Starved {
+    shortages: [
+      Shortage { edge: 1, runs: 1, waiting: 1 },
+      Shortage { edge: 2, runs: 1, waiting: 2 },
+    ],
+    route: "b -> c -> b",
+  }
+
+  expect nested_schedule(graph, 100) fails BigStarved { route: "b -> c -> b", .. }
+  expect shortages(graph, 100) == ["edge 1: 1 runs, 1 waiting", "edge 2: 1 runs, 2 waiting"]
 }
 
 test "rates that disagree come before starvation and length" {
@@ -195,6 +253,14 @@ test "an empty graph has an empty form, and a node with no edges runs once" {
   expect answer(graph, 0) == "; runs []; buffers []"
   for name in ["x", "y"] { graph.add_node(name) }
   expect answer(graph, 2) == "x y; runs [1, 1]; buffers []"
+}
+
+test "two nodes may have the same name" {
+  var graph = Graph()
+  (first, second) = (graph.add_node("fir"), graph.add_node("fir"))
+  graph.connect(first, second, 3, 2)
+  expect answer(graph, 2) == "2(fir) 3(fir); runs [2, 3]; buffers [6]"
+  expect dataflow.schedule(graph, 5).order == [0, 1, 0, 1, 1]
 }
 
 // ## With a largest count
@@ -315,4 +381,19 @@ test "a node that's named once gets no remainder, and its count is the one that'
   expect answer(graph).starts_with("479(a) b a 257(c);")
   expect answer_within(graph, 255, each(4, 1_000_000))
     == "a loop's count of 257 can't be split: no count from 2 to 255 divides its factor 257"
+}
+
+test "a whole knot gets a remainder, if the limit has room for it" {
+  graph = graph_of([("a", "b", 3, 2, 0), ("b", "a", 2, 3, 4), ("s", "a", 10, 1, 0)])
+  rest = "runs [10, 15, 1]; buffers [4, 4, 10]"
+  expect answer(graph) == "s 5(a b a 2(b)); {rest}"
+  expect answer_within(graph, 4, limit: 9) == "s 4(a b a 2(b)) a b a 2(b); {rest}"
+  expect nested_schedule_within(graph, 8, 4) fails IndivisibleCount { count: Nat.from_u64(5), .. }
+}
+
+test "a count that gets a remainder in one loop is still refused in a loop that can't have one" {
+  graph = graph_of(delayed_block[..] + [("b", "c", 479, 1, 0)])
+  expect answer(graph).starts_with("479(a) b a 479(c);")
+  expect answer_within(graph, 255)
+    == "a loop's count of 479 can't be split: no count from 2 to 255 divides its factor 479"
 }
