@@ -5,9 +5,9 @@ part proofs/batches
 
 import big { Nat, NatDivision }
 import ./chain { Chain }
-import ./factors { nat }
 import ./flow_graph { Edge, Graph, Step, follows, is_loop, leaves }
 import ./groups { finishing_order }
+import ./naturals { nat }
 import ./rates { values }
 import ./rules { Order, balances, ends_at, is_big_dead_end, is_fed, level, never_negative }
 import ./starvation { BigShortage, BigStarved, dead_end_starves }

@@ -1,7 +1,7 @@
 // Merges blocks of nodes that can share a loop, while keeping an order that they can all run in.
 
 import big { Nat }
-import ./factors { nat }
+import ./naturals { nat }
 
 // A block goes by the number of any block that was merged into it. The links never form a cycle.
 pub type Blocks {

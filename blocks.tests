@@ -1,5 +1,5 @@
 import random
-import ./factors { nat }
+import ./naturals { nat }
 
 fn linked(counts: [Int], links: [(Size, Size)]) -> Blocks {
   var blocks = Blocks(counts.map(count => nat(count)))

@@ -3,7 +3,8 @@
 part proofs/counter
 
 import big { Nat }
-import ./factors { divide_exactly, nat }
+import ./factors { divide_exactly }
+import ./naturals { nat }
 import ./rules { has_no_divisor, is_indivisible, product_of, takes_largest }
 
 // The largest count that a counter holds.

@@ -7,13 +7,13 @@ part proofs/dataflow
 
 import big { Nat }
 import ./counter { MaxCount }
-import ./factors { nat }
 import ./feedback
 import ./flow_graph
 import ./forest { Forest }
 import ./forms
 import ./knot_check
 import ./knots
+import ./naturals { nat }
 import ./nesting
 import ./ordering
 import ./overflow { overflows_within }

@@ -2,12 +2,6 @@
 
 import big { Nat }
 
-pub fn nat(number: Int) -> Nat {
-  claim result.value() == number
-
-  Nat.from_u64(u64(number))
-}
-
 pub fn divide_exactly(number: Nat, divisor: Nat) -> Nat {
   proved require divides(divisor.value(), number.value())
   claim result.value() * divisor.value() == number.value()

@@ -4,8 +4,8 @@
 // for the first, and hashes rule out a wrong place without reading the terms there.
 
 import big { Nat }
-import ./factors { nat }
 import ./forms { Term, add_repeated }
+import ./naturals { nat }
 import ./rules { is_merged }
 
 // How many places are tried for each term. A stretch that repeats is found if some node ends no

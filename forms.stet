@@ -6,8 +6,8 @@ import big { Nat }
 import ./counter {
   IndivisibleCount, MaxCount, are_nests, rounds_of, split_count, split_with_remainders,
 }
-import ./factors { nat }
 import ./flow_graph { Graph }
+import ./naturals { nat }
 import ./rules {
   counts_repeat, fits_counter, has_uneven_count, is_indivisible, is_merged, keeps_single_mentions,
   pinned_counts, pinned_counts_in_term, loop_counts, loop_counts_in_term, mentions,

@@ -3,11 +3,11 @@
 part proofs/knot_check
 
 import big { Nat }
-import ./factors { nat }
 import ./feedback { edges_within }
 import ./flow_graph { Edge, Graph }
 import ./forest { Forest }
 import ./forms { Term }
+import ./naturals { nat }
 import ./rates { run_counts, values }
 import ./rules {
   Counts, Form, Labels, balances, can_name_once, counts_repeat, is_fed, is_pass, is_smallest, level,

@@ -5,12 +5,12 @@
 
 import big { Nat }
 import ./batches { Batch, fire_in_batches }
-import ./factors { nat }
 import ./feedback { edges_within, find_starved_loop, short_quota }
 import ./flow_graph { Edge, Graph }
 import ./folding { Folder }
 import ./forest { Forest }
 import ./forms { Term, add_repeated, mention_count }
+import ./naturals { nat }
 import ./ordering { fire_one_pass }
 import ./rates
 import ./rules { Counts, Order, balances, ends_at, is_consistent, is_merged, starves_before }

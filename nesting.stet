@@ -10,11 +10,11 @@
 
 import big { Nat }
 import ./blocks { Blocks }
-import ./factors { nat }
 import ./flow_graph { Edge, Graph }
 import ./forest { Forest }
 import ./forms { Term, add_repeated }
 import ./groups { group_numbers }
+import ./naturals { nat }
 
 pub data Nesting {
   // A run of a knot's leader stands for a whole pass of that knot.

@@ -8,10 +8,11 @@ part proofs/rates
 import big { Nat }
 import ./factors {
   divide_exactly, divides, euclid, gcd, gcd_divides_both, gcd_is_greatest, is_multiple,
-  multiplier_is_forced, nat,
+  multiplier_is_forced,
 }
 import ./flow_graph { Graph, Step, is_loop }
 import ./forest { Forest }
+import ./naturals { nat }
 import ./rules {
   Counts, Whole, all_run, balances, is_consistent, is_disagreeing_loop, is_even, is_gain,
   is_smallest, rate_product,

@@ -1,8 +1,8 @@
 // Graphs and forms for the other tests.
 
-import ./factors { nat }
 import ./flow_graph { Graph }
 import ./forms { Term, add_repeated }
+import ./naturals { nat }
 
 // Builds a graph from rows of (from, to, produces, consumes, initial). Its first nodes are named a
 // to z.

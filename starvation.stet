@@ -3,8 +3,8 @@
 part proofs/starvation
 
 import big { Nat }
-import ./factors { nat }
 import ./flow_graph { Edge, Graph, Step, is_loop }
+import ./naturals { nat }
 import ./rules {
   Order, Suspects, can_repeat, ends_at, is_big_dead_end, is_big_starved_loop, is_dead_end, is_fed,
   is_pass, is_starved_loop, level, never_negative, starves_before, steps_along,

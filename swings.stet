@@ -3,9 +3,9 @@
 part proofs/swings
 
 import big { Integer, Nat }
-import ./factors { nat }
 import ./flow_graph { Edge, Graph, ItemCount, Step }
 import ./forms { Term }
+import ./naturals { nat }
 import ./rules { counts_repeat, is_fed, is_peak, level, repeats, unrolled, unrolled_term }
 
 // What some runs do to one queue, counted from the level that they find it at.
