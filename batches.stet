@@ -5,7 +5,7 @@ part proofs/batches
 
 import big { Nat, NatDivision }
 import ./chain { Chain }
-import ./flow_graph { Edge, Graph, Step, follows, is_loop, leaves }
+import ./flow_graph { Edge, Graph, Step, is_loop, leaves }
 import ./groups { finishing_order }
 import ./naturals { nat }
 import ./rates { values }
@@ -14,6 +14,13 @@ import ./starvation { BigShortage, BigStarved, dead_end_starves }
 
 // How many times edges may be looked at. It takes some tens of milliseconds.
 const usual_effort = 100_000
+
+// However large a graph is, it gets enough rounds for two jobs:
+// - Finishing a ring with a split frame takes three, if the rounds begin among its stages. The
+//   frame's two parts each go around once, and the second ends in the third round.
+// - Showing that a lone loop has a node that can never run takes two. The first takes the nodes
+//   after that one as far as they can go, and the second takes the rest.
+const least_rounds = 3
 
 pub data Batch { node: Size, count: Nat }
 
@@ -26,12 +33,10 @@ pub fn fire_in_batches(graph: Graph, runs: [Nat], effort: Size = usual_effort) -
 
   var fired = List.filled(runs.size, Nat.zero()), batches = List<Batch>()
 
-  // This follows a lone loop the way that its items flow. So if one of its nodes can never run, the
-  // first round takes the nodes after that one as far as they can go, and the second the rest.
-  // A ring with a split frame takes a third, if the rounds begin among its stages.
+  // This follows a lone loop the way that its items flow, which `least_rounds` relies on.
   var unfinished = finishing_order(graph).reversed()
   proof nothing_is_reached(graph, values(fired))
-  for _ in 0..max(3, effort / max(graph.edges.size, 1)) {
+  for _ in 0..max(least_rounds, effort / max(graph.edges.size, 1)) {
     invariant can_reach(graph, values(fired))
 
     before = batches.size

@@ -9,9 +9,9 @@ import ./counter {
 import ./flow_graph { Graph }
 import ./naturals { nat }
 import ./rules {
-  counts_repeat, fits_counter, has_uneven_count, is_indivisible, is_merged, keeps_single_mentions,
-  pinned_counts, pinned_counts_in_term, loop_counts, loop_counts_in_term, mentions,
-  mentions_in_term, product_of, repeats, repeats_add, repeats_multiply, unrolled, unrolled_term,
+  counts_repeat, fits_counter, has_uneven_count, is_merged, keeps_single_mentions, pinned_counts,
+  pinned_counts_in_term, loop_counts, loop_counts_in_term, mentions, mentions_in_term, product_of,
+  repeats, repeats_add, repeats_multiply, unrolled, unrolled_term,
 }
 
 // One run of a node, or a loop.

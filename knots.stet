@@ -13,7 +13,7 @@ import ./forms { Term, add_repeated, mention_count }
 import ./naturals { nat }
 import ./ordering { fire_one_pass }
 import ./rates
-import ./rules { Counts, Order, balances, ends_at, is_consistent, is_merged, starves_before }
+import ./rules { Order, ends_at, is_consistent, is_merged, starves_before }
 import ./starvation { BigShortage, BigStarved, dead_end_starves, widened }
 
 // Beyond this many runs, batches are preferred to a flat order. That many take a few seconds.

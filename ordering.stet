@@ -15,7 +15,7 @@ import ./capacity { least_capacity, least_room, never_short_and_full, no_pass_ne
 import ./chain { Chain }
 import ./flow_graph { Graph, Step, is_loop, leaves }
 import ./forest { Forest, trees_are_parts, turns_keep_parts_together }
-import ./overflow { is_jammed, jam_forces_overflow, overflows_within }
+import ./overflow { jam_forces_overflow, overflows_within }
 import ./prices { Prices }
 import ./queues { Queues }
 import ./rules {
