@@ -8,6 +8,7 @@ part proofs/dataflow
 import big { Nat }
 import ./counter { MaxCount }
 import ./feedback
+import ./fitting
 import ./flow_graph
 import ./forest { Forest }
 import ./forms
@@ -333,7 +334,7 @@ pub fn nested_schedule_within(graph: Graph, max_mentions: Size, max_count: Int) 
 
   largest = MaxCount.of(max_count) else fail InvalidMaxCount { max_count }
   var plan = nested_schedule(graph, max_mentions)
-  plan.form = forms.fitted(plan.form, largest, max_mentions)
+  plan.form = fitting.fitted(plan.form, largest, max_mentions)
   plan
 }
 

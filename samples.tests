@@ -1,7 +1,7 @@
 // Graphs and forms for the other tests.
 
 import ./flow_graph { Graph }
-import ./forms { Term, add_repeated }
+import ./forms { Term, add_repeated, text_of }
 import ./naturals { nat }
 
 // Builds a graph from rows of (from, to, produces, consumes, initial). Its first nodes are named a
@@ -24,3 +24,6 @@ pub fn repeated(count: Int, terms: [Term]) -> List<Term> {
   add_repeated(edit form, nat(count), terms)
   form
 }
+
+// Writes a form whose nodes are a, b and c.
+pub fn shown(form: [Term]) -> Text { text_of(graph_of(3, []), form) }

@@ -1,6 +1,6 @@
 // What rewriting its counts does to a form's mentions.
 
-part of forms
+part of fitting
 
 // How many times a loop with this count is written.
 spec fn Splits.copies(self, count: Nat) -> Int {
