@@ -1,4 +1,7 @@
 // Splits a loop's count into counts that fit the caller's loop counter.
+//
+// A *piece* is the counts of some loops that hold one another, from the innermost outward. An empty
+// one is a single round. An even split has one piece, and each remainder adds another after it.
 
 part proofs/counter
 
@@ -71,17 +74,16 @@ pub fn split_count(count: Nat, max_count: MaxCount) -> List<Int> fails Indivisib
   fail IndivisibleCount { count, factor: rest, max_count }
 }
 
-// Returns nests of loops that make `count` rounds between them, for a count that may not split
-// evenly. Each lists its counts from the innermost, and an empty one is a single round.
+// Returns pieces that make `count` rounds between them, for a count that may not split evenly.
 pub fn split_with_remainders(count: Nat, max_count: MaxCount) -> List<List<Int>> {
   proved require count.value() >= 1
-  claim are_nests(result, count.value(), max_count)
+  claim are_pieces(result, count.value(), max_count)
 
-  // `rest` counts the rounds that are left to write, of the nest `whole`.
+  // `rest` counts the rounds that are left to write, of the piece `whole`.
   var whole = List<Int>(), rest = copy count, remainders = List<List<Int>>()
   while rest.to_u64() != 1 {
     invariant rest.value() >= 1 and every part in whole { 2 <= part <= max_count }
-    invariant are_nests(remainders, count.value() - product_of(whole) * rest.value(), max_count)
+    invariant are_pieces(remainders, count.value() - product_of(whole) * rest.value(), max_count)
 
     outer = split_count(rest, max_count) catch _ {
       division = rest.div_rem(nat(max_count)) else panic("the largest count isn't 0")
@@ -102,14 +104,14 @@ pub fn split_with_remainders(count: Nat, max_count: MaxCount) -> List<List<Int>>
   [whole] + remainders
 }
 
-// All the counts fit, and the nests make this many rounds between them.
-pub spec fn are_nests(nests: [List<Int>], rounds: Int, max_count: Int) -> Bool {
-  rounds_of(nests) == rounds and every counts in nests {
+// All the counts fit, and the pieces make this many rounds between them.
+pub spec fn are_pieces(pieces: [List<Int>], rounds: Int, max_count: Int) -> Bool {
+  rounds_of(pieces) == rounds and every counts in pieces {
     every count in counts { 2 <= count <= max_count }
   }
 }
 
-pub spec fn rounds_of(nests: [List<Int>]) -> Int { nests.sum(counts => product_of(counts)) }
+pub spec fn rounds_of(pieces: [List<Int>]) -> Int { pieces.sum(counts => product_of(counts)) }
 
 fn fitting(count: Nat, max_count: MaxCount) -> Int? {
   word = try count.to_u64()

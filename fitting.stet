@@ -1,11 +1,14 @@
 // Rewrites a form so that all its counts fit the caller's loop counter. counter.stet splits each
 // count, and this decides which loops may have a remainder.
+//
+// A loop is *pinned* if it holds a node that the whole form names only once. A remainder would name
+// that node again, so a pinned loop's count has to split evenly.
 
 part proofs/fitting
 
 import big { Nat }
 import ./counter {
-  IndivisibleCount, MaxCount, are_nests, rounds_of, split_count, split_with_remainders,
+  IndivisibleCount, MaxCount, are_pieces, rounds_of, split_count, split_with_remainders,
 }
 import ./forms { Loop, Term, loop_of }
 import ./naturals { nat }
@@ -15,12 +18,19 @@ import ./rules {
   repeats, repeats_add, repeats_multiply, unrolled, unrolled_term,
 }
 
-// For each count, the nests of loops that take its place.
-type Splits { max_count: MaxCount, nests: Map<Nat, List<List<Int>>> = Map() }
-  claim every count, nests in @nests { are_nests(nests, count.value(), @max_count) }
+type LoopCount { count: Nat, is_pinned: Bool }
 
-// Returns the form with loops that fit in the place of each whose count is over `max_count`. A
-// remainder names its loop's nodes again, so it's only for nodes that are named more than once.
+type Splits {
+  max_count: MaxCount,
+  // For each count, the pieces that take its place. Splitting is slow, and loops often share a
+  // count.
+  pieces: Map<Nat, List<List<Int>>> = Map(),
+  // The first count that got a remainder, and why it needed one.
+  first_uneven: IndivisibleCount? = none,
+}
+  claim every count, pieces in @pieces { are_pieces(pieces, count.value(), @max_count) }
+
+// Returns the form with loops that fit in the place of each whose count is over `max_count`.
 pub fn fitted(form: [Term], max_count: MaxCount, max_mentions: Size) -> List<Term>
     fails IndivisibleCount {
   claim if succeeds {
@@ -43,61 +53,31 @@ pub fn fitted(form: [Term], max_count: MaxCount, max_mentions: Size) -> List<Ter
       or unrolled(form).size > max_mentions
   }
 
-  var tally = Map<Size, Int>(), loops = List<LoopCount>()
-  add_mentions(form, edit tally)
-  _ = add_counts(form, tally, edit loops)
+  tally = tally_of(form)
   proof counts_are_listed(form, tally, mentions(form))
-
-  var splits = Splits { max_count }, first_uneven: IndivisibleCount? = none
-  for done, found in loops {
-    invariant every seen in loops[..done] {
-      if seen.names_once or first_uneven is none { splits.copies(seen.count) == 1 }
-    }
-
-    invariant if first_uneven is some(refusal) {
-      refusal.is_true_for(max_count) and loop_counts(form).has(refusal.count.value())
-    } else {
-      every _, nests in splits.nests { nests.size == 1 }
-    }
-
-    if splits.nests.get(found.count) is some(known) and (known.size == 1 or not found.names_once) {
-      continue
-    }
-
-    splits.nests[found.count] = ([split_count(found.count, max_count)]) catch refusal {
-      if found.names_once { fail refusal }
-      if first_uneven is none { first_uneven = refusal }
-      split_with_remainders(found.count, max_count)
-    }
-  }
+  splits = split_all(counts_in(form, tally), max_count)
 
   // Remainders multiply the mentions, so those are counted before any are written.
   if splits.length_of(form).compare(nat(max_mentions)) > 0 {
     proof no_longer_than_runs(splits, form)
-    fail first_uneven else panic("only a remainder takes a form over its limit")
+    fail splits.first_uneven else panic("only a remainder takes a form over its limit")
   }
 
-  prove every node: Size {
-    if mentions(form).count_of(node) == 1 { splits.mentions_of(form).count_of(node) == 1 }
-  } by {
-    if tally.get(node) == 1 { stays_single(splits, form, tally, node) }
-  }
-
-  prove splits.mentions_of(form) == mentions(form) or has_uneven_count(form, max_count) by {
-    if first_uneven is some(refusal) {
-      is_uneven(form, refusal, max_count)
-    } else {
-      adds_no_mentions(splits, form, tally)
-    }
-  }
-
+  proof mentions_are_kept(splits, form, tally)
   splits.rewritten(form)
 }
 
-// A loop's count, and whether the loop has a node that the whole form names only once.
-type LoopCount { count: Nat, names_once: Bool }
+// ## Finding the pinned loops
 
 // Counts the mentions of each node.
+fn tally_of(form: [Term]) -> Map<Size, Int> {
+  claim every node: Size { (result.get(node) else 0) == mentions(form).count_of(node) }
+
+  var tally = Map<Size, Int>()
+  add_mentions(form, edit tally)
+  tally
+}
+
 fn add_mentions(form: [Term], edit tally: Map<Size, Int>) {
   claim every node: Size {
     (tally.get(node) else 0) == ((old tally).get(node) else 0) + mentions(form).count_of(node)
@@ -111,30 +91,77 @@ fn add_mentions(form: [Term], edit tally: Map<Size, Int>) {
   }
 }
 
-// Lists the form's counts as they're written, and returns whether it has a node whose tally is 1.
+// Lists the form's counts as they're written, so an outer loop comes before those inside it.
+fn counts_in(form: [Term], tally: Map<Size, Int>) -> List<LoopCount> {
+  claim result == listed(form, tally)
+
+  var loops = List<LoopCount>()
+  _ = add_counts(form, tally, edit loops)
+  loops
+}
+
+// Returns whether the terms have a node whose tally is 1, which pins each loop around them.
 fn add_counts(form: [Term], tally: Map<Size, Int>, edit loops: List<LoopCount>) -> Bool {
   claim loops == old loops + listed(form, tally) and result == has_single(mentions(form), tally)
 
-  var names_once = false
+  var saw_single = false
   for done, term in form {
     invariant loops == old loops + listed(form[..done], tally)
-    invariant names_once == has_single(mentions(form[..done]), tally)
+    invariant saw_single == has_single(mentions(form[..done]), tally)
 
     match term {
-      :run(node) => if tally.get(node) == 1 { names_once = true }
+      :run(node) => if tally.get(node) == 1 { saw_single = true }
       :repeat(inner) => {
         at = loops.size
-        loops.push(LoopCount { count: inner.count, names_once: false })
+        loops.push(LoopCount { count: inner.count, is_pinned: false })
         if add_counts(inner.terms, tally, edit loops) {
-          loops[at].names_once = true
-          names_once = true
+          loops[at].is_pinned = true
+          saw_single = true
         }
       }
     }
   }
 
-  names_once
+  saw_single
 }
+
+// ## Splitting the counts
+
+// Fails at the first pinned loop whose count doesn't split evenly.
+fn split_all(loops: [LoopCount], max_count: MaxCount) -> Splits fails IndivisibleCount {
+  proved require every found in loops { found.count.value() >= 2 }
+  claim if succeeds { result.max_count == max_count and result.suits(loops) }
+  claim if fails IndivisibleCount(refusal) {
+    refusal.is_true_for(max_count)
+      and any found in loops { found.is_pinned and found.count == refusal.count }
+  }
+
+  var splits = Splits { max_count }
+  for done, found in loops {
+    invariant splits.max_count == max_count and splits.suits(loops[..done])
+
+    if splits.has_split_for(found) { continue }
+    pieces: List<List<Int>> = ([split_count(found.count, max_count)]) catch refusal {
+      if found.is_pinned { fail refusal }
+      if splits.first_uneven is none { splits.first_uneven = refusal }
+      split_with_remainders(found.count, max_count)
+    }
+
+    splits.pieces[found.count] = pieces
+  }
+
+  splits
+}
+
+// Whether an earlier loop's split will do for this one. A pinned loop can't use one that has a
+// remainder, so in `479(a) b a 479(c)` the count is tried again for `c`, and then refused.
+fn Splits.has_split_for(self, found: LoopCount) -> Bool {
+  pieces = @pieces.get(found.count) else return false
+  has_remainder = pieces.size != 1
+  not (has_remainder and found.is_pinned)
+}
+
+// ## Rewriting the form
 
 // Returns how many mentions the rewritten form will have.
 fn Splits.length_of(self, form: [Term]) -> Nat {
@@ -148,7 +175,7 @@ fn Splits.length_of(self, form: [Term]) -> Nat {
       :run(_) => nat(1)
       :repeat(inner) => {
         proof sizes_repeat(@mentions_of(inner.terms), @copies(inner.count))
-        @length_of(inner.terms).mul(nat(@nests_for(inner).size))
+        @length_of(inner.terms).mul(nat(@pieces_for(inner).size))
       }
     })
   }
@@ -180,29 +207,29 @@ fn Splits.rewritten_loop(self, whole: Loop) -> List<Term> {
   claim unrolled(result) == repeats(unrolled(whole.terms), whole.count.value())
   claim mentions(result) == repeats(@mentions_of(whole.terms), @copies(whole.count))
 
-  (body, nests) = (@rewritten(whole.terms), @nests_for(whole))
-  last = nests.size - 1
+  (body, pieces) = (@rewritten(whole.terms), @pieces_for(whole))
+  last = pieces.size - 1
   var terms = List<Term>()
   for at in 0..last {
     invariant fits_counter(terms, @max_count) and mentions(terms) == repeats(mentions(body), at)
-    invariant unrolled(terms) == repeats(unrolled(body), rounds_of(nests[..at]))
+    invariant unrolled(terms) == repeats(unrolled(body), rounds_of(pieces[..at]))
 
-    proof one_more_nest(unrolled(body), nests, at)
-    terms.append(nested(body, nests[at]))
+    proof one_more_piece(unrolled(body), pieces, at)
+    terms.append(in_loops(body, pieces[at]))
   }
 
-  // The last nest takes the body itself, or a deep form would be copied at every level.
-  proof one_more_nest(unrolled(body), nests, last)
-  terms.append(nested(body, nests[last]))
+  // The last piece takes the body itself, or a deep form would be copied at every level.
+  proof one_more_piece(unrolled(body), pieces, last)
+  terms.append(in_loops(body, pieces[last]))
   terms
 }
 
-fn Splits.nests_for(self, whole: Loop) -> [List<Int>] {
-  @nests.get(whole.count) else panic("every count was split")
+fn Splits.pieces_for(self, whole: Loop) -> [List<Int>] {
+  @pieces.get(whole.count) else panic("every count was split")
 }
 
 // Puts the terms in a loop for each count, the first innermost.
-fn nested(take terms: List<Term>, counts: [Int]) -> List<Term> {
+fn in_loops(take terms: List<Term>, counts: [Int]) -> List<Term> {
   proved require terms.size >= 1, every count in counts { count >= 2 }
   claim result.size >= 1 and mentions(result) == mentions(old terms)
   claim unrolled(result) == repeats(unrolled(old terms), product_of(counts))

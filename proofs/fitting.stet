@@ -4,7 +4,19 @@ part of fitting
 
 // How many times a loop with this count is written.
 spec fn Splits.copies(self, count: Nat) -> Int {
-  if @nests.get(count) is some(nests) { nests.size } else { 0 }
+  if @pieces.get(count) is some(pieces) { pieces.size } else { 0 }
+}
+
+// No pinned loop has a remainder, and if any loop has, `first_uneven` is a true refusal of one.
+spec fn Splits.suits(self, loops: [LoopCount]) -> Bool {
+  (every found in loops {
+    if found.is_pinned or @first_uneven is none { @copies(found.count) == 1 }
+  })
+    and if @first_uneven is some(refusal) {
+      refusal.is_true_for(@max_count) and any found in loops { found.count == refusal.count }
+    } else {
+      every _, pieces in @pieces { pieces.size == 1 }
+    }
 }
 
 // The mentions of the rewritten form.
@@ -30,14 +42,14 @@ spec fn listed(form: [Term], tally: Map<Size, Int>) -> [LoopCount] {
 
 spec fn listed_in_term(term: Term, tally: Map<Size, Int>) -> [LoopCount] {
   :repeat(inner) = term else return []
-  [LoopCount { count: inner.count, names_once: has_single(mentions(inner.terms), tally) }]
+  [LoopCount { count: inner.count, is_pinned: has_single(mentions(inner.terms), tally) }]
     + inner.terms.flat_map(part => listed_in_term(part, tally))
 }
 
 spec fn LoopCount.is_among(self, counts: [Int], pinned: [Int]) -> Bool {
   @count.value() >= 2
     and counts.has(@count.value())
-    and (not @names_once or pinned.has(@count.value()))
+    and (not @is_pinned or pinned.has(@count.value()))
 }
 
 proof fn counts_are_listed(form: [Term], tally: Map<Size, Int>, named: [Size]) {
@@ -55,10 +67,29 @@ proof fn counts_are_listed(form: [Term], tally: Map<Size, Int>, named: [Size]) {
   }
 }
 
+proof fn mentions_are_kept(splits: Splits, form: [Term], tally: Map<Size, Int>) {
+  require every node: Size { (tally.get(node) else 0) == mentions(form).count_of(node) }
+  require splits.suits(listed(form, tally))
+  claim every node: Size {
+    if mentions(form).count_of(node) == 1 { splits.mentions_of(form).count_of(node) == 1 }
+  } by {
+    if tally.get(node) == 1 { stays_single(splits, form, tally, node) }
+  }
+
+  claim splits.mentions_of(form) == mentions(form) or has_uneven_count(form, splits.max_count)
+
+  counts_are_listed(form, tally, mentions(form))
+  if splits.first_uneven is some(refusal) {
+    is_uneven(form, refusal, splits.max_count)
+  } else {
+    adds_no_mentions(splits, form, tally)
+  }
+}
+
 proof fn stays_single(splits: Splits, form: [Term], tally: Map<Size, Int>, node: Size) {
   require tally.get(node) == 1
   require every found in listed(form, tally) {
-    not found.names_once or splits.copies(found.count) == 1
+    not found.is_pinned or splits.copies(found.count) == 1
   }
 
   claim splits.mentions_of(form).count_of(node) == mentions(form).count_of(node)
@@ -97,7 +128,7 @@ proof fn no_longer_than_runs(splits: Splits, form: [Term]) {
   } by {
     if term is :repeat(inner) {
       no_longer_than_runs(splits, inner.terms)
-      if splits.nests.get(inner.count) is some(nests) { each_nest_runs(nests) }
+      if splits.pieces.get(inner.count) is some(pieces) { each_piece_runs(pieces) }
       sizes_repeat(unrolled(inner.terms), inner.count.value())
     }
   }
@@ -111,14 +142,14 @@ proof fn sizes_repeat(order: [Size], count: Int) {
   if count > 0 { sizes_repeat(order, count - 1) }
 }
 
-proof fn each_nest_runs(nests: [List<Int>]) {
-  require every counts in nests {
+proof fn each_piece_runs(pieces: [List<Int>]) {
+  require every counts in pieces {
     every count in counts { count >= 2 }
   }
 
-  claim rounds_of(nests) >= nests.size and every counts in nests { product_of(counts) >= 1 }
+  claim rounds_of(pieces) >= pieces.size and every counts in pieces { product_of(counts) >= 1 }
 
-  prove every counts in nests { product_of(counts) >= 1 } by { product_is_positive(counts) }
+  prove every counts in pieces { product_of(counts) >= 1 } by { product_is_positive(counts) }
 }
 
 proof fn product_is_positive(counts: [Int]) {
@@ -128,15 +159,15 @@ proof fn product_is_positive(counts: [Int]) {
   if counts.size > 0 { product_is_positive(counts[..counts.size - 1]) }
 }
 
-proof fn one_more_nest(order: [Size], nests: [List<Int>], at: Int) {
-  require 0 <= at < nests.size,
-    every counts in nests {
+proof fn one_more_piece(order: [Size], pieces: [List<Int>], at: Int) {
+  require 0 <= at < pieces.size,
+    every counts in pieces {
       every count in counts { count >= 2 }
     }
 
-  claim repeats(order, rounds_of(nests[..at])) + repeats(order, product_of(nests[at]))
-    == repeats(order, rounds_of(nests[..at + 1]))
+  claim repeats(order, rounds_of(pieces[..at])) + repeats(order, product_of(pieces[at]))
+    == repeats(order, rounds_of(pieces[..at + 1]))
 
-  each_nest_runs(nests[..at])
-  repeats_add(order, rounds_of(nests[..at]), product_of(nests[at]))
+  each_piece_runs(pieces[..at])
+  repeats_add(order, rounds_of(pieces[..at]), product_of(pieces[at]))
 }
