@@ -9,8 +9,8 @@ import ./flow_graph { Edge, Graph, Step, is_loop, leaves }
 import ./groups { finishing_order }
 import ./naturals { nat }
 import ./rates { values }
-import ./rules { Order, balances, ends_at, is_big_dead_end, is_fed, level, never_negative }
-import ./starvation { BigShortage, BigStarved, dead_end_starves }
+import ./rules { Order, balances, is_fed, level }
+import ./starvation { BigStarved, big_report, deadlocks }
 
 // How many times edges may be looked at. It takes some tens of milliseconds.
 const usual_effort = 100_000
@@ -117,7 +117,8 @@ fn check_for_starved_loop(graph: Graph, fired: [Nat]) fails BigStarved {
       step = short_input(graph, fired, node) else break
       node = chain.wait(step)
       if chain.positions[node] is some(first) {
-        fail starved_loop(graph, chain.loop_from(first), fired)
+        proof stuck_where_reached(graph, values(fired), chain.waits[first..])
+        fail big_report(graph, chain.loop_from(first), fired)
       }
     }
 
@@ -137,25 +138,4 @@ fn short_input(graph: Graph, fired: [Nat], node: Size) -> Step? {
   }
 
   none
-}
-
-// `waits` is a loop of backward steps, each along an edge that's short of items.
-fn starved_loop(graph: Graph, waits: [Step], fired: [Nat]) -> BigStarved {
-  proved require can_reach(graph, values(fired)), is_loop(graph.edges, waits)
-  proved require every step in waits { is_held_up(graph, values(fired), step) }
-  claim result.is_true_of(graph)
-
-  shortages = waits.reversed().map(step => BigShortage {
-    edge: step.edge,
-    runs: fired[graph.start(step)],
-    waiting: Int(
-      supply(graph.edges[step.edge], fired).remainder.to_u64() else panic("it's less than a rate")
-    ),
-  })
-
-  steps = shortages.map(shortage => Step { edge: shortage.edge, is_forward: true })
-  proof turned_loop(graph, waits, steps)
-  proof stuck_where_reached(graph, values(fired), shortages)
-  proof dead_end_starves(graph, shortages)
-  BigStarved { shortages, route: graph.route(steps) }
 }

@@ -1,6 +1,7 @@
 import ./forest { Forest }
 import ./rates
 import ./samples { graph_of }
+import ./starvation { BigShortage }
 
 fn batches_for(node_count: Int, rows: [(Int, Int, Int, Int, Int)]) -> Text? {
   graph = graph_of(node_count, rows)

@@ -21,10 +21,10 @@ import ./overflow { overflows_within }
 import ./rates
 import ./rules {
   Counts, Order, always_overflows, balances, can_hold, can_name_once, can_repeat, can_repeat_within,
-  fits_counter, has_uneven_count, keeps_single_mentions, pinned_counts, is_big_dead_end,
-  is_big_starved_loop, is_consistent, is_dead_end, is_disagreeing_loop, is_gain, is_indivisible,
-  is_merged, is_on_loop, is_pass, is_peak, is_smallest, is_starved_loop, keeps_parts_together,
-  loop_counts, mentions, names_once, needs_room_for, runs_are_mentioned, starves_before, unrolled,
+  fits_counter, has_uneven_count, keeps_single_mentions, pinned_counts, is_consistent, is_dead_end,
+  is_disagreeing_loop, is_gain, is_indivisible, is_merged, is_on_loop, is_pass, is_peak,
+  is_smallest, is_starved_loop, keeps_parts_together, loop_counts, mentions, names_once,
+  needs_room_for, runs_are_mentioned, starves_before, unrolled,
 }
 import ./starvation
 import ./swings
@@ -114,8 +114,8 @@ pub fn schedule(graph: Graph, max_runs: Size) -> Schedule
   }
 
   claim if fails Starved(found) {
-    is_starved_loop(graph, found.shortages)
-      and is_dead_end(graph, found.shortages)
+    is_starved_loop(graph, found.stops())
+      and is_dead_end(graph, found.stops())
       and not can_repeat(graph)
   }
 
@@ -233,8 +233,8 @@ pub fn nested_schedule(graph: Graph, max_mentions: Size) -> NestedSchedule
   }
 
   claim if fails BigStarved(found) {
-    is_big_starved_loop(graph, found.shortages)
-      and is_big_dead_end(graph, found.shortages)
+    is_starved_loop(graph, found.stops())
+      and is_dead_end(graph, found.stops())
       and not can_repeat(graph)
   }
 

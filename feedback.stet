@@ -4,11 +4,13 @@
 // sooner than the whole graph does. Each strongly connected component of them is called a group.
 
 import big { Nat }
-import ./flow_graph { Graph, Step }
+import ./flow_graph { Graph }
 import ./forest { Forest }
 import ./groups { group_numbers, loop_stays_in_group }
 import ./rates
-import ./rules { Counts, Suspects, balances, is_consistent, is_starved_loop, starves_before }
+import ./rules {
+  Counts, Suspects, balances, is_consistent, is_starved_loop, starves_before, steps_along,
+}
 import ./starvation { Starved }
 import ./trial { are_inputs, is_within_reach, try_loops }
 
@@ -51,15 +53,12 @@ pub fn find_starved_loop(graph: Graph, limit: Size, quota: Size) -> Starved? {
   quotas = raised_to(quota, passes, inputs)
 
   prove every suspects: Suspects {
-    if is_starved_loop(graph, suspects.shortages)
-        and every shortage in suspects.shortages { shortage.runs < quota } {
-      is_within_reach(graph, inputs, quotas, suspects.shortages)
+    if is_starved_loop(graph, suspects.stops)
+        and every stop in suspects.stops { stop.runs < quota } {
+      is_within_reach(graph, inputs, quotas, suspects.stops)
     }
   } by {
-    loop_stays_in_group(graph, groups, suspects.shortages.map(shortage => Step {
-      edge: shortage.edge,
-      is_forward: true,
-    }))
+    loop_stays_in_group(graph, groups, steps_along(suspects.stops))
   }
 
   try_loops(graph, inputs, quotas) catch starved { return starved }

@@ -54,14 +54,14 @@ pub fn knot_passes(graph: Graph, leaders: [Size], limit: Size) -> List<List<Term
       return passes_of_batches(found, leaders)
     }
   } else if find_starved_loop(graph, limit, short_quota(graph, limit)) is some(starved) {
-    fail widened(graph, starved)
+    fail widened(starved)
   }
 
   runs = rates.within_limit(counts, limit)
     else fail TooManyMentions { enough: rates.total(counts), limit }
 
   queues = fire_one_pass(knots, forest, runs) catch starved {
-    fail renumbered(widened(knots, starved), knots, graph)
+    fail renumbered(widened(starved), knots, graph)
   }
 
   peaks = copy queues.peaks
@@ -182,12 +182,13 @@ fn renumbered(starved: BigStarved, knots: Graph, graph: Graph) -> BigStarved {
     edge: number_of(graph, knots.edges[shortage.edge]),
   })
 
+  found = BigStarved { shortages, route: starved.route }
   prove every order: Order {
-    if ends_at(knots, starved.shortages, order.nodes) { ends_at(graph, shortages, order.nodes) }
+    if ends_at(knots, starved.stops(), order.nodes) { ends_at(graph, found.stops(), order.nodes) }
   }
 
-  proof dead_end_starves(graph, shortages)
-  BigStarved { shortages, route: starved.route }
+  proof dead_end_starves(graph, found.stops())
+  found
 }
 
 // Two edges that are alike in every way starve alike, so the first will do.

@@ -21,7 +21,7 @@ import ./queues { Queues }
 import ./rules {
   Walk, are_connected, balances, is_on_loop, keeps_parts_together, needs_room_for, never_negative,
 }
-import ./starvation { Starved, starved_loop }
+import ./starvation { Starved }
 
 type Search {
   graph: read Graph,
@@ -275,7 +275,7 @@ fn Search.break_deadlock(edit self, first: Size) -> Size fails Starved {
   claim never panics
   claim terminates
 
-  chosen = @cheapest_full_edge(first) else fail starved_loop(
+  chosen = @cheapest_full_edge(first) else fail starvation.report(
     @graph,
     @chain.loop_from(first),
     @queues.fired,

@@ -2,7 +2,6 @@
 
 import ./flow_graph { Edge, Graph, Step, is_loop }
 import ./forms { Term }
-import ./starvation { BigShortage, Shortage }
 
 // ## Numbers of runs
 
@@ -121,75 +120,53 @@ pub spec fn can_repeat_within(graph: Graph, limit: Int) -> Bool {
   any order: Order { is_pass(graph, order.nodes) and order.nodes.size <= limit }
 }
 
+// ## Starved loops
+
+// What a Shortage or a BigShortage says, in numbers of any size: the edge's consumer stops after
+// `runs` runs, with `waiting` items left on the edge.
+pub spec data Stop { edge: Size, runs: Int, waiting: Int }
+
 // The edges form a feedback loop, and no order that feeds even its edges alone gives one of its
 // nodes more runs than are stated.
-pub spec fn is_starved_loop(graph: Graph, shortages: [Shortage]) -> Bool {
-  is_loop(graph.edges, shortages.map(shortage => Step { edge: shortage.edge, is_forward: true }))
-    and (every shortage in shortages { shortage.edge < graph.edges.size })
+pub spec fn is_starved_loop(graph: Graph, stops: [Stop]) -> Bool {
+  is_loop(graph.edges, steps_along(stops))
+    and (every stop in stops { stop.edge < graph.edges.size })
     and every order: Order {
-      if every shortage in shortages { is_fed(graph.edges[shortage.edge], order.nodes) } {
-        every shortage in shortages {
-          order.nodes.count_of(graph.edges[shortage.edge].to) <= shortage.runs
-        }
+      if every stop in stops { is_fed(graph.edges[stop.edge], order.nodes) } {
+        every stop in stops { order.nodes.count_of(graph.edges[stop.edge].to) <= stop.runs }
       }
     }
 }
 
+pub spec fn steps_along(stops: [Stop]) -> [Step] {
+  stops.map(stop => Step { edge: stop.edge, is_forward: true })
+}
+
 // Any list of edges, with a number of runs for each.
-pub spec data Suspects { shortages: List<Shortage> }
+pub spec data Suspects { stops: List<Stop> }
 
 // On some feedback loop, no order gives any node this many runs.
 pub spec fn starves_before(graph: Graph, runs: Int) -> Bool {
   any suspects: Suspects {
-    is_starved_loop(graph, suspects.shortages)
-      and every shortage in suspects.shortages { shortage.runs < runs }
+    is_starved_loop(graph, suspects.stops) and every stop in suspects.stops { stop.runs < runs }
   }
 }
 
-// Some order that feeds the loop's edges gives each node just the runs that are stated. It leaves
+// Some order really gets stuck as the stops say.
+pub spec fn is_dead_end(graph: Graph, stops: [Stop]) -> Bool {
+  any order: Order { ends_at(graph, stops, order.nodes) }
+}
+
+// The order feeds the loop's edges, and gives each node just the runs that are stated. It leaves
 // each edge with just the items that are stated, and those are too few for a run.
-pub spec fn is_dead_end(graph: Graph, shortages: [Shortage]) -> Bool {
-  any order: Order {
-    every shortage in shortages {
-      graph.edges.get(shortage.edge) is some(edge)
-        and is_fed(edge, order.nodes)
-        and order.nodes.count_of(edge.to) == shortage.runs
-        and level(edge, order.nodes) == shortage.waiting
-        and 0 <= shortage.waiting < edge.consumes
-    }
-  }
-}
-
-// The same as `is_starved_loop`, for runs of any size.
-pub spec fn is_big_starved_loop(graph: Graph, shortages: [BigShortage]) -> Bool {
-  is_loop(graph.edges, steps_along(shortages))
-    and (every shortage in shortages { shortage.edge < graph.edges.size })
-    and every order: Order {
-      if every shortage in shortages { is_fed(graph.edges[shortage.edge], order.nodes) } {
-        every shortage in shortages {
-          order.nodes.count_of(graph.edges[shortage.edge].to) <= shortage.runs.value()
-        }
-      }
-    }
-}
-
-// The same as `is_dead_end`, for runs of any size.
-pub spec fn is_big_dead_end(graph: Graph, shortages: [BigShortage]) -> Bool {
-  any order: Order { ends_at(graph, shortages, order.nodes) }
-}
-
-pub spec fn ends_at(graph: Graph, shortages: [BigShortage], order: [Size]) -> Bool {
-  every shortage in shortages {
-    graph.edges.get(shortage.edge) is some(edge)
+pub spec fn ends_at(graph: Graph, stops: [Stop], order: [Size]) -> Bool {
+  every stop in stops {
+    graph.edges.get(stop.edge) is some(edge)
       and is_fed(edge, order)
-      and order.count_of(edge.to) == shortage.runs.value()
-      and level(edge, order) == shortage.waiting
-      and 0 <= shortage.waiting < edge.consumes
+      and order.count_of(edge.to) == stop.runs
+      and level(edge, order) == stop.waiting
+      and 0 <= stop.waiting < edge.consumes
   }
-}
-
-pub spec fn steps_along(shortages: [BigShortage]) -> [Step] {
-  shortages.map(shortage => Step { edge: shortage.edge, is_forward: true })
 }
 
 // ## Buffers

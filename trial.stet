@@ -7,8 +7,8 @@ part proofs/trial
 
 import ./chain { Chain }
 import ./flow_graph { Edge, Graph, Step }
-import ./rules { Order, Suspects, is_fed, is_starved_loop, level }
-import ./starvation { Shortage, Starved, is_short, starved_loop }
+import ./rules { Order, Stop, Suspects, is_fed, is_starved_loop, level }
+import ./starvation { Starved, is_short }
 
 type Trial {
   graph: read Graph,
@@ -58,9 +58,7 @@ pub fn try_loops(graph: Graph, inputs: [List<Size>], quotas: [Size]) fails Starv
   proved require quotas.sum() <= 101_000_000 + graph.edges.size
   claim if fails Starved(found) { found.is_true_of(graph) }
   claim if succeeds {
-    every suspects: Suspects {
-      not is_within_reach(graph, inputs, quotas, suspects.shortages)
-    }
+    every suspects: Suspects { not is_within_reach(graph, inputs, quotas, suspects.stops) }
   }
 
   claim never panics
@@ -87,11 +85,9 @@ pub fn try_loops(graph: Graph, inputs: [List<Size>], quotas: [Size]) fails Starv
     }
   }
 
-  prove every suspects: Suspects {
-    not is_within_reach(graph, inputs, quotas, suspects.shortages)
-  } by {
-    if is_within_reach(graph, inputs, quotas, suspects.shortages) {
-      never_excused(graph, inputs, quotas, suspects.shortages, trial.order, trial.order.size)
+  prove every suspects: Suspects { not is_within_reach(graph, inputs, quotas, suspects.stops) } by {
+    if is_within_reach(graph, inputs, quotas, suspects.stops) {
+      never_excused(graph, inputs, quotas, suspects.stops, trial.order, trial.order.size)
     }
   }
 }
@@ -101,14 +97,14 @@ pub spec fn is_within_reach(
   graph: Graph,
   inputs: [List<Size>],
   quotas: [Size],
-  shortages: [Shortage],
+  stops: [Stop],
 ) -> Bool {
-  is_starved_loop(graph, shortages)
+  is_starved_loop(graph, stops)
     and inputs.size == graph.names.size
     and quotas.size == inputs.size
-    and every shortage in shortages {
-      inputs[graph.edges[shortage.edge].to].has(shortage.edge)
-        and shortage.runs < quotas[graph.edges[shortage.edge].to]
+    and every stop in stops {
+      inputs[graph.edges[stop.edge].to].has(stop.edge)
+        and stop.runs < quotas[graph.edges[stop.edge].to]
     }
 }
 
@@ -141,7 +137,7 @@ fn Trial.demand(edit self, goal: Size) fails Starved {
       node = @chain.wait(Step { edge, is_forward: false })
       if @chain.positions[node] is some(first) {
         prove every step in @chain.waits { is_short(@graph.edges[step.edge], @order) }
-        fail starved_loop(@graph, @chain.loop_from(first), @fired, @order)
+        fail starvation.report(@graph, @chain.loop_from(first), @fired, @order)
       }
     } else {
       node = @fire(node) else return

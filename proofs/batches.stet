@@ -67,32 +67,12 @@ proof fn batch_is_reached(graph: Graph, runs: [Int], before: [Int], node: Size, 
   }
 }
 
-proof fn stuck_where_reached(graph: Graph, fired: [Int], shortages: [BigShortage]) {
-  require can_reach(graph, fired)
-  require every shortage in shortages {
-    graph.edges.get(shortage.edge) is some(edge)
-      and shortage.runs.value() == fired[edge.to]
-      and supplied(edge, fired) < (fired[edge.to] + 1) * edge.consumes
-      and shortage.waiting == supplied(edge, fired) % edge.consumes
-  }
-
-  claim is_big_dead_end(graph, shortages)
+proof fn stuck_where_reached(graph: Graph, fired: [Int], waits: [Step]) {
+  require can_reach(graph, fired), is_loop(graph.edges, waits)
+  require every step in waits { is_held_up(graph, fired, step) }
+  claim any order: Order { deadlocks(graph, order.nodes, fired, waits) }
 
   prove every order: Order {
-    if reaches(graph, order.nodes, fired) { ends_at(graph, shortages, order.nodes) }
-  } by {
-    prove every edge in graph.edges { level(edge, order.nodes) >= 0 } by {
-      never_negative(edge, order.nodes, order.nodes.size)
-    }
+    if reaches(graph, order.nodes, fired) { deadlocks(graph, order.nodes, fired, waits) }
   }
-}
-
-proof fn turned_loop(graph: Graph, waits: [Step], steps: [Step]) {
-  require is_loop(graph.edges, waits), steps.size == waits.size
-  require every step in waits { not step.is_forward }
-  require every at, step in steps {
-    step.is_forward and step.edge == waits[waits.size - 1 - at].edge
-  }
-
-  claim is_loop(graph.edges, steps)
 }

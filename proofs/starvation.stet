@@ -9,34 +9,50 @@ spec fn is_stuck(graph: Graph, steps: [Step], stuck: [Size]) -> Bool {
   }
 }
 
-proof fn reached_and_stuck(graph: Graph, shortages: [Shortage], order: [Size]) {
-  spec steps = shortages.map(shortage => Step { edge: shortage.edge, is_forward: true })
-
-  require is_loop(graph.edges, steps)
-  require every shortage in shortages {
-    graph.edges.get(shortage.edge) is some(edge)
-      and is_short(edge, order)
-      and shortage.runs == order.count_of(edge.to)
-      and 0 <= shortage.waiting == level(edge, order)
-  }
-
-  claim is_starved_loop(graph, shortages)
-    and is_dead_end(graph, shortages)
-    and not can_repeat(graph)
-
-  stuck_loop_starves(graph, steps, order)
+// Where an edge stands, once each node has fired this many times.
+spec fn stop_after(graph: Graph, number: Size, fired: [Int]) -> Stop {
+  edge = graph.edges.get(number) else return Stop { edge: number, runs: 0, waiting: 0 }
+  runs = fired.get(edge.to) else 0
+  supplied = edge.initial + edge.produces * (fired.get(edge.from) else 0)
+  Stop { edge: number, runs, waiting: supplied - edge.consumes * runs }
 }
 
-pub proof fn dead_end_starves(graph: Graph, shortages: [BigShortage]) {
-  require is_loop(graph.edges, steps_along(shortages)), is_big_dead_end(graph, shortages)
-  claim is_big_starved_loop(graph, shortages) and not can_repeat(graph)
+proof fn deadlock_starves(graph: Graph, fired: [Int], waits: [Step], steps: [Step]) {
+  spec stops = steps.map(step => stop_after(graph, step.edge, fired))
+
+  require any order: Order { deadlocks(graph, order.nodes, fired, waits) }
+  require steps.size == waits.size
+  require every at, step in steps {
+    step.is_forward and step.edge == waits[waits.size - 1 - at].edge
+  }
+
+  claim is_loop(graph.edges, steps) and starves_at(graph, stops)
+
+  prove is_loop(graph.edges, steps)
+  prove steps_along(stops) == steps
+  prove every order: Order {
+    if deadlocks(graph, order.nodes, fired, waits) { ends_at(graph, stops, order.nodes) }
+  } by {
+    prove every step in steps { is_short(graph.edges[step.edge], order.nodes) }
+    prove every step in steps { level(graph.edges[step.edge], order.nodes) >= 0 } by {
+      never_negative(graph.edges[step.edge], order.nodes, order.nodes.size)
+    }
+  }
+
+  dead_end_starves(graph, stops)
+}
+
+pub proof fn dead_end_starves(graph: Graph, stops: [Stop]) {
+  require is_loop(graph.edges, steps_along(stops)), is_dead_end(graph, stops)
+  claim starves_at(graph, stops)
 
   prove every order: Order {
-    if ends_at(graph, shortages, order.nodes) {
-      is_big_starved_loop(graph, shortages) and not can_repeat(graph)
+    if ends_at(graph, stops, order.nodes) {
+      is_starved_loop(graph, stops) and not can_repeat(graph)
     }
   } by {
-    stuck_loop_starves(graph, steps_along(shortages), order.nodes)
+    stuck_loop_starves(graph, steps_along(stops), order.nodes)
+    prove every at, stop in stops { steps_along(stops)[at].edge == stop.edge }
   }
 }
 
@@ -71,9 +87,9 @@ pub proof fn starving_ends_all_passes(graph: Graph, runs: Int) {
   claim if starves_before(graph, runs) { not can_repeat(graph) }
 
   prove every suspects: Suspects {
-    if is_starved_loop(graph, suspects.shortages) { not can_repeat(graph) }
+    if is_starved_loop(graph, suspects.stops) { not can_repeat(graph) }
   } by {
-    spec first = suspects.shortages[0]
+    spec first = suspects.stops[0]
     prove every order: Order { not is_pass(graph, order.nodes) } by {
       never_repeats(graph, graph.edges[first.edge].to, first.runs, order.nodes)
     }

@@ -42,25 +42,25 @@ proof fn never_excused(
   graph: Graph,
   inputs: [List<Size>],
   quotas: [Size],
-  shortages: [Shortage],
+  stops: [Stop],
   order: [Size],
   done: Int,
 ) {
-  require is_within_reach(graph, inputs, quotas, shortages),
+  require is_within_reach(graph, inputs, quotas, stops),
     are_fed_until_excused(graph, inputs, quotas, order),
     0 <= done <= order.size
   decreases done
-  claim every shortage in shortages {
-    is_fed(graph.edges[shortage.edge], order[..done])
-      and order[..done].count_of(graph.edges[shortage.edge].to) <= shortage.runs
+  claim every stop in stops {
+    is_fed(graph.edges[stop.edge], order[..done])
+      and order[..done].count_of(graph.edges[stop.edge].to) <= stop.runs
   }
 
   spec so_far = Order { nodes: order[..done] }
   if done > 0 {
-    never_excused(graph, inputs, quotas, shortages, order, done - 1)
-    prove every at, shortage in shortages { is_fed(graph.edges[shortage.edge], so_far.nodes) } by {
-      spec supplier = shortages[if at == 0 { shortages.size - 1 } else { at - 1 }]
-      prove graph.edges[shortage.edge].from == graph.edges[supplier.edge].to
+    never_excused(graph, inputs, quotas, stops, order, done - 1)
+    prove every at, stop in stops { is_fed(graph.edges[stop.edge], so_far.nodes) } by {
+      spec supplier = stops[if at == 0 { stops.size - 1 } else { at - 1 }]
+      prove graph.edges[stop.edge].from == graph.edges[supplier.edge].to
     }
   }
 }
