@@ -3,15 +3,12 @@
 // Only the edges that lie on feedback loops can starve, and by themselves they often repeat much
 // sooner than the whole graph does. Each strongly connected component of them is called a group.
 
-import big { Nat }
 import ./flow_graph { Graph }
-import ./forest { Forest }
 import ./groups { group_numbers, loop_stays_in_group }
 import ./rates
-import ./rules {
-  Counts, Suspects, balances, is_consistent, is_starved_loop, starves_before, steps_along,
-}
+import ./rules { Suspects, is_consistent, is_starved_loop, starves_before, steps_along }
 import ./starvation { Starved }
+import ./subgraphs { Subgraph }
 import ./trial { are_inputs, is_within_reach, try_loops }
 
 // How many times edges may be looked at in the search for short loops. It takes some milliseconds.
@@ -38,18 +35,8 @@ pub fn find_starved_loop(graph: Graph, limit: Size, quota: Size) -> Starved? {
 
   groups = group_numbers(graph)
   inputs = inputs_within(graph, groups)
-  loops = edges_within(graph, groups)
-
-  // Whatever balances the whole graph balances its loops.
-  prove every whole: Counts {
-    if balances(graph, whole.runs) { balances(loops, whole.runs) }
-  }
-
-  counts = rates.run_counts(loops, Forest(loops)) catch _ {
-    panic("the rates agreed in the whole graph")
-  }
-
-  passes = affordable_runs(loops, groups, counts, limit, min(limit, whole_pass_effort))
+  loops = subgraphs.within_groups(graph, groups)
+  passes = affordable_runs(loops, groups, limit, min(limit, whole_pass_effort))
   quotas = raised_to(quota, passes, inputs)
 
   prove every suspects: Suspects {
@@ -106,38 +93,10 @@ fn inputs_within(graph: Graph, groups: [Size]) -> List<List<Size>> {
   inputs
 }
 
-// Returns the graph without the edges that lead from one group to another.
-pub fn edges_within(graph: Graph, groups: [Size]) -> Graph {
-  proved require groups.size == graph.names.size
-  claim result.names.size == graph.names.size
-    and every edge in result.edges { graph.edges.has(edge) }
-  claim every edge in result.edges { groups[edge.from] == groups[edge.to] }
-  claim never panics
-  claim terminates
-
-  var loops = Graph()
-  for name in graph.names { loops.add_node(name) }
-
-  for edge in graph.edges {
-    if groups[edge.from] != groups[edge.to] { continue }
-    _ = loops.connect(edge.from, edge.to, edge.produces, edge.consumes, edge.initial) catch _ {
-      panic("the edge was valid in the whole graph")
-    }
-  }
-
-  loops
-}
-
 // Spends `effort` runs on the groups whose own passes fit in `limit`. The shortest get whole
 // passes, and the others' nodes share what's left.
-fn affordable_runs(
-  loops: Graph,
-  groups: [Size],
-  counts: [Nat],
-  limit: Size,
-  effort: Size,
-) -> List<Size> {
-  proved require groups.size == loops.names.size, counts.size == groups.size
+fn affordable_runs(loops: Subgraph, groups: [Size], limit: Size, effort: Size) -> List<Size> {
+  proved require groups.size == loops.graph.names.size
   claim result.size == groups.size and result.sum() <= effort
   claim never panics
   claim terminates
@@ -148,7 +107,7 @@ fn affordable_runs(
       every member in nodes { member < groups.size }
     }
 
-    if not loops.steps_from(node).is_empty() { members.get_or_insert(group, []).push(node) }
+    if not loops.graph.steps_from(node).is_empty() { members.get_or_insert(group, []).push(node) }
   }
 
   var passes = List<GroupPass>()
@@ -157,7 +116,7 @@ fn affordable_runs(
       every member in pass.nodes { member < groups.size }
     }
 
-    runs = rates.within_limit(nodes.map(node => counts[node]), limit) else continue
+    runs = rates.within_limit(nodes.map(node => loops.counts[node]), limit) else continue
     passes.push(GroupPass { nodes, length: runs.sum(), runs })
   }
 

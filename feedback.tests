@@ -39,8 +39,9 @@ test "the quota is at least one run, and shrinks with the limit or with many edg
 test "groups that fit the limit share the effort, if it won't cover their passes" {
   rows = [(0, 1, 2, 1, 0), (1, 0, 1, 2, 2), (2, 3, 50, 49, 0), (3, 2, 49, 50, 99)]
   graph = graph_of(4, rows)
-  (groups, counts) = (group_numbers(graph), rates.run_counts(graph, Forest(graph)))
-  expect affordable_runs(graph, groups, counts, limit: 200, effort: 200) == [1, 2, 49, 50]
-  expect affordable_runs(graph, groups, counts, limit: 200, effort: 23) == [1, 2, 10, 10]
-  expect affordable_runs(graph, groups, counts, limit: 98, effort: 23) == [1, 2, 0, 0]
+  groups = group_numbers(graph)
+  loops = subgraphs.within_groups(graph, groups)
+  expect affordable_runs(loops, groups, limit: 200, effort: 200) == [1, 2, 49, 50]
+  expect affordable_runs(loops, groups, limit: 200, effort: 23) == [1, 2, 10, 10]
+  expect affordable_runs(loops, groups, limit: 98, effort: 23) == [1, 2, 0, 0]
 }

@@ -53,6 +53,25 @@ InvalidEdge is Shown {
 
 pub fn Graph.new() -> Graph { Graph { names: [], edges: [], exits: [] } }
 
+// Returns the graph that adding these nodes and edges would give.
+internal fn Graph.of(take names: List<Text>, take edges: List<Edge>) -> Graph {
+  require every edge in edges { edge.from < names.size and edge.to < names.size }
+  claim result.names == old names and result.edges == old edges
+  claim never panics
+  claim terminates
+
+  var exits = List.filled(names.size, List<Step>())
+  for number, edge in edges {
+    invariant exits.size == names.size
+    invariant every node, steps in exits { are_exits(edges[..number], node, steps) }
+
+    exits[edge.from].push(Step { edge: number, is_forward: true })
+    exits[edge.to].push(Step { edge: number, is_forward: false })
+  }
+
+  Graph { names, edges, exits }
+}
+
 // Adds a node and returns its number. The name is only used in messages.
 pub fn Graph.add_node(edit self, take name: Text) -> ignorable Size {
   claim result == old @names.size and @names == old @names + [old name] and @edges == old @edges

@@ -3,26 +3,24 @@
 part proofs/knot_check
 
 import big { Nat }
-import ./feedback { edges_within }
 import ./flow_graph { Edge, Graph }
-import ./forest { Forest }
 import ./forms { Term }
 import ./naturals { nat }
-import ./rates { run_counts, values }
+import ./rates { values }
 import ./rules {
-  Counts, Form, Labels, balances, can_name_once, counts_repeat, is_fed, is_pass, is_smallest, level,
-  mentions, mentions_in_term, names_once, never_negative, repeats, runs_are_mentioned, unrolled,
-  unrolled_term,
+  Counts, Form, Labels, balances, can_name_once, counts_repeat, is_consistent, is_fed, is_pass,
+  is_smallest, level, mentions, mentions_in_term, names_once, never_negative, repeats,
+  runs_are_mentioned, unrolled, unrolled_term,
 }
+import ./subgraphs
 
 // Returns whether the first knot's nodes all lead to each other, by edges that start with too few
 // items for a pass of that knot alone. The graph's rates have to agree.
 pub fn has_real_knot(graph: Graph, leaders: [Size]) -> Bool {
-  proved require leaders.size == graph.names.size
+  proved require leaders.size == graph.names.size, is_consistent(graph)
   claim if result { not can_name_once(graph) }
 
-  knots = edges_within(graph, leaders)
-  counts = run_counts(knots, Forest(knots)) catch _ { panic("the rates agreed in the whole graph") }
+  knots = subgraphs.within_groups(graph, leaders)
   member = List<Size>
       .filled_by(leaders.size, node => node)
       .find_where(node => leaders[node] != node)
@@ -30,13 +28,13 @@ pub fn has_real_knot(graph: Graph, leaders: [Size]) -> Bool {
   leader = leaders[member]
   if leaders[leader] != leader { return false }
 
-  after = reached(knots, counts, leader, is_forward: true)
-  before = reached(knots, counts, leader, is_forward: false)
+  after = reached(knots.graph, knots.counts, leader, is_forward: true)
+  before = reached(knots.graph, knots.counts, leader, is_forward: false)
   for node, other in leaders {
     if other == leader and not (after[node] and before[node]) { return false }
   }
 
-  spec knot = Knot { graph: knots, counts: values(counts), leaders, leader, member }
+  spec knot = Knot { graph: knots.graph, counts: values(knots.counts), leaders, leader, member }
   proof no_form_unties(graph, knot)
   true
 }

@@ -5,16 +5,16 @@
 
 import big { Nat }
 import ./batches { Batch, fire_in_batches }
-import ./feedback { edges_within, find_starved_loop, short_quota }
+import ./feedback { find_starved_loop, short_quota }
 import ./flow_graph { Edge, Graph }
 import ./folding { Folder }
-import ./forest { Forest }
 import ./forms { Term, add_repeated, mention_count }
 import ./naturals { nat }
 import ./ordering { fire_one_pass }
 import ./rates
 import ./rules { Order, ends_at, is_consistent, is_merged, starves_before }
 import ./starvation { BigShortage, BigStarved, dead_end_starves, widened }
+import ./subgraphs { Subgraph }
 
 // Beyond this many runs, batches are preferred to a flat order. That many take a few seconds.
 const flat_effort = 10_000_000
@@ -44,29 +44,30 @@ pub fn knot_passes(graph: Graph, leaders: [Size], limit: Size) -> List<List<Term
     refusal.limit == limit and refusal.enough.value() > limit
   }
 
-  knots = edges_within(graph, leaders)
-  forest = Forest(knots)
-  counts = rates.run_counts(knots, forest) catch _ { panic("the rates agreed in the whole graph") }
+  knots = subgraphs.within_groups(graph, leaders)
 
-  batches = fire_in_batches(knots, counts) catch starved { fail renumbered(starved, knots, graph) }
+  batches = fire_in_batches(knots.graph, knots.counts) catch starved {
+    fail renumbered(starved, knots.graph, graph)
+  }
+
   if batches is some(found) {
-    if rates.within_limit(counts, min(limit, flat_effort)) is none {
+    if rates.within_limit(knots.counts, min(limit, flat_effort)) is none {
       return passes_of_batches(found, leaders)
     }
   } else if find_starved_loop(graph, limit, short_quota(graph, limit)) is some(starved) {
     fail widened(starved)
   }
 
-  runs = rates.within_limit(counts, limit)
-    else fail TooManyMentions { enough: rates.total(counts), limit }
+  runs = rates.within_limit(knots.counts, limit)
+    else fail TooManyMentions { enough: rates.total(knots.counts), limit }
 
-  queues = fire_one_pass(knots, forest, runs) catch starved {
-    fail renumbered(widened(starved), knots, graph)
+  queues = fire_one_pass(knots.graph, knots.forest, runs) catch starved {
+    fail renumbered(widened(starved), knots.graph, graph)
   }
 
   peaks = copy queues.peaks
   var passes = passes_of_order(queues.into_order(), leaders)
-  shorten_by_pulling(edit passes, knots, leaders, runs, peaks)
+  shorten_by_pulling(edit passes, knots.graph, leaders, runs, peaks)
   passes
 }
 
@@ -96,11 +97,12 @@ fn shorten_by_pulling(
 
   // The search takes nodes and edges in order, and a pipeline's tail feeds a node that seldom runs.
   numbers.sort_by_int(number => runs[knots.edges[number].to])
-  (graph, nodes) = graph_of_edges(numbers.map(number => knots.edges[number]))
-  forest = Forest(graph)
-  counts = rates.run_counts(graph, forest) catch _ { panic("the rates agreed in the whole graph") }
-  own_runs = rates.within_limit(counts, runs.sum()) else panic("they're some of the knots' runs")
-  queues = fire_one_pass(graph, forest, own_runs) catch _ { panic("each knot has a pass") }
+  (pulled, nodes) = subgraphs.of_edges(numbers.map(number => knots.edges[number]))
+  own_runs =
+    rates.within_limit(pulled.counts, runs.sum()) else panic("they're some of the knots' runs")
+  queues = fire_one_pass(pulled.graph, pulled.forest, own_runs) catch _ {
+    panic("each knot has a pass")
+  }
 
   var extra_room = List.filled(leaders.size, i128(0))
   for at, number in numbers {
@@ -114,24 +116,6 @@ fn shorten_by_pulling(
       passes[leader] = pass
     }
   }
-}
-
-// Makes a graph of some knots' edges, whose nodes are in the order that they first produce. It also
-// returns the number that each of those had.
-fn graph_of_edges(edges: [Edge]) -> (Graph, List<Size>) {
-  var graph = Graph(), places = Map<Size, Size>()
-  for edge in edges {
-    if not places.has(edge.from) { places[edge.from] = graph.add_node("") }
-  }
-
-  for edge in edges {
-    ends = [edge.from, edge.to].map(node => places.get(node) else panic("it's on a loop"))
-    _ = graph.connect(ends[0], ends[1], edge.produces, edge.consumes, edge.initial) catch _ {
-      panic("the edge was valid in the whole graph")
-    }
-  }
-
-  (graph, places.keys())
 }
 
 // Returns the form with each leader's pass in the place of its run.
