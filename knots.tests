@@ -9,6 +9,16 @@ fn pass_of(node_count: Int, rows: [(Int, Int, Int, Int, Int)], limit: Size) -> T
   text_of(graph, passes[1])
 }
 
+test "a flat order is the first choice if it's quick, and the last if it's slow" {
+  finished: List<Batch> = []
+  (quick, slow) = ([nat(flat_effort)], [nat(flat_effort + 1)])
+  expect search_for(finished, quick, flat_effort) is :flat_order(_)
+  expect search_for(finished, quick, flat_effort - 1) is :batches(_)
+  expect search_for(finished, slow, flat_effort + 1) is :batches(_)
+  expect search_for(none, slow, flat_effort + 1) is :flat_order(_)
+  expect search_for(none, slow, flat_effort) is :too_long
+}
+
 test "a knot gets the shortest queues if the limit covers its runs, and otherwise batches" {
   rows = [(0, 1, 7, 1, 0), (1, 2, 1, 1, 0), (2, 3, 1, 100, 50), (3, 1, 100, 1, 50)]
   expect pass_of(4, rows, 202) == "50(b c) d 50(b c)"
