@@ -27,6 +27,14 @@ test "a link is added unless it would close a cycle" {
   expect blocks.places() == [2, 1, 0]
 }
 
+test "a query tells no path apart from paths that block its aim" {
+  var blocks = linked([6, 2, 6, 6], [(0, 1), (1, 2)])
+  expect blocks.between(Query { from: 0, to: 3, aim: :link_back }) is :no_path(_)
+  expect blocks.between(Query { from: 0, to: 2, aim: :link_back }) is :blocked(_)
+  expect blocks.between(Query { from: 0, to: 2, aim: :merge(nat(3)) }) is :blocked(_)
+  expect blocks.between(Query { from: 0, to: 2, aim: :merge(nat(6)) }) is :paths(_)
+}
+
 type Block = Int where 0 <= it <= 11
 
 test "whatever is merged, no link is broken" (links: [(Block, Block)], queues: [(Block, Block)]) {
