@@ -3,6 +3,8 @@
 
 import dataflow { Graph }
 import random
+import ./support/shapes { chain, unconnected }
+import ./support/sketches { Sketch }
 
 // These shapes take a few times as long as the chain. If that grew with the square of their size,
 // it would be hundreds.
@@ -11,17 +13,10 @@ const most_times_slower = 40
 data WrongAnswer { shape: Text, answer: Text }
 data TooSlow { shape: Text, time: Duration, allowed: Duration }
 
-fn unconnected(node_count: Int) -> Graph {
-  var graph = Graph()
-  for node in 0..node_count { graph.add_node("n{node}") }
-  graph
-}
-
 fn time_for_chain(node_count: Int) -> Duration {
-  var chain = unconnected(node_count)
-  for node in 1..node_count { chain.connect(node - 1, node, 1, 1) }
+  graph = chain(node_count)
   started = Clock.monotonic()
-  _ = dataflow.nested_schedule(chain, node_count)
+  _ = dataflow.nested_schedule(graph, node_count)
   Clock.monotonic() - started
 }
 
@@ -86,36 +81,14 @@ fn filter_bank(channels: [(Int, Int)]) -> Graph {
 
 // ## Drawn shapes
 
-// A graph in the making, with the runs that each node is meant to have.
-type Sketch { runs: List<Int> = [], edges: List<dataflow.Edge> = [] }
-
-fn Sketch.node(edit self, runs: Int) -> Size {
-  @runs.push(runs)
-  @runs.size - 1
-}
-
-fn Sketch.edge(edit self, from: Size, to: Size, initial: Int = 0) {
-  @edges.push(dataflow.Edge { from, to, produces: @runs[to], consumes: @runs[from], initial })
-}
-
 // Half of the graphs are built in a random order.
-fn Sketch.built(take self, edit rng: random.Rng) -> Graph {
-  var graph = unconnected(@runs.size), places = List.filled_by(@runs.size, node => node)
-  if rng.below(2) == 0 {
-    rng.shuffle(edit places)
-    rng.shuffle(edit @edges)
-  }
-
-  for edge in @edges {
-    graph.connect(places[edge.from], places[edge.to], edge.produces, edge.consumes, edge.initial)
-  }
-
-  graph
+fn built_either_way(take sketch: Sketch, edit rng: random.Rng) -> Graph {
+  if rng.below(2) == 0 { sketch.built_shuffled(edit rng) } else { sketch.built() }
 }
 
 // A few hubs share the other nodes between them, and every loop has just enough items.
 fn drawn_hubs(edit rng: random.Rng, node_count: Int) -> Graph {
-  var sketch = Sketch {}
+  var sketch = Sketch(:unreduced)
   hubs = 1 + rng.below(3)
   _ = sketch.node(7)
   for size in 1..node_count {
@@ -125,17 +98,12 @@ fn drawn_hubs(edit rng: random.Rng, node_count: Int) -> Graph {
     sketch.edge(to, from, produces + consumes - produces.gcd(consumes))
   }
 
-  sketch.built(edit rng)
-}
-
-// Adds an edge that starts with all the items for a pass, or with none.
-fn Sketch.delayed_edge(edit self, from: Size, to: Size, is_delayed: Bool) {
-  @edge(from, to, if is_delayed { @runs[from] * @runs[to] } else { 0 })
+  built_either_way(sketch, edit rng)
 }
 
 // A chain with mixed rates and a few delays. Each node has an edge back to one shortly before it.
 fn drawn_chain(edit rng: random.Rng, node_count: Int) -> Graph {
-  var sketch = Sketch {}
+  var sketch = Sketch(:unreduced)
   (reach, delays) = (1 + rng.below(3), rng.below(4))
   _ = sketch.node(1)
   for _ in 1..node_count {
@@ -144,13 +112,13 @@ fn drawn_chain(edit rng: random.Rng, node_count: Int) -> Graph {
     sketch.delayed_edge(node, node - 1 - rng.below(min(reach, node)), is_delayed: true)
   }
 
-  sketch.built(edit rng)
+  built_either_way(sketch, edit rng)
 }
 
 // A filter bank or two in a row, whose channels have a few stages. Any edge may have a delay, but
 // for those of one slow channel.
 fn drawn_banks(edit rng: random.Rng, node_count: Int) -> Graph {
-  var sketch = Sketch {}
+  var sketch = Sketch(:unreduced)
   (banks, stages, delays, rates) =
     (1 + rng.below(2), 1 + rng.below(3), 1 + rng.below(4), 1 + rng.below(4))
   for _ in 0..=banks { _ = sketch.node(12) }
@@ -171,12 +139,12 @@ fn drawn_banks(edit rng: random.Rng, node_count: Int) -> Graph {
     sketch.delayed_edge(last, source + 1, is_delayed: rng.below(4) < delays)
   }
 
-  sketch.built(edit rng)
+  built_either_way(sketch, edit rng)
 }
 
 // A whole bank can share a loop, though each channel has a delay before and after its two stages.
 fn repeating_bank(edit rng: random.Rng, channels: Int) -> Graph {
-  var sketch = Sketch {}
+  var sketch = Sketch(:unreduced)
   (source, sum) = (sketch.node(2), sketch.node(2))
   sketch.edge(sketch.node(1), source)
   sketch.edge(source, sum)
@@ -187,7 +155,7 @@ fn repeating_bank(edit rng: random.Rng, channels: Int) -> Graph {
     sketch.delayed_edge(second, sum, is_delayed: true)
   }
 
-  sketch.built(edit rng)
+  built_either_way(sketch, edit rng)
 }
 
 fn main() {

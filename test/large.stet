@@ -2,22 +2,11 @@
 
 import dataflow { Graph }
 import random
+import ./support/shapes { chain, growing_chain, unconnected }
 
 const million = 1_000_000
 
 data WrongAnswer { shape: Text, answer: Text }
-
-fn unconnected(node_count: Int) -> Graph {
-  var graph = Graph()
-  for node in 0..node_count { graph.add_node("n{node}") }
-  graph
-}
-
-fn chain(node_count: Int) -> Graph {
-  var graph = unconnected(node_count)
-  for node in 1..node_count { graph.connect(node - 1, node, 1, 1) }
-  graph
-}
 
 fn ring(node_count: Int, produces: Int, initial: Int) -> Graph {
   var graph = chain(node_count)
@@ -58,13 +47,6 @@ fn forked_bypass(branches: Int, batch: Int) -> Graph {
     graph.connect(branch, 3, 1, 1)
   }
 
-  graph
-}
-
-// Each node runs three times for every two runs of the one before it.
-fn growing_chain(node_count: Int) -> Graph {
-  var graph = unconnected(node_count)
-  for node in 1..node_count { graph.connect(node - 1, node, 3, 2) }
   graph
 }
 

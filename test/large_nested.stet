@@ -3,92 +3,74 @@
 
 import dataflow { Graph }
 import random
+import ./support/shapes { growing_chain, unconnected }
+import ./support/sketches { Sketch }
 
 data WrongAnswer { shape: Text, answer: Text }
-
-// A graph in the making, with the runs that each node is meant to have.
-type Sketch { graph: Graph = Graph(), runs: List<Int> = [] }
-
-fn Sketch.node(edit self, runs: Int) -> Size {
-  @runs.push(runs)
-  @graph.add_node("n{@graph.names.size}")
-}
-
-// Adds an edge that starts with the items for this many runs of its consumer.
-fn Sketch.edge(edit self, from: Size, to: Size, ready: Int = 0) {
-  common = @runs[from].gcd(@runs[to])
-  consumes = @runs[from] / common
-  @graph.connect(from, to, @runs[to] / common, consumes, ready * consumes)
-}
-
-// Adds a node that's fed by another.
-fn Sketch.after(edit self, from: Size, runs: Int) -> Size {
-  to = @node(runs)
-  @edge(from, to)
-  to
-}
 
 fn drawn_runs(edit rng: random.Rng) -> Int {
   (1 << rng.below(11)) * 3.pow(rng.below(5)) * 5.pow(rng.below(3)) * 7.pow(rng.below(3))
 }
 
-fn chain(node_count: Int) -> Graph {
-  var sketch = Sketch {}, rng = random.new(1)
+fn mixed_chain(node_count: Int) -> Graph {
+  var sketch = Sketch(:lowest_terms), rng = random.new(1)
   var last = sketch.node(1)
   for _ in 1..node_count { last = sketch.after(last, drawn_runs(edit rng)) }
-  sketch.graph
+  sketch.built()
 }
 
 // Its edges point either way, and some start with all their items.
 fn tree(node_count: Int) -> Graph {
-  var sketch = Sketch {}, rng = random.new(2)
+  var sketch = Sketch(:lowest_terms), rng = random.new(2)
   _ = sketch.node(1)
   for size in 1..node_count {
     (node, other) = (sketch.node(drawn_runs(edit rng)), Size(rng.below(size)))
     (from, to) = if rng.below(2) == 0 { (node, other) } else { (other, node) }
-    sketch.edge(from, to, if rng.below(8) == 0 { sketch.runs[to] } else { 0 })
+    sketch.delayed_edge(from, to, is_delayed: rng.below(8) == 0)
   }
 
-  sketch.graph
+  sketch.built()
 }
 
 // Splits a signal in two bands at half the rate, again and again, and returns the node that puts it
 // back together.
-fn Sketch.bands(edit self, input: Size, depth: Int) -> Size {
+fn add_bands(edit sketch: Sketch, input: Size, depth: Int) -> Size {
   if depth == 0 { return input }
-  runs = @runs[input]
-  output = @node(runs)
+  runs = sketch.runs[input]
+  output = sketch.node(runs)
   for _ in 0..2 {
-    band = @after(@after(input, runs), runs / 2)
+    band = sketch.after(sketch.after(input, runs), runs / 2)
 
     // allow(may-not-terminate): the depth counts down to 0.
-    @edge(@bands(band, depth - 1), output)
+    joined = add_bands(edit sketch, band, depth - 1)
+    sketch.edge(joined, output)
   }
 
   output
 }
 
 fn tree_of_filters(depth: Int) -> Graph {
-  var sketch = Sketch {}
-  _ = sketch.bands(sketch.node(1 << depth), depth)
-  sketch.graph
+  var sketch = Sketch(:lowest_terms)
+  input = sketch.node(1 << depth)
+  _ = add_bands(edit sketch, input, depth)
+  sketch.built()
 }
 
 // Every channel but one runs as often as the source and the sum.
 fn wide_filter_bank(channels: Int) -> Graph {
-  var sketch = Sketch {}
+  var sketch = Sketch(:lowest_terms)
   (source, sum) = (sketch.node(48_000), sketch.node(48_000))
   for channel in 0..channels {
     sketch.edge(sketch.after(source, if channel == 0 { 1 } else { 48_000 }), sum)
   }
 
-  sketch.graph
+  sketch.built()
 }
 
 // Each stage has two nodes, which both feed both of the next. The edges are added in a random
 // order.
 fn lattice(stages: Int) -> Graph {
-  var sketch = Sketch {}, rng = random.new(3), pairs = List<(Size, Size)>()
+  var sketch = Sketch(:lowest_terms), rng = random.new(3), pairs = List<(Size, Size)>()
   for node in 0..2 * stages {
     _ = sketch.node(if node == 0 { 1 } else { 1 << (10 + rng.below(10)) })
     if node >= 2 {
@@ -98,31 +80,31 @@ fn lattice(stages: Int) -> Graph {
 
   rng.shuffle(edit pairs)
   for (from, to) in pairs { sketch.edge(from, to) }
-  sketch.graph
+  sketch.built()
 }
 
 // Every stage also takes input from some earlier one.
 fn tangle(node_count: Int) -> Graph {
-  var sketch = Sketch {}, rng = random.new(4)
+  var sketch = Sketch(:lowest_terms), rng = random.new(4)
   var last = sketch.node(1)
   for size in 1..node_count {
     last = sketch.after(last, drawn_runs(edit rng))
     sketch.edge(Size(rng.below(size)), last)
   }
 
-  sketch.graph
+  sketch.built()
 }
 
 // A store sends a frame through a ring of stages, which starts with this much of a frame at each
 // end.
 fn frame_ring(stages: Int, frame: Int, at_start: Int, at_end: Int) -> Graph {
-  var sketch = Sketch {}
+  var sketch = Sketch(:lowest_terms)
   store = sketch.node(1)
   var last = sketch.node(frame)
   sketch.edge(store, last, at_start)
   for _ in 1..stages { last = sketch.after(last, frame) }
-  sketch.graph.connect(last, store, 1, frame, at_end)
-  sketch.graph
+  sketch.edge(last, store, at_end)
+  sketch.built()
 }
 
 // A loop with just enough items for these rates, which have no common factor.
@@ -134,26 +116,11 @@ fn tight_pair(up: Int, down: Int) -> Graph {
   graph
 }
 
-// Each node runs three times for every two runs of the one before it, so each has a loop of its
-// own.
-fn growing_chain(node_count: Int) -> Graph {
-  var graph = Graph()
-  for node in 0..node_count {
-    graph.add_node("n{node}")
-    if node > 0 { graph.connect(node - 1, node, 3, 2) }
-  }
-
-  graph
-}
-
 // The rates have no pattern, so they compound into counts of hundreds of bits.
 fn wandering_chain(node_count: Int, max_rate: Int) -> Graph {
-  var graph = Graph(), rng = random.new(5)
-  for node in 0..node_count {
-    graph.add_node("n{node}")
-    if node > 0 {
-      graph.connect(node - 1, node, 1 + rng.below(max_rate), 1 + rng.below(max_rate))
-    }
+  var graph = unconnected(node_count), rng = random.new(5)
+  for node in 1..node_count {
+    graph.connect(node - 1, node, 1 + rng.below(max_rate), 1 + rng.below(max_rate))
   }
 
   graph
@@ -161,7 +128,7 @@ fn wandering_chain(node_count: Int, max_rate: Int) -> Graph {
 
 // Every channel has a loop, whose count has no divisor from 308 to 65,535.
 fn awkward_filter_bank(channels: Int) -> Graph {
-  var sketch = Sketch {}, rng = random.new(6)
+  var sketch = Sketch(:lowest_terms), rng = random.new(6)
   (source, sum) = (sketch.node(1), sketch.node(1))
   for _ in 0..channels {
     var count = 1
@@ -172,7 +139,7 @@ fn awkward_filter_bank(channels: Int) -> Graph {
     sketch.edge(sketch.after(source, count), sum)
   }
 
-  sketch.graph
+  sketch.built()
 }
 
 fn answer_for(graph: Graph, max_mentions: Size) -> Text {
@@ -209,8 +176,8 @@ fn time_within(shape: Str, graph: Graph, max_count: Int) {
 }
 
 fn main() {
-  time("chain", chain(5_000), "5000 mentions")
-  time("long chain", chain(100_000), "100000 mentions")
+  time("chain", mixed_chain(5_000), "5000 mentions")
+  time("long chain", mixed_chain(100_000), "100000 mentions")
   time("tree", tree(5_000), "5000 mentions")
   time("large tree", tree(100_000), "100000 mentions")
   time("tree of filters", tree_of_filters(10), "5116 mentions")
@@ -234,7 +201,7 @@ fn main() {
   time("irregular pair", tight_pair(1_346_269, 832_040), "25416 mentions")
 
   for max_count in [255, 65_535] {
-    time_within("chain", chain(5_000), max_count)
+    time_within("chain", mixed_chain(5_000), max_count)
     time_within("tree", tree(5_000), max_count)
     time_within("wandering chain", wandering_chain(5_000, 255), max_count)
   }
