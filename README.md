@@ -50,7 +50,7 @@ A *short* loop that starves is reported as `Starved` even when the pass is too l
 ## A flat order's buffers and speed
 An edge that's on no loop, in either direction, gets the smallest buffer that any schedule allows. So in a chain or a tree, every edge does. With loops, the least total is NP-hard to find, and the package only aims for it. On 500 small random graphs, at least 95% get the least total, and none is more than 25% over. Other graphs can be further off. If parallel branches each hold a backlog that an edge they share could hold more cheaply, the package searches twice more and keeps the smaller total. That takes three times as long, and holds two orders at once.
 
-A chain, ring or join of a million nodes, or a pass of 20 million runs, takes under half a second, and trying a ring that large for starvation when its pass is too long takes about a second (test/large.stet). A million nodes take some seconds if the graph was built in a random order. Three shapes are known to take time that grows with the square of their size:
+A chain, ring or join of a million nodes, or a pass of 20 million runs, takes under half a second, and trying a ring that large for starvation when its pass is too long takes about a second (test/large_flat_answers.stet). A million nodes take some seconds if the graph was built in a random order. Three shapes are known to take time that grows with the square of their size:
 - **A busy node with many edges,** since each run visits all its node's edges. A million runs of a node with 1,000 edges take 4 seconds.
 - **Many long bypasses,** since a buffer grows by a walk around its loop. With a bypass into every node, 10,000 nodes take half a second, and 100,000 take a minute and a half.
 - **Rates that compound along a chain or across a tree,** since the counts get long, whatever `max_runs` is. With unrelated 60-bit rates, 10,000 nodes take 2 seconds and 700 MB.
@@ -109,7 +109,7 @@ A knot is ordered by the same search as a flat order, if the limit covers the kn
 
 If the limit doesn't cover the knots' runs, or there are over 10 million such runs, each node fires as often as it can at once, provided that a brief search finishes every knot that way. That can need much more room, as with `50(b) 50(c)` in the place of `50(b c)`. So with knots, a larger limit may give a longer form with smaller buffers.
 
-**Speed.** Where each node is named once, the time doesn't depend on the length of the pass. A chain, a tree or a filter bank of 5,000 nodes takes some tens of milliseconds, and one of 100,000 takes up to about a second (test/large_nested.stet). With delays, or with edges back that limit its queues, it takes a second or two at most, and so does a hub with feedback from 50,000 workers (test/growth.stet). Four shapes are slower:
+**Speed.** Where each node is named once, the time doesn't depend on the length of the pass. A chain, a tree or a filter bank of 5,000 nodes takes some tens of milliseconds, and one of 100,000 takes up to about a second (test/large_nested_answers.stet). With delays, or with edges back that limit its queues, it takes a second or two at most, and so does a hub with feedback from 50,000 workers (test/nested_time_limits.stet). Four shapes are slower:
 - **Many paths that cross or bypass each other,** which take time that grows with the square of their size. With a bypass into every node, 5,000 nodes take a second, and 20,000 take about 20.
 - **Runs with thousands of digits,** in a chain, a tree or a filter bank, since nearly every node gets a loop of its own. In a chain with rates of 3 and 2, 1,000 nodes take half a second, and 5,000 take 50 seconds. A bank of 5,000 whose channel k takes every kth item takes 20 seconds.
 - **A long knot that's searched run by run,** which takes up to a microsecond and 8 bytes a run, besides the form. Choose a limit that you can afford.
@@ -148,7 +148,7 @@ The call fails just as `nested_schedule` does, and in two more ways.
 | `InvalidMaxCount` | `max_count` isn't from 2 to 65,535. This comes ahead of any fault in the graph. | Your `max_count`. |
 | `IndivisibleCount` | There's a form, but one of its counts can't be split evenly or given a remainder. This comes after every other failure. | That `count`, your `max_count`, and the count's `factor` that nothing from 2 to `max_count` divides. |
 
-**Speed.** Splitting a count of up to 64 bits takes at most about a quarter of a millisecond. So a chain, a tree or a filter bank of 5,000 nodes usually still takes some tens of milliseconds, and a second or two if every node has an awkward count of its own (test/large_nested.stet). Rates that compound give longer counts, which take a millisecond or so each. A chain of 5,000 nodes with random 16-bit rates takes 7 seconds, where it takes 4 with no largest count. Each split also makes the form deeper, which matters if you walk it by recursion.
+**Speed.** Splitting a count of up to 64 bits takes at most about a quarter of a millisecond. So a chain, a tree or a filter bank of 5,000 nodes usually still takes some tens of milliseconds, and a second or two if every node has an awkward count of its own (test/large_nested_answers.stet). Rates that compound give longer counts, which take a millisecond or so each. A chain of 5,000 nodes with random 16-bit rates takes 7 seconds, where it takes 4 with no largest count. Each split also makes the form deeper, which matters if you walk it by recursion.
 
 ## How it's checked
 rules.stet defines the terms that the claims use. An edge is *on a loop* if it's part of any feedback, or lies on paths that split and meet again.

@@ -1,12 +1,12 @@
-// Schedules large graphs of the shapes that strain each part of the package, and prints the times.
+// Schedules large graphs of the shapes that strain each part of the package. It prints the times,
+// but only fails on a wrong answer.
 
 import dataflow { Graph }
 import random
+import ./support/answers { flat_summary, timed }
 import ./support/shapes { chain, growing_chain, unconnected }
 
 const million = 1_000_000
-
-data WrongAnswer { shape: Text, answer: Text }
 
 fn ring(node_count: Int, produces: Int, initial: Int) -> Graph {
   var graph = chain(node_count)
@@ -91,42 +91,27 @@ fn tangle(node_count: Int) -> Graph {
   graph
 }
 
-fn answer_for(graph: Graph, max_runs: Size) -> Text {
-  found = dataflow.schedule(graph, max_runs) catch problem {
-    return match problem {
-      dataflow.Inconsistent(conflict) => "{conflict.steps.size} edges disagree"
-      dataflow.Starved(starved) => "{starved.shortages.size} edges starve"
-      dataflow.TooLong(refusal) => "a length of {refusal.needed.bit_length()} bits"
-      dataflow.BufferTooLarge(_) => "{problem}"
-    }
-  }
-
-  "{found.order.size} runs, {found.buffers.sum()} items"
-}
-
-fn time(shape: Str, graph: Graph, expected: Str, max_runs: Size = 100 * million) {
-  started = Clock.monotonic()
-  answer = answer_for(graph, max_runs)
-  Console.print("{shape}: {answer}, in {(Clock.monotonic() - started).ms()} ms")
-  if answer != expected { fail WrongAnswer { shape, answer } }
+fn check(shape: Str, graph: Graph, expected: Str, max_runs: Size = 100 * million) {
+  answer = timed(shape, () => flat_summary(graph, max_runs))
+  answer.verify(answer.text == expected)
 }
 
 fn main() {
-  time("chain", chain(million), "1000000 runs, 999999 items")
-  time("ring", ring(million, 1, 1), "1000000 runs, 1000000 items")
-  time("empty ring", ring(million, 1, 0), "1000000 edges starve")
-  time("gaining ring", ring(million, 2, 1), "1000000 edges disagree")
-  time("join", join(million), "1000001 runs, 1000000 items")
-  time("coprime pair", coprime_pair(), "20000000 runs, 19999999 items")
-  time("bypassed batch", bypassed_batch(10_000, million), "2010000 runs, 3009999 items")
-  time("forked bypass", forked_bypass(10_000, 1_000), "10003001 runs, 22998 items")
-  time("growing chain", growing_chain(10_000), "a length of 15850 bits")
-  time("growing loops", growing_loops(10_000, 4), "a length of 15850 bits")
-  time("growing loops, one starved", growing_loops(10_000, 3), "2 edges starve")
-  time("ring and flood", ring_and_flood(million, 1), "a length of 41 bits")
-  time("empty ring and flood", ring_and_flood(million, 0), "1000000 edges starve")
-  time("long loop and flood", long_loop_and_flood(1 << 44), "a length of 105 bits", 1 << 56)
+  check("chain", chain(million), "1000000 runs, 999999 items")
+  check("ring", ring(million, 1, 1), "1000000 runs, 1000000 items")
+  check("empty ring", ring(million, 1, 0), "1000000 edges starve")
+  check("gaining ring", ring(million, 2, 1), "1000000 edges disagree")
+  check("join", join(million), "1000001 runs, 1000000 items")
+  check("coprime pair", coprime_pair(), "20000000 runs, 19999999 items")
+  check("bypassed batch", bypassed_batch(10_000, million), "2010000 runs, 3009999 items")
+  check("forked bypass", forked_bypass(10_000, 1_000), "10003001 runs, 22998 items")
+  check("growing chain", growing_chain(10_000), "a length of 15850 bits")
+  check("growing loops", growing_loops(10_000, 4), "a length of 15850 bits")
+  check("growing loops, one starved", growing_loops(10_000, 3), "2 edges starve")
+  check("ring and flood", ring_and_flood(million, 1), "a length of 41 bits")
+  check("empty ring and flood", ring_and_flood(million, 0), "1000000 edges starve")
+  check("long loop and flood", long_loop_and_flood(1 << 44), "a length of 105 bits", 1 << 56)
 
   // This total is what the search finds, and may not be the least.
-  time("tangle", tangle(10_000), "323547 runs, 11060265 items")
+  check("tangle", tangle(10_000), "323547 runs, 11060265 items")
 }

@@ -1,8 +1,9 @@
-// Tests that the time for nested loops grows in step with the graph. Each shape is timed against a
-// plain chain of its size, so that the machine's speed doesn't matter.
+// Fails if nested loops are too slow, since their time should grow in step with the graph. Each
+// shape is timed against a plain chain of its size, so that the machine's speed doesn't matter.
 
 import dataflow { Graph }
 import random
+import ./support/answers { fitted_summary, timed }
 import ./support/shapes { chain, unconnected }
 import ./support/sketches { Sketch }
 
@@ -10,7 +11,6 @@ import ./support/sketches { Sketch }
 // it would be hundreds.
 const most_times_slower = 40
 
-data WrongAnswer { shape: Text, answer: Text }
 data TooSlow { shape: Text, time: Duration, allowed: Duration }
 
 fn time_for_chain(node_count: Int) -> Duration {
@@ -20,29 +20,12 @@ fn time_for_chain(node_count: Int) -> Duration {
   Clock.monotonic() - started
 }
 
-fn answer_for(graph: Graph, max_mentions: Size) -> Text {
-  plan = dataflow.nested_schedule_within(
-    graph,
-    max_mentions,
-    255,
-  ) catch dataflow.TooManyMentions(_) {
-    return "too long"
-  }
-
-  text = dataflow.form_text(graph, plan.form)
-  room = plan.buffers.sum(buffer => Int(buffer.to_u64() else panic("the rates are small")))
-  "{text.words().count()} mentions, {room} items"
-}
-
-// The answer has to start with `expected`.
-fn time(shape: Str, graph: Graph, expected: Str, max_mentions: Size = 1_000_000) {
+// The answer has to start with `expected`, and come in time.
+fn check_in_time(shape: Str, graph: Graph, expected: Str, max_mentions: Size = 1_000_000) {
   allowed = time_for_chain(max(graph.names.size, graph.edges.size)) * most_times_slower
-  started = Clock.monotonic()
-  answer = answer_for(graph, max_mentions)
-  taken = Clock.monotonic() - started
-  Console.print("{shape}: {answer}, in {taken.ms()} of {allowed.ms()} ms")
-  if not answer.starts_with(expected) { fail WrongAnswer { shape, answer } }
-  if taken > allowed { fail TooSlow { shape, time: taken, allowed } }
+  answer = timed("{shape}, given {allowed.ms()} ms", () => fitted_summary(graph, max_mentions, 255))
+  answer.verify(answer.text.starts_with(expected))
+  if answer.time > allowed { fail TooSlow { shape, time: answer.time, allowed } }
 }
 
 // Each worker's loop with the hub has just enough items for these rates.
@@ -161,24 +144,24 @@ fn repeating_bank(edit rng: random.Rng, channels: Int) -> Graph {
 fn main() {
   var rng = random.new(1)
   for draw in 0..4 {
-    time("drawn hubs {draw}", drawn_hubs(edit rng, 30_000), "too long", max_mentions: 100)
-    time("drawn chain {draw}", drawn_chain(edit rng, 30_000), "30000 mentions")
+    check_in_time("drawn hubs {draw}", drawn_hubs(edit rng, 30_000), "too long", max_mentions: 100)
+    check_in_time("drawn chain {draw}", drawn_chain(edit rng, 30_000), "30000 mentions")
   }
 
   for draw in 0..16 {
-    time("drawn banks {draw}", drawn_banks(edit rng, 60_000), "60000 mentions")
+    check_in_time("drawn banks {draw}", drawn_banks(edit rng, 60_000), "60000 mentions")
   }
 
-  time("repeating bank", repeating_bank(edit rng, 30_000), "60003 mentions")
+  check_in_time("repeating bank", repeating_bank(edit rng, 30_000), "60003 mentions")
 
-  time("hub, refused", hub(50_000, 3, 4), "too long", max_mentions: 100)
-  time("hub", hub(50_000, 3, 4), "100002 mentions, 600000 items")
-  time("chain with room for 2", back_pressure(100_000, 2), "100000 mentions, 299997 items")
-  time("chain with room for 1", back_pressure(100_000, 1), "100000 mentions, 199998 items")
+  check_in_time("hub, refused", hub(50_000, 3, 4), "too long", max_mentions: 100)
+  check_in_time("hub", hub(50_000, 3, 4), "100002 mentions, 600000 items")
+  check_in_time("chain with room for 2", back_pressure(100_000, 2), "100000 mentions, 299997 items")
+  check_in_time("chain with room for 1", back_pressure(100_000, 1), "100000 mentions, 199998 items")
 
   odd_delays =
     List.filled_by(100_000, channel => if channel == 0 { (2, 0) } else { (1, channel % 2 * 2) })
-  time("bank with odd delays", filter_bank(odd_delays), "100002 mentions, 350001 items")
+  check_in_time("bank with odd delays", filter_bank(odd_delays), "100002 mentions, 350001 items")
   any_delays = List.filled_by(100_000, _ => (1 << rng.below(4), rng.below(16)))
-  time("bank with any delays", filter_bank(any_delays), "100002 mentions")
+  check_in_time("bank with any delays", filter_bank(any_delays), "100002 mentions")
 }

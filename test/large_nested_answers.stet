@@ -1,12 +1,11 @@
-// Writes large graphs as nested loops, in the shapes that strain each part of that call, and prints
-// the times.
+// Writes large graphs as nested loops, in the shapes that strain each part of that call. It prints
+// the times, but only fails on a wrong answer.
 
 import dataflow { Graph }
 import random
+import ./support/answers { nested_summary, timed }
 import ./support/shapes { growing_chain, unconnected }
 import ./support/sketches { Sketch }
-
-data WrongAnswer { shape: Text, answer: Text }
 
 fn drawn_runs(edit rng: random.Rng) -> Int {
   (1 << rng.below(11)) * 3.pow(rng.below(5)) * 5.pow(rng.below(3)) * 7.pow(rng.below(3))
@@ -142,71 +141,56 @@ fn awkward_filter_bank(channels: Int) -> Graph {
   sketch.built()
 }
 
-fn answer_for(graph: Graph, max_mentions: Size) -> Text {
-  plan = dataflow.nested_schedule(graph, max_mentions) catch problem {
-    return match problem {
-      dataflow.Inconsistent(conflict) => "{conflict.steps.size} edges disagree"
-      dataflow.BigStarved(starved) => "{starved.shortages.size} edges starve"
-      dataflow.TooManyMentions(refusal) => "{refusal.enough} mentions are enough"
-    }
-  }
-
-  "{dataflow.form_text(graph, plan.form).count(" ") + 1} mentions"
+fn check(shape: Str, graph: Graph, expected: Str, max_mentions: Size = 1 << 56) {
+  answer = timed(shape, () => nested_summary(graph, max_mentions))
+  answer.verify(answer.text == expected)
 }
 
-fn time(shape: Str, graph: Graph, expected: Str, max_mentions: Size = 1 << 56) {
-  started = Clock.monotonic()
-  answer = answer_for(graph, max_mentions)
-  Console.print("{shape}: {answer}, in {(Clock.monotonic() - started).ms()} ms")
-  if answer != expected { fail WrongAnswer { shape, answer } }
-}
+fn check_within(shape: Str, graph: Graph, max_count: Int) {
+  var form = ""
+  answer = timed("{shape} within {max_count}", () => {
+    plan = dataflow.nested_schedule_within(graph, graph.names.size, max_count)
+    form = dataflow.form_text(graph, plan.form)
+    "{form.count("(")} loops"
+  })
 
-fn time_within(shape: Str, graph: Graph, max_count: Int) {
-  started = Clock.monotonic()
-  plan = dataflow.nested_schedule_within(graph, graph.names.size, max_count)
-  text = dataflow.form_text(graph, plan.form)
-  answer = "{text.count("(")} loops"
-  Console.print("{shape} within {max_count}: {answer}, in {(Clock.monotonic() - started).ms()} ms")
-
-  spaced = text.replace("(", " ")
+  spaced = form.replace("(", " ")
   counts = spaced.words().filter(word => word[0].is_digit())
-  if not counts.all(word => word.to_int() is some(count) and count <= max_count) {
-    fail WrongAnswer { shape, answer }
-  }
+  answer.verify(counts.all(word => word.to_int() is some(count) and count <= max_count))
 }
 
 fn main() {
-  time("chain", mixed_chain(5_000), "5000 mentions")
-  time("long chain", mixed_chain(100_000), "100000 mentions")
-  time("tree", tree(5_000), "5000 mentions")
-  time("large tree", tree(100_000), "100000 mentions")
-  time("tree of filters", tree_of_filters(10), "5116 mentions")
-  time("large tree of filters", tree_of_filters(14), "81916 mentions")
-  time("wide filter bank", wide_filter_bank(5_000), "5002 mentions")
-  time("wider filter bank", wide_filter_bank(100_000), "100002 mentions")
-  time("lattice", lattice(2_500), "5000 mentions")
-  time("tangle", tangle(5_000), "5000 mentions")
-  time("growing chain", growing_chain(1_000), "1000 mentions")
-  time("frame ring", frame_ring(100_000, 1 << 40, 1 << 40, 0), "100001 mentions")
-  time("split frame ring", frame_ring(100_000, 1 << 40, 1 << 39, 1 << 39), "200001 mentions")
-  time("starved ring", frame_ring(100_000, 1 << 40, 1 << 39, 0), "100001 edges starve", 0)
-  time(
+  check("chain", mixed_chain(5_000), "5000 mentions")
+  check("long chain", mixed_chain(100_000), "100000 mentions")
+  check("tree", tree(5_000), "5000 mentions")
+  check("large tree", tree(100_000), "100000 mentions")
+  check("tree of filters", tree_of_filters(10), "5116 mentions")
+  check("large tree of filters", tree_of_filters(14), "81916 mentions")
+  check("wide filter bank", wide_filter_bank(5_000), "5002 mentions")
+  check("wider filter bank", wide_filter_bank(100_000), "100002 mentions")
+  check("lattice", lattice(2_500), "5000 mentions")
+  check("tangle", tangle(5_000), "5000 mentions")
+  check("growing chain", growing_chain(1_000), "1000 mentions")
+  check("frame ring", frame_ring(100_000, 1 << 40, 1 << 40, 0), "100001 mentions")
+  check("split frame ring", frame_ring(100_000, 1 << 40, 1 << 39, 1 << 39), "200001 mentions")
+  check("starved ring", frame_ring(100_000, 1 << 40, 1 << 39, 0), "100001 edges starve", 0)
+  check(
     "endless pair",
     tight_pair((1 << 60) + 1, 1 << 60),
     "2305843009213693953 mentions are enough",
   )
 
   // These two lengths are what folding finds, and may not be the least.
-  time("regular pair", tight_pair(10_000_001, 10_000_000), "4 mentions")
-  time("irregular pair", tight_pair(1_346_269, 832_040), "25416 mentions")
+  check("regular pair", tight_pair(10_000_001, 10_000_000), "4 mentions")
+  check("irregular pair", tight_pair(1_346_269, 832_040), "25416 mentions")
 
   for max_count in [255, 65_535] {
-    time_within("chain", mixed_chain(5_000), max_count)
-    time_within("tree", tree(5_000), max_count)
-    time_within("wandering chain", wandering_chain(5_000, 255), max_count)
+    check_within("chain", mixed_chain(5_000), max_count)
+    check_within("tree", tree(5_000), max_count)
+    check_within("wandering chain", wandering_chain(5_000, 255), max_count)
   }
 
-  time_within("awkward filter bank", awkward_filter_bank(5_000), 65_535)
-  time_within("growing chain", growing_chain(1_000), 65_535)
-  time_within("growing chain", growing_chain(1_000), 3)
+  check_within("awkward filter bank", awkward_filter_bank(5_000), 65_535)
+  check_within("growing chain", growing_chain(1_000), 65_535)
+  check_within("growing chain", growing_chain(1_000), 3)
 }
