@@ -6,6 +6,9 @@ import dataflow {
   TooManyMentions, form_text, nested_schedule, nested_schedule_within,
 }
 import random
+import ./drawn_graphs {
+  connect_forward, drawn_loops, drawn_ring, feedback_graph, forward_graph, knotted_graph,
+}
 import ./model {
   Verdict, balanced_graph, can_fire, connect_in_step, expect_disagreement, expect_starvation,
   fire_eagerly, higher, levels, plain_parts, plain_runs, plain_verdict, shuffled, soonest_stuck,
@@ -242,25 +245,6 @@ test "any small graph gets the model's answer" (
   }
 }
 
-// Returns a graph whose rates agree, and whose feedback edges often have just enough items, or just
-// too few, for some number of rounds. A quarter of such graphs have several parts.
-fn feedback_graph(edit rng: random.Rng, node_count: Int) -> Graph {
-  var graph = unconnected(node_count)
-  drawn = balanced_graph(edit rng, node_count, rng.below(6), 12)
-  runs = plain_runs(node_count, drawn.edges) else panic("the rates agree")
-  cut = if rng.below(4) == 0 { rng.below(node_count) } else { 0 }
-  for edge in drawn.edges {
-    if (edge.from < cut) != (edge.to < cut) { continue }
-    round = edge.consumes * runs[edge.to] / (1 + rng.below(3))
-    initial = if edge.initial == 0 { 0 } else { max(round - rng.below(2), edge.consumes) }
-    graph.connect(edge.from, edge.to, edge.produces, edge.consumes, initial) catch _ {
-      panic("the edge is valid")
-    }
-  }
-
-  shuffled(edit rng, graph)
-}
-
 test "tangled graphs whose rates agree get the model's answer" (seed: u64) {
   var rng = random.new(seed)
   expect_models_answer(feedback_graph(edit rng, 2 + rng.below(6)), Size(rng.below(20)))
@@ -293,32 +277,6 @@ test "a lone loop with a node that can never run starves under a limit of 0" (se
 
   graph = shuffled(edit rng, ring)
   if fire_eagerly(ring.edges, counts).has(0) { expect_verdict(graph, 0, :starved) }
-}
-
-fn connect_forward(edit graph: Graph, edit rng: random.Rng, counts: [Int], from: Int, to: Int) {
-  scale = 1 + rng.below(3)
-  common = counts[from].gcd(counts[to])
-  graph.connect(from, to, counts[to] / common * scale, counts[from] / common * scale) catch _ {
-    panic("the edge is valid")
-  }
-}
-
-// Returns a connected graph with no feedback or initial items.
-fn forward_graph(edit rng: random.Rng, node_count: Int, extra_edges: Int) -> Graph {
-  var graph = unconnected(node_count), ranks = List.filled_by(node_count, node => node)
-  rng.shuffle(edit ranks)
-  counts = List.filled_by(
-    node_count,
-    _ => (1 << rng.below(3)) * [1, 3][rng.below(2)] * [1, 1, 5][rng.below(3)],
-  )
-  for done in 1..node_count + extra_edges {
-    node = if done < node_count { done } else { 1 + rng.below(node_count - 1) }
-    other = rng.below(node)
-    (from, to) = if ranks[node] < ranks[other] { (node, other) } else { (other, node) }
-    connect_forward(edit graph, edit rng, counts, from, to)
-  }
-
-  graph
 }
 
 // Returns the total of the form's buffers, and the least for any form that names each node once.
@@ -363,18 +321,6 @@ test "the buffers' total is nearly always the least for a form that names each n
   }
 
   expect best * 100 >= tried * 95
-}
-
-// Draws a form, and returns for each of its nodes the loops around it, as (number, count).
-fn drawn_loops(edit rng: random.Rng, node_count: Int) -> List<List<(Int, Int)>> {
-  var open = List<(Int, Int)>(), around = List<List<(Int, Int)>>()
-  for node in 0..node_count {
-    if rng.below(3) == 0 { open.truncate(Size(rng.below(open.size + 1))) }
-    if rng.below(2) == 0 and open.size < 8 { open.push((node, 2 + rng.below(6))) }
-    around.push(open)
-  }
-
-  around
 }
 
 fn product(loops: [(Int, Int)]) -> Int {
@@ -436,25 +382,6 @@ test "a long chain's total is close to the least" {
 
 // ## Rings with a split frame
 
-// A store sends a frame of `2 * half` blocks through some stages, which run 1, 2 or 4 times for
-// each. About half of it is waiting at each end, and `delays` edges get one more item.
-fn split_ring(seed: u64, half: Int, delays: Int) -> Graph {
-  var rng = random.new(seed)
-  runs = List.filled_by(1 + rng.below(40), _ => 1 << rng.below(3))
-  var graph = unconnected(runs.size + 1), extra = List.filled(runs.size, 0)
-  for _ in 0..delays { extra[rng.below(runs.size)] += 1 }
-
-  (store, last, skew) = (runs.size, runs.size - 1, rng.below(10))
-  graph.connect(store, 0, 2 * half * runs[0], 1, (half + skew) * runs[0] + extra[0])
-  graph.connect(last, store, 1, 2 * half * runs[last], (half - skew) * runs[last])
-  for stage in 1..runs.size {
-    graph.connect(stage - 1, stage, runs[stage], runs[stage - 1], extra[stage])
-    if rng.below(4) == 0 { graph.connect(stage, stage, 1, 1, 1) }
-  }
-
-  shuffled(edit rng, graph)
-}
-
 // Returns the form's length, which mustn't have been bought with larger buffers.
 fn mentions_for(graph: Graph) -> Int {
   plan = nested_schedule(graph, 1_000_000)
@@ -463,13 +390,13 @@ fn mentions_for(graph: Graph) -> Int {
 }
 
 test "any ring with a split frame names each stage twice, however it's built" (seed: u64) {
-  graph = split_ring(seed, half: 10, delays: 0)
+  graph = drawn_ring(seed, half: 10, delays: 0)
   expect mentions_for(graph) == 2 * graph.names.size - 1
 }
 
 test "a ring with delays gets no longer a form for a longer frame" (seed: u64) {
   delays = 1 + Int(seed % 20)
-  expect mentions_for(split_ring(seed, 300, delays)) == mentions_for(split_ring(seed, 200, delays))
+  expect mentions_for(drawn_ring(seed, 300, delays)) == mentions_for(drawn_ring(seed, 200, delays))
 }
 
 // ## With a largest count
@@ -598,23 +525,6 @@ test "a chain whose counts are longer than a word is rewritten as the model says
   }
 
   _ = expect_rewritten(graph, 7, max_count)
-}
-
-// A ring whose nodes are nearly always named again. A source makes it repeat, and it may feed a
-// node that's named once.
-fn knotted_graph(edit rng: random.Rng) -> Graph {
-  size = 2 + rng.below(3)
-  counts = List.filled_by(size, node => 1 + rng.below(if node == 0 { 3 } else { 150 }))
-  var graph = unconnected(size + 2)
-  for from in 0..size {
-    to = (from + 1) % size
-    initial = counts[from] + rng.below(counts[from] * counts[to] / 2 + 1)
-    graph.connect(from, to, counts[to], counts[from], initial)
-  }
-
-  graph.connect(size, 0, 1 + rng.below(30), 1)
-  if rng.below(3) == 0 { graph.connect(0, size + 1, 1 + rng.below(12), 1) }
-  graph
 }
 
 test "knots get the model's remainders, under any limit that they fit in and no other" {
