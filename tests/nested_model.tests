@@ -2,23 +2,23 @@
 
 import big { Nat }
 import dataflow {
-  BigStarved, Edge, Graph, Inconsistent, IndivisibleCount, NestedSchedule, Shortage, Starved, Term,
-  TooManyMentions, form_text, nested_schedule, nested_schedule_within,
+  BigStarved, Edge, Graph, Inconsistent, NestedSchedule, Shortage, Starved, Term, TooManyMentions,
+  nested_schedule,
 }
 import random
-import ./drawn_graphs {
-  connect_forward, drawn_loops, drawn_ring, feedback_graph, forward_graph, knotted_graph,
-}
+import ./drawn_graphs { connect_forward, drawn_loops, drawn_ring, feedback_graph, forward_graph }
 import ./model {
   Verdict, balanced_graph, can_fire, connect_in_step, expect_disagreement, expect_starvation,
   fire_eagerly, higher, levels, plain_parts, plain_runs, plain_verdict, shuffled, soonest_stuck,
   unconnected,
 }
 
-fn small(number: Nat) -> Int { Int(number.to_u64() else panic("the graph is small")) }
+pub fn small(number: Nat) -> Int { Int(number.to_u64() else panic("the graph is small")) }
+
+pub fn big_of(number: Int) -> Nat { Nat.from_u64(u64(number)) }
 
 // Lists the form's runs, or just its mentions, and tests the shape of each loop on the way.
-fn nodes_in(form: [Term], unrolls: Bool) -> List<Int> {
+pub fn nodes_in(form: [Term], unrolls: Bool) -> List<Int> {
   var nodes = List<Int>()
   for term in form {
     match term {
@@ -397,153 +397,4 @@ test "any ring with a split frame names each stage twice, however it's built" (s
 test "a ring with delays gets no longer a form for a longer frame" (seed: u64) {
   delays = 1 + Int(seed % 20)
   expect mentions_for(drawn_ring(seed, 300, delays)) == mentions_for(drawn_ring(seed, 200, delays))
-}
-
-// ## With a largest count
-
-// Writes the form as rules 11, 14 and 17 in NOTES.md say to rewrite it.
-fn rewritten_within(graph: Graph, form: [Term], limit: Size, max_count: Int) -> Text
-    fails IndivisibleCount {
-  named = nodes_in(form, unrolls: false)
-  named_once = named.filter(node => named.count(other => other == node) == 1)
-  text = rewritten(graph, form, max_count, named_once)
-  if text.words().count() <= limit { text } else { rewritten(graph, form, max_count, named) }
-}
-
-// Rewrites one count at a time. A loop with a `pinned` node has to split evenly.
-fn rewritten(graph: Graph, form: [Term], max_count: Int, pinned: [Int]) -> Text
-    fails IndivisibleCount {
-  form
-    .map(term => match term {
-      :run(node) => graph.names[node]
-      :repeat(inner) => {
-        if nodes_in(inner.terms, unrolls: false).any(node => pinned.has(node)) {
-          _ = opening_for(inner.count, inner.count, max_count)
-        }
-
-        looped(inner.count, rewritten(graph, inner.terms, max_count, pinned), max_count)
-      }
-    })
-    .join(" ")
-}
-
-fn looped(count: Nat, body: Str, max_count: Int) -> Text {
-  if count == big_of(1) { return body }
-  opening = opening_for(count, count, max_count) catch _ {
-    division = count.div_rem(big_of(max_count)) else panic("it isn't 0")
-    whole = looped(division.quotient, "{max_count}({body})", max_count)
-    if division.remainder.is_zero() { return whole }
-    return "{whole} {looped(division.remainder, body, max_count)}"
-  }
-
-  opening + body + ")".repeat(opening.count("("))
-}
-
-// Writes the start of the loops for a factor of a count, as in "32(64800(".
-fn opening_for(count: Nat, factor: Nat, max_count: Int) -> Text fails IndivisibleCount {
-  if factor.compare(big_of(max_count)) <= 0 { return "{factor}(" }
-  for inner in reverse 2..=max_count {
-    division = factor.div_rem(big_of(inner)) else panic("it isn't 0")
-    if division.remainder.is_zero() {
-      return "{opening_for(count, division.quotient, max_count)}{inner}("
-    }
-  }
-
-  fail IndivisibleCount { count, factor, max_count }
-}
-
-fn big_of(number: Int) -> Nat { Nat.from_u64(u64(number)) }
-
-// Returns the form that the call gives, if it gives one.
-fn expect_rewritten(graph: Graph, limit: Size, max_count: Int) -> List<Term>? {
-  whole = nested_schedule(graph, limit) catch problem {
-    _ = nested_schedule_within(graph, limit, max_count) catch same {
-      expect "{same}" == "{problem}"
-      return none
-    }
-
-    panic("a largest count hid a failure")
-  }
-
-  text = rewritten_within(graph, whole.form, limit, max_count) catch refusal {
-    expect nested_schedule_within(graph, limit, max_count) fails IndivisibleCount {
-      count: refusal.count,
-      factor: refusal.factor,
-      max_count,
-    }
-
-    return none
-  }
-
-  plan = nested_schedule_within(graph, limit, max_count)
-  expect form_text(graph, plan.form) == text
-  expect plan.runs == whole.runs and plan.buffers == whole.buffers
-  plan.form
-}
-
-// Lists the runs that a processor would make, whose counter stops at `max_count`.
-fn counted_out(form: [Term], max_count: Int) -> List<Int> {
-  var nodes = List<Int>()
-  for term in form {
-    match term {
-      :run(node) => nodes.push(node)
-      :repeat(inner) => {
-        body = counted_out(inner.terms, max_count)
-        for _ in 0..min(small(inner.count), max_count) { nodes.extend(body) }
-      }
-    }
-  }
-
-  nodes
-}
-
-test "a small counter makes the same runs of a tangled graph, in the same order" {
-  var rng = random.new(6), split = 0, refused = 0
-  for round in 0..1_000 {
-    graph = feedback_graph(edit rng, 2 + round % 6)
-    (limit, max_count) = (Size(rng.below(40)), 2 + rng.below(6))
-    form = expect_rewritten(graph, limit, max_count)
-    whole = nested_schedule(graph, limit) catch _ { continue }
-    if form is some(terms) {
-      expect counted_out(terms, max_count) == nodes_in(whole.form, unrolls: true)
-      if terms != whole.form { split += 1 }
-    } else {
-      refused += 1
-    }
-  }
-
-  expect split > 50 and refused > 50
-}
-
-test "a chain whose counts are longer than a word is rewritten as the model says" (seed: u64) {
-  var rng = random.new(seed), graph = unconnected(7)
-  max_count = 2 + rng.below(400)
-  for node in 1..7 {
-    // A few factors are over the largest count, and some of those are prime.
-    rates = List.filled_by(2, _ => (1 + rng.below(max_count + 3)).pow(1 + rng.below(6)))
-    graph.connect(node - 1, node, rates[0], rates[1])
-  }
-
-  _ = expect_rewritten(graph, 7, max_count)
-}
-
-test "knots get the model's remainders, under any limit that they fit in and no other" {
-  var rng = random.new(7), longer = 0, over_limit = 0, pinned = 0
-  for _ in 0..600 {
-    (graph, max_count) = (knotted_graph(edit rng), 2 + rng.below(9))
-    limit = Size([1_000_000, 5 + rng.below(60)][rng.below(2)])
-    whole = nested_schedule(graph, limit) catch _ { continue }
-    form = expect_rewritten(graph, limit, max_count) else {
-      if limit == 1_000_000 { pinned += 1 }
-      continue
-    }
-
-    expect counted_out(form, max_count) == nodes_in(whole.form, unrolls: true)
-    length = form_text(graph, form).words().count()
-    if length > nodes_in(whole.form, unrolls: false).size { longer += 1 }
-    _ = expect_rewritten(graph, length, max_count)
-    if expect_rewritten(graph, length - 1, max_count) is none { over_limit += 1 }
-  }
-
-  expect longer > 100 and over_limit > 50 and pinned > 10
 }
