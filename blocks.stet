@@ -3,7 +3,6 @@
 part block_paths
 
 import big { Nat }
-import ./naturals { nat }
 
 // A block goes by the number of any block that was merged into it. The links never form a cycle.
 pub type Blocks {

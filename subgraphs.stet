@@ -4,7 +4,7 @@ import big { Nat }
 import ./flow_graph { Edge, Graph }
 import ./forest { Forest }
 import ./rates { run_counts, values }
-import ./rules { Counts, balances, is_consistent, is_smallest }
+import ./rules { balances, is_consistent, is_smallest }
 
 pub type Subgraph {
   pub readonly graph: Graph,
