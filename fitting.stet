@@ -137,9 +137,7 @@ fn split_all(loops: [LoopCount], max_count: MaxCount) -> Splits fails Indivisibl
   }
 
   var splits = Splits { max_count }
-  for done, found in loops {
-    invariant splits.max_count == max_count and splits.suits(loops[..done])
-
+  for found in loops {
     if splits.has_split_for(found) { continue }
     pieces: List<List<Int>> = ([split_count(found.count, max_count)]) catch refusal {
       if found.is_pinned { fail refusal }

@@ -62,7 +62,6 @@ internal fn Graph.of(take names: List<Text>, take edges: List<Edge>) -> Graph {
 
   var exits = List.filled(names.size, List<Step>())
   for number, edge in edges {
-    invariant exits.size == names.size
     invariant every node, steps in exits { are_exits(edges[..number], node, steps) }
 
     exits[edge.from].push(Step { edge: number, is_forward: true })

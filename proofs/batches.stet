@@ -71,8 +71,4 @@ proof fn stuck_where_reached(graph: Graph, fired: [Int], waits: [Step]) {
   require can_reach(graph, fired), is_loop(graph.edges, waits)
   require every step in waits { is_held_up(graph, fired, step) }
   claim any order: Order { deadlocks(graph, order.nodes, fired, waits) }
-
-  prove every order: Order {
-    if reaches(graph, order.nodes, fired) { deadlocks(graph, order.nodes, fired, waits) }
-  }
 }

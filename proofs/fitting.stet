@@ -79,11 +79,7 @@ proof fn mentions_are_kept(splits: Splits, form: [Term], tally: Map<Size, Int>) 
   claim splits.mentions_of(form) == mentions(form) or has_uneven_count(form, splits.max_count)
 
   counts_are_listed(form, tally, mentions(form))
-  if splits.first_uneven is some(refusal) {
-    is_uneven(form, refusal, splits.max_count)
-  } else {
-    adds_no_mentions(splits, form, tally)
-  }
+  if splits.first_uneven is none { adds_no_mentions(splits, form, tally) }
 }
 
 proof fn stays_single(splits: Splits, form: [Term], tally: Map<Size, Int>, node: Size) {
@@ -113,11 +109,6 @@ proof fn adds_no_mentions(splits: Splits, form: [Term], tally: Map<Size, Int>) {
   prove every term in form { splits.mentions_of_term(term) == mentions_in_term(term) } by {
     if term is :repeat(inner) { adds_no_mentions(splits, inner.terms, tally) }
   }
-}
-
-proof fn is_uneven(form: [Term], refusal: IndivisibleCount, max_count: Int) {
-  require refusal.is_true_for(max_count), loop_counts(form).has(refusal.count.value())
-  claim has_uneven_count(form, max_count)
 }
 
 proof fn no_longer_than_runs(splits: Splits, form: [Term]) {

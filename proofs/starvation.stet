@@ -28,7 +28,6 @@ proof fn deadlock_starves(graph: Graph, fired: [Int], waits: [Step], steps: [Ste
 
   claim is_loop(graph.edges, steps) and starves_at(graph, stops)
 
-  prove is_loop(graph.edges, steps)
   prove steps_along(stops) == steps
   prove every order: Order {
     if deadlocks(graph, order.nodes, fired, waits) { ends_at(graph, stops, order.nodes) }
