@@ -70,7 +70,7 @@ The claims are in dataflow.stet, and rules.stet defines their terms. What's said
 ### What's proved
 These hold for every graph and every limit. For the two nested calls, they cover each call that ends without a panic.
 
-**Of `schedule` and `nested_schedule`,** and the first two of `run_counts` too:
+**Of `schedule` and `nested_schedule`** (the first two points hold for `run_counts` as well):
 - Every node runs at least once, the runs balance every edge, and no other balancing numbers give any node fewer.
 - The failure is `Inconsistent` exactly when no numbers of runs balance the graph. Its loop's edges alone can't be balanced, and its fraction is exact, is in lowest terms and isn't 1.
 - Each buffer is exactly the most that its queue holds, and no order or form is longer than your limit.
